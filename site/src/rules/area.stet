@@ -1,0 +1,84 @@
+// A set of the sheet's pixels, of any shape.
+import ./sheet { Frame, Pixel, Point, height, pixel_count, width }
+import ./trail { Radius, Trail }
+
+pub type Area { marks: List<u8> }
+  claim @marks.size == pixel_count
+
+pub fn Area.empty() -> Area {
+  claim every pixel: Pixel { not result.has(pixel) }
+
+  Area { marks: List.filled(pixel_count, 0) }
+}
+
+pub fn Area.has(self, pixel: Pixel) -> Bool { @marks[pixel] != 0 }
+
+pub fn Area.add(edit self, pixel: Pixel) { @marks[pixel] = 1 }
+
+pub fn Area.remove(edit self, pixel: Pixel) { @marks[pixel] = 0 }
+
+pub fn Area.under(trail: Trail) -> Area {
+  claim every pixel: Pixel {
+    if result.has(pixel) { trail.covers(pixel) }
+  }
+
+  var area = Area.empty()
+  for dab in trail.dabs {
+    invariant every pixel: Pixel {
+      if area.has(pixel) { trail.covers(pixel) }
+    }
+
+    area.add_disc(dab, trail.radius)
+  }
+
+  area
+}
+
+fn Area.add_disc(edit self, middle: Point, radius: Radius) {
+  claim every pixel: Pixel {
+    if @has(pixel) {
+      (old self).has(pixel) or Point.of(pixel).squared_distance(middle) <= radius * radius
+    }
+  }
+
+  frame = Frame.around(middle).grown(radius)
+  for y in frame.top..frame.bottom {
+    for x in frame.left..frame.right {
+      point = Point { x, y }
+      if point.squared_distance(middle) <= radius * radius { @add(point.pixel()) }
+    }
+  }
+}
+
+// The smallest frame that holds the area, unless that's empty.
+pub fn Area.bounds(self) -> Frame? {
+  var left = width, top = height, right = 0, bottom = 0
+  for y in 0..height {
+    for x in 0..width {
+      if not @has(y * width + x) { continue }
+      (left, right) = (min(left, x), max(right, x + 1))
+      (top, bottom) = (min(top, y), y + 1)
+    }
+  }
+
+  if right == 0 { none } else { Frame { left, top, right, bottom } }
+}
+
+// The area and all that it encloses, so that to circle a patch is to take the whole of it.
+pub fn Area.filled_in(self) -> Area {
+  var filled = Area { marks: List.filled(pixel_count, 1) }
+  var outside = List<Pixel>()
+  for x in 0..width { outside.extend([x, pixel_count - 1 - x]) }
+  for y in 0..height { outside.extend([y * width, y * width + width - 1]) }
+
+  while outside.pop() is some(pixel) {
+    if @has(pixel) or not filled.has(pixel) { continue }
+    filled.remove(pixel)
+    if pixel % width > 0 { outside.push(pixel - 1) }
+    if pixel % width < width - 1 { outside.push(pixel + 1) }
+    if pixel >= width { outside.push(pixel - width) }
+    if pixel < pixel_count - width { outside.push(pixel + width) }
+  }
+
+  filled
+}

@@ -1,0 +1,36 @@
+import ./trail { spaced_along }
+
+fn at(x: Int, y: Int) -> Point { Point { x, y } }
+
+test "dabs are evenly spaced, however the path was cut up" {
+  expected = [at(0, 5), at(4, 5), at(8, 5), at(10, 7)]
+  expect spaced_along([at(0, 5), at(10, 5), at(10, 8)], 4.0) == expected
+  expect spaced_along([at(0, 5), at(1, 5), at(1, 5), at(10, 5), at(10, 8)], 4.0) == expected
+  expect spaced_along([], 4.0).is_empty()
+}
+
+test "a trail runs from 0 percent to 100" {
+  trail = Trail.along([at(100, 50), at(300, 50)], 12)
+  expect [at(0, 0), at(150, 60), at(900, 600)].map(it => trail.percent_at(it)) == [0, 25, 100]
+  expect Trail.along([at(9, 9)], 12).percent_at(at(0, 0)) == 50
+}
+
+test "one quick move brushes an unbroken band with round ends" {
+  area = Area.under(Trail.along([at(100, 100), at(400, 100)], 30))
+  expect area.bounds() == Frame { left: 70, top: 70, right: 431, bottom: 131 }
+  expect Frame.clipped(100, 71, 400, 130).pixels().all(pixel => area.has(pixel))
+  expect not area.has(at(75, 75).pixel())
+}
+
+test "a disc at the side of the sheet doesn't wrap round to the other" {
+  area = Area.under(Trail.along([at(959, 0)], 10))
+  expect area.bounds() == Frame { left: 949, top: 0, right: 960, bottom: 11 }
+  expect Area.empty().bounds() is none
+}
+
+test "a closed loop is filled in, and an open one isn't" {
+  corners = [at(100, 100), at(300, 100), at(300, 300), at(100, 300), at(100, 100)]
+  closed = Area.under(Trail.along(corners, 10)).filled_in()
+  expect closed.has(at(200, 200).pixel()) and not closed.has(at(320, 200).pixel())
+  expect not Area.under(Trail.along(corners[..4], 10)).filled_in().has(at(200, 200).pixel())
+}

@@ -1,0 +1,93 @@
+// The sheet's size, and places on it.
+
+pub const width = 960
+pub const height = 640
+pub const pixel_count = width * height
+
+// Pixels are numbered in reading order. So moving a piece of texture, however far and in whatever
+// direction, adds the same number to each of its pixels.
+pub type Pixel = Int where 0 <= it < pixel_count
+
+pub type Column = Int where 0 <= it < width
+pub type Row = Int where 0 <= it < height
+pub data Point { x: Column, y: Row }
+
+// The point of the sheet that's nearest to a position, which may be off it.
+pub fn Point.nearest(x: F64, y: F64) -> Point {
+  Point { x: x.to_int_clamped(0, width - 1), y: y.to_int_clamped(0, height - 1) }
+}
+
+pub fn Point.of(pixel: Pixel) -> Point { Point { x: pixel % width, y: pixel / width } }
+
+pub fn Point.pixel(self) -> Pixel {
+  claim Point.of(result) == self
+
+  @y * width + @x
+}
+
+pub fn Point.squared_distance(self, other: Point) -> Int {
+  (@x - other.x) * (@x - other.x) + (@y - other.y) * (@y - other.y)
+}
+
+pub fn Point.distance(self, other: Point) -> F64 { F64(@squared_distance(other)).sqrt() }
+
+// A rectangle of the sheet. It stops just short of `right` and `bottom`.
+pub data Frame { left: Int, top: Int, right: Int, bottom: Int }
+  where 0 <= left <= right <= width and 0 <= top <= bottom <= height
+
+pub const whole = Frame { left: 0, top: 0, right: width, bottom: height }
+
+// The part of a rectangle that's on the sheet.
+pub fn Frame.clipped(left: Int, top: Int, right: Int, bottom: Int) -> Frame {
+  (first_column, first_row) = (left.clamp(0, width), top.clamp(0, height))
+  Frame {
+    left: first_column,
+    top: first_row,
+    right: right.clamp(first_column, width),
+    bottom: bottom.clamp(first_row, height),
+  }
+}
+
+pub fn Frame.around(point: Point) -> Frame {
+  Frame { left: point.x, top: point.y, right: point.x + 1, bottom: point.y + 1 }
+}
+
+pub fn Frame.grown(self, margin: Int) -> Frame {
+  Frame.clipped(@left - margin, @top - margin, @right + margin, @bottom + margin)
+}
+
+// The smallest frame that holds both.
+pub fn Frame.joined(self, other: Frame) -> Frame {
+  Frame {
+    left: min(@left, other.left),
+    top: min(@top, other.top),
+    right: max(@right, other.right),
+    bottom: max(@bottom, other.bottom),
+  }
+}
+
+pub fn Frame.columns(self) -> Int { @right - @left }
+
+pub fn Frame.rows(self) -> Int { @bottom - @top }
+
+pub fn Frame.has(self, point: Point) -> Bool {
+  @left <= point.x < @right and @top <= point.y < @bottom
+}
+
+pub fn Frame.middle(self) -> Point {
+  Point.nearest(F64(@left + @right) / 2.0, F64(@top + @bottom) / 2.0)
+}
+
+// Its pixels, in reading order.
+pub fn Frame.pixels(self) -> List<Pixel> {
+  var pixels = List<Pixel>()
+  for y in @top..@bottom {
+    for x in @left..@right { pixels.push(y * width + x) }
+  }
+
+  pixels
+}
+
+expect Point.nearest(-5.0, 1e9) == Point { x: 0, y: 639 }
+expect Frame.clipped(958, -3, 970, 2).pixels() == [958, 959, 1918, 1919]
+expect Frame.clipped(-9, -9, -1, -1).pixels().is_empty()

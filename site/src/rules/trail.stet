@@ -1,0 +1,52 @@
+// Where a round brush, or a goat's mouth, has been.
+import ./sheet { Pixel, Point }
+
+pub type Radius = Int where 1 <= it <= 200
+
+// A trail is a row of overlapping discs. Each one's middle is a dab.
+pub data Trail { dabs: List<Point>, radius: Radius }
+
+pub fn Trail.along(path: [Point], radius: Radius) -> Trail {
+  Trail { dabs: spaced_along(path, max(F64(radius) / 6.0, 1.0)), radius }
+}
+
+pub spec fn Trail.covers(self, pixel: Pixel) -> Bool {
+  any dab in @dabs { Point.of(pixel).squared_distance(dab) <= @radius * @radius }
+}
+
+// How far along the trail a point is, from 0 at the start to 100 at the end. A single dab is all
+// middle.
+pub fn Trail.percent_at(self, point: Point) -> Int {
+  if @dabs.size < 2 { return 50 }
+  @nearest_dab(point) * 100 / (@dabs.size - 1)
+}
+
+pub fn Trail.nearest_dab(self, point: Point) -> Int {
+  @dabs.find_min_by(dab => dab.squared_distance(point)) else 0
+}
+
+// Evenly spaced points from the start of a path, however fast or slowly it was drawn.
+pub fn spaced_along(path: [Point], spacing: F64) -> List<Point> {
+  require spacing > 0.0
+
+  var points = path.first_items(1).list()
+  var next = spacing
+  for i in 1..path.size {
+    (from, to) = (path[i - 1], path[i])
+    length = from.distance(to)
+    while next <= length {
+      points.push(between(from, to, next / length))
+      next += spacing
+    }
+
+    next -= length
+  }
+
+  points
+}
+
+fn between(from: Point, to: Point, share: F64) -> Point {
+  x = F64(from.x) + F64(to.x - from.x) * share
+  y = F64(from.y) + F64(to.y - from.y) * share
+  Point.nearest(x.round(), y.round())
+}
