@@ -52,6 +52,10 @@ fn Area.add_disc(edit self, middle: Point, radius: Radius) {
 
 // The smallest frame that holds the area, unless that's empty.
 pub fn Area.bounds(self) -> Frame? {
+  claim every pixel: Pixel {
+    if @has(pixel) { result is some(frame) and frame.has(Point.of(pixel)) }
+  }
+
   var left = width, top = height, right = 0, bottom = 0
   for y in 0..height {
     for x in 0..width {

@@ -1,6 +1,5 @@
+import ./helpers { at }
 import ./trail { spaced_along }
-
-fn at(x: Int, y: Int) -> Point { Point { x, y } }
 
 test "dabs are evenly spaced, however the path was cut up" {
   expected = [at(0, 5), at(4, 5), at(8, 5), at(10, 7)]

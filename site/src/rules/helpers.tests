@@ -1,0 +1,29 @@
+// Pictures and areas for the rules' tests.
+import ./area { Area }
+import ./color { Color }
+import ./picture { Picture }
+import ./sheet { Frame, Point }
+
+pub fn at(x: Int, y: Int) -> Point { Point { x, y } }
+
+pub fn square(left: Int, top: Int, side: Int) -> Frame {
+  Frame.clipped(left, top, left + side, top + side)
+}
+
+pub fn area_of(frame: Frame) -> Area {
+  var area = Area.empty()
+  for pixel in frame.pixels() { area.add(pixel) }
+  area
+}
+
+// Draws a patch, and feeds the whole of it to the goat.
+pub fn feed(edit picture: Picture, frame: Frame, pattern: fn(Point) -> Color) {
+  for pixel in frame.pixels() { picture.ink(pixel, pattern(Point.of(pixel))) }
+  picture.taste(area_of(frame))
+}
+
+// This looks like noise, and never repeats.
+pub fn speckles(point: Point) -> Color {
+  hash = u32(point.pixel()) *% 2654435761
+  Color(((hash ^ (hash >> 15)) *% 2246822519) >> 8)
+}

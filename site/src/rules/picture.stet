@@ -1,0 +1,163 @@
+// The picture, and the samples that the goat has taken from it.
+import ./area { Area }
+import ./color { Color, paper }
+import ./sample { Sample }
+import ./sheet { Pixel, pixel_count }
+
+// This is how many samples the goat's brush can draw on at once.
+pub const stomachs = 2
+
+// A sample is kept for as long as any paint comes from it. This many leave a cell within 32 bits.
+pub const slot_count = 3000
+
+pub type Slot = Int where 0 <= it < slot_count
+
+// Where a painted pixel came from: a sample, and one of its pixels.
+pub data Source { slot: Slot, pixel: Pixel }
+
+// A cell is a color if it's 0 or more, and otherwise a source. So a painted pixel has no color of
+// its own, and can only ever show its source's.
+pub type Cell = i32 where -slot_count * pixel_count <= it <= 0xffffff
+
+pub fn cell_of(source: Source) -> Cell {
+  claim source_in(result) == source
+
+  Cell(-1 - (source.slot * pixel_count + source.pixel))
+}
+
+pub fn source_in(cell: Cell) -> Source? {
+  if cell >= 0 { return none }
+  Source { slot: (-1 - Int(cell)) / pixel_count, pixel: (-1 - Int(cell)) % pixel_count }
+}
+
+pub type Picture {
+  pub readonly cells: List<Cell>,
+  pub readonly samples: List<Frozen<Sample>>,
+  // The samples in the goat's stomachs, oldest first.
+  pub readonly held: List<Slot>,
+}
+  claim @cells.size == pixel_count and @samples.size <= slot_count
+  claim @held.size <= stomachs and every slot in @held { slot < @samples.size }
+  // Every painted pixel comes from a sampled patch.
+  claim every cell in @cells { is_sound(cell, @samples) }
+
+fn is_sound(cell: Cell, samples: [Frozen<Sample>]) -> Bool {
+  source = source_in(cell) else return true
+  source.slot < samples.size and samples[source.slot].has(source.pixel)
+}
+
+pub fn Picture.blank() -> Picture {
+  Picture { cells: List.filled(pixel_count, paper), samples: [], held: [] }
+}
+
+// This is none for paper, and for whatever was drawn by hand.
+pub fn Picture.source_at(self, pixel: Pixel) -> Source? {
+  claim if result is some(source) {
+    source.slot < @samples.size
+      and @samples[source.slot].has(source.pixel)
+      and @samples[source.slot].color_at(source.pixel) == @color_at(pixel)
+  }
+
+  source_in(@cells[pixel])
+}
+
+pub fn Picture.color_at(self, pixel: Pixel) -> Color {
+  cell = @cells[pixel]
+  source = source_in(cell) else return cell
+  @samples[source.slot].color_at(source.pixel)
+}
+
+pub fn Picture.colors(self) -> List<Color> {
+  claim result.size == pixel_count and every pixel: Pixel { result[pixel] == @color_at(pixel) }
+
+  List.filled_by(pixel_count, pixel => @color_at(pixel))
+}
+
+// The patches that the goat is holding are fenced off from its brush.
+pub fn Picture.is_fenced(self, pixel: Pixel) -> Bool {
+  @held.any(slot => @samples[slot].has(pixel))
+}
+
+// Draws by hand.
+pub fn Picture.ink(edit self, pixel: Pixel, color: Color) {
+  claim identical(@samples, old @samples) and @held == old @held
+
+  @cells[pixel] = color
+}
+
+// Paints with the goat's brush, which passes over a fenced pixel without marking it.
+pub fn Picture.paint(edit self, pixel: Pixel, source: Source) {
+  require source.slot < @samples.size and @samples[source.slot].has(source.pixel)
+  claim identical(@samples, old @samples) and @held == old @held
+  claim @cells[pixel] == if @is_fenced(pixel) { old @cells[pixel] } else { cell_of(source) }
+  claim every other: Pixel { other == pixel or @cells[other] == old @cells[other] }
+
+  if not @is_fenced(pixel) { @cells[pixel] = cell_of(source) }
+}
+
+pub type Refusal = only_paper | too_many_samples
+
+// Feeds the goat an area. If it's full, it lets go of its oldest sample.
+pub fn Picture.taste(edit self, area: Area) {
+  claim if fails { identical(self, old self) }
+
+  // A taste leaves no mark, and all the paint keeps its source.
+  claim @cells == old @cells
+  claim every pixel: Pixel {
+    if source_in(@cells[pixel]) is some(source) {
+      identical(@samples[source.slot], (old @samples)[source.slot])
+    }
+  }
+
+  // The new sample is just what the area showed.
+  claim if succeeds {
+    @held.last() is some(slot) and every pixel: Pixel {
+      @samples[slot].has(pixel) == area.has(pixel)
+        and (not area.has(pixel) or @samples[slot].color_at(pixel) == (old self).color_at(pixel))
+    }
+  }
+
+  sample = Sample.of(area, @colors()) else fail Refusal.only_paper
+  if sample.is_blank() { fail Refusal.only_paper }
+  slot = @free_slot() else fail Refusal.too_many_samples
+  if slot == @samples.size {
+    @samples.push(Frozen.of(sample))
+  } else {
+    @samples[slot] = Frozen.of(sample)
+  }
+
+  if @held.size == stomachs { @held.remove(0) }
+  @held.push(slot)
+}
+
+// A slot that neither the goat nor any paint is using.
+fn Picture.free_slot(self) -> Slot? {
+  claim if result is some(slot) {
+    slot <= @samples.size
+      and not @held.has(slot)
+      and every cell in @cells { source_in(cell)?.slot != slot }
+  }
+
+  var is_used = List.filled(@samples.size + 1, false)
+  for at, cell in @cells {
+    invariant is_used.size == @samples.size + 1
+    invariant every done in @cells[..at] {
+      if source_in(done) is some(source) { is_used[source.slot] }
+    }
+
+    if source_in(cell) is some(source) { is_used[source.slot] = true }
+  }
+
+  for slot in 0..min(is_used.size, slot_count) {
+    if not is_used[slot] and not @held.has(slot) { return slot }
+  }
+
+  none
+}
+
+// Empties one stomach. What was painted from it keeps its source.
+pub fn Picture.spit_out(edit self, slot: Slot) {
+  claim @cells == old @cells and identical(@samples, old @samples) and not @held.has(slot)
+
+  @held.retain(other => other != slot)
+}

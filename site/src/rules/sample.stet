@@ -1,0 +1,48 @@
+// What the goat remembers of a patch. Nothing changes a sample once it has been taken.
+import ./area { Area }
+import ./color { Color, paper }
+import ./sheet { Frame, Pixel, pixel_count, width }
+
+const untasted = -1
+
+type Morsel = i32 where untasted <= it <= 0xffffff
+
+// A sample's pixels keep the numbers that they had on the sheet, so it holds whole rows. `start` is
+// the first pixel of the first of them.
+pub type Sample { pub readonly frame: Frame, start: Pixel, morsels: List<Morsel> }
+
+// Takes the colors of an area, unless that's empty.
+pub fn Sample.of(area: Area, colors: [Color]) -> Sample? {
+  require colors.size == pixel_count
+  claim if result is some(sample) {
+    every pixel: Pixel {
+      sample.has(pixel) == area.has(pixel)
+        and (not area.has(pixel) or sample.color_at(pixel) == colors[pixel])
+    }
+  }
+
+  frame = try area.bounds()
+  start = frame.top * width
+  var morsels = List<Morsel>()
+  for pixel in start..frame.bottom * width {
+    morsels.push(if area.has(pixel) { colors[pixel] } else { untasted })
+  }
+
+  Sample { frame, start, morsels }
+}
+
+fn Sample.morsel_at(self, pixel: Int) -> Morsel {
+  if @start <= pixel < @start + @morsels.size { @morsels[pixel - @start] } else { untasted }
+}
+
+pub fn Sample.has(self, pixel: Int) -> Bool { @morsel_at(pixel) != untasted }
+
+// A sample is thought of as lying on blank paper.
+pub fn Sample.color_at(self, pixel: Int) -> Color {
+  morsel = @morsel_at(pixel)
+  if morsel == untasted { paper } else { morsel }
+}
+
+pub fn Sample.is_blank(self) -> Bool {
+  @morsels.all(morsel => morsel == untasted or morsel == paper)
+}
