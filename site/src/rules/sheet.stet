@@ -66,6 +66,9 @@ pub fn Frame.joined(self, other: Frame) -> Frame {
   }
 }
 
+// The number of its top left pixel.
+pub fn Frame.corner(self) -> Int { @top * width + @left }
+
 pub fn Frame.columns(self) -> Int { @right - @left }
 
 pub fn Frame.rows(self) -> Int { @bottom - @top }

@@ -1,0 +1,91 @@
+// A stroke's texture while it's being pieced together, before it goes on the picture.
+import random { Rng }
+import ./area { Area }
+import ./color { Color, paper }
+import ./matching { Probe }
+import ./picture { Cell, Slot, Source, cell_of, source_in }
+import ./sample { Sample }
+import ./seam { Role, Spot }
+import ./sheet { Frame, Pixel, Point, height, pixel_count, width }
+
+// A sample, and the corners of the pieces that it has been cut into.
+pub data Menu { slot: Slot, sample: Frozen<Sample>, corners: List<Pixel> }
+
+pub type Quilt {
+  // Where it's to go.
+  pub readonly area: Area,
+  // What the picture showed when the stroke began.
+  pub readonly backdrop: List<Color>,
+  pub readonly colors: List<Color>,
+  // A pixel that no piece has covered yet has no source.
+  cells: List<Cell>,
+}
+  claim @backdrop.size == pixel_count and @colors.size == pixel_count and @cells.size == pixel_count
+
+pub fn Quilt.new(take area: Area, take backdrop: List<Color>) -> Quilt {
+  require backdrop.size == pixel_count
+
+  Quilt { area, colors: backdrop, backdrop, cells: List.filled(pixel_count, paper) }
+}
+
+pub fn Quilt.source_at(self, pixel: Pixel) -> Source? { source_in(@cells[pixel]) }
+
+fn Quilt.is_covered(self, pixel: Pixel) -> Bool { @cells[pixel] < 0 }
+
+pub fn Quilt.is_bare(self, pixel: Pixel) -> Bool { @area.has(pixel) and not @is_covered(pixel) }
+
+// Lays one of the best pieces over a window, and returns the corner that it was cut from.
+pub fn Quilt.lay(edit self, window: Frame, menu: Menu, edit rng: Rng) -> Pixel {
+  corner = matching.choose(menu.corners, menu.sample.value, @overlap(window), edit rng)
+  shift = corner - window.corner()
+  pixels = window.pixels()
+  spots = pixels.map(pixel => Spot {
+    role: @role(pixel, window),
+    under: @colors[pixel],
+    over: menu.sample.color_at(pixel + shift),
+  })
+
+  shows_piece = seam.least_visible(window.columns(), spots)
+  for i, pixel in pixels {
+    if not shows_piece[i] { continue }
+    @cells[pixel] = cell_of(Source { slot: menu.slot, pixel: pixel + shift })
+    @colors[pixel] = spots[i].over
+  }
+
+  corner
+}
+
+// What a piece has to agree with: the pieces that it overlaps, and the picture round the stroke.
+// Every second pixel of every second row is enough to judge by.
+pub fn Quilt.overlap(self, window: Frame) -> List<Probe> {
+  var probes = List<Probe>()
+  for y in window.top..window.bottom by 2 {
+    for x in window.left..window.right by 2 {
+      pixel = y * width + x
+      if @is_bare(pixel) { continue }
+
+      // The paper outside the stroke counts for less, or its edges would be all pale pieces.
+      is_margin = not @area.has(pixel) and @colors[pixel] == paper
+      weight = if is_margin { 1 } else { 4 }
+      probes.push(Probe { offset: pixel - window.corner(), color: @colors[pixel], weight })
+    }
+  }
+
+  probes
+}
+
+fn Quilt.role(self, pixel: Pixel, window: Frame) -> Role {
+  if not @area.has(pixel) { return :absent }
+  if not @is_covered(pixel) { return :bare }
+  if @runs_on(pixel, window) { :keep } else { :either }
+}
+
+// Whether the quilt carries on from this pixel to one outside the window. A seam can't go there,
+// since it would be the window's straight edge.
+fn Quilt.runs_on(self, pixel: Pixel, window: Frame) -> Bool {
+  Point { x, y } = Point.of(pixel)
+  (x == window.left and x > 0 and @is_covered(pixel - 1))
+    or (x == window.right - 1 and x < width - 1 and @is_covered(pixel + 1))
+    or (y == window.top and y > 0 and @is_covered(pixel - width))
+    or (y == window.bottom - 1 and y < height - 1 and @is_covered(pixel + width))
+}
