@@ -17,6 +17,14 @@ pub fn Area.add(edit self, pixel: Pixel) { @marks[pixel] = 1 }
 
 pub fn Area.remove(edit self, pixel: Pixel) { @marks[pixel] = 0 }
 
+pub fn Area.touches(self, frame: Frame) -> Bool {
+  for y in frame.top..frame.bottom {
+    if @marks[y * width + frame.left..y * width + frame.right].has(1) { return true }
+  }
+
+  false
+}
+
 pub fn Area.under(trail: Trail) -> Area {
   claim every pixel: Pixel {
     if result.has(pixel) { trail.covers(pixel) }

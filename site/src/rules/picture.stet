@@ -78,6 +78,20 @@ pub fn Picture.is_fenced(self, pixel: Pixel) -> Bool {
   @held.any(slot => @samples[slot].has(pixel))
 }
 
+pub fn Picture.unfenced(self, take area: Area) -> Area {
+  claim every pixel: Pixel {
+    if result.has(pixel) { (old area).has(pixel) }
+  }
+
+  for slot in @held {
+    for pixel in @samples[slot].frame.pixels() {
+      if @samples[slot].has(pixel) { area.remove(pixel) }
+    }
+  }
+
+  area
+}
+
 // Draws by hand.
 pub fn Picture.ink(edit self, pixel: Pixel, color: Color) {
   claim identical(@samples, old @samples) and @held == old @held

@@ -1,7 +1,7 @@
 // Cuts a sample into the square pieces that the goat chooses among.
 import ./color { paper }
 import ./sample { Sample }
-import ./sheet { Frame, Pixel, width }
+import ./sheet { Frame, Pixel, Point, width }
 
 // Pieces are `side` pixels square and are laid `step` apart, so they overlap by the difference.
 pub table Grain | side: Int | step: Int {
@@ -13,8 +13,11 @@ pub table Grain | side: Int | step: Int {
 }
 
 // Fewer pieces than this would repeat too plainly, and more than `most` would be slow to search.
-const plenty = 300
+const plenty = 100
 const most = 4000
+
+// Paper that's this close to some ink is part of the pattern, and doesn't count as blank.
+const gap = 5
 
 // The grain for a stroke: the one that's wanted, or a finer one if a sample is too small for it.
 pub fn grain_for(samples: [Frozen<Sample>], wanted: Grain) -> Grain {
@@ -23,14 +26,20 @@ pub fn grain_for(samples: [Frozen<Sample>], wanted: Grain) -> Grain {
   }) else :tiny
 }
 
-// The top left corner of each piece. Pieces with little ink are left out, since blank paper matches
-// blank paper perfectly and a stroke would soon fade to nothing.
+// The top left corner of each piece. Pieces with more blank paper than is usual for the sample are
+// left out, since paper matches paper perfectly and a stroke would soon fade to nothing.
 pub fn corners(sample: Sample, grain: Grain) -> List<Pixel> {
   ink = Tally.of(sample.frame, pixel => sample.color_at(pixel) != paper)
+  lush = Tally.of(sample.frame, pixel => ink.within(Frame.around(Point.of(pixel)).grown(gap)) > 0)
   all = fitting(sample, grain.side)
-  amounts = all.map(corner => ink.in_square(corner, grain.side)).sorted()
-  generous = amounts.get(amounts.size * 2 / 3) else return []
-  thinned(all.filter(corner => ink.in_square(corner, grain.side) * 10 >= generous * 9))
+  amounts = all.map(corner => lush.within(square(corner, grain.side))).sorted()
+  usual = amounts.get(amounts.size * 2 / 3) else return []
+  thinned(all.filter(corner => lush.within(square(corner, grain.side)) * 100 >= usual * 97))
+}
+
+fn square(corner: Pixel, side: Int) -> Frame {
+  Point { x, y } = Point.of(corner)
+  Frame { left: x, top: y, right: x + side, bottom: y + side }
 }
 
 // The squares that lie wholly inside a sample, at every second column and row.
@@ -40,7 +49,8 @@ fn fitting(sample: Sample, side: Int) -> List<Pixel> {
   var found = List<Pixel>()
   for y in frame.top..=frame.bottom - side by 2 {
     for x in frame.left..=frame.right - side by 2 {
-      if tasted.in_square(y * width + x, side) == side * side { found.push(y * width + x) }
+      corner = y * width + x
+      if tasted.within(square(corner, side)) == side * side { found.push(corner) }
     }
   }
 
@@ -52,7 +62,7 @@ fn thinned(all: [Pixel]) -> List<Pixel> {
   List.filled_by(count, i => all[i * all.size / count])
 }
 
-// Counts the pixels of some kind in any square of a frame, without looking at each one. A total is
+// Counts the pixels of some kind in any part of a frame, without looking at each one. A total is
 // the count above and to the left of its place.
 type Tally { frame: Frame, totals: List<i32> }
 
@@ -70,9 +80,15 @@ fn Tally.of(frame: Frame, is_counted: fn(Pixel) -> Bool) -> Tally {
   Tally { frame, totals }
 }
 
-fn Tally.in_square(self, corner: Pixel, side: Int) -> Int {
-  stride = @frame.columns() + 1
-  top = (corner / width - @frame.top) * stride + corner % width - @frame.left
-  bottom = top + side * stride
-  @totals[bottom + side] - @totals[bottom] - @totals[top + side] + @totals[top]
+fn Tally.within(self, frame: Frame) -> Int {
+  @total(frame.right, frame.bottom)
+    - @total(frame.left, frame.bottom)
+    - @total(frame.right, frame.top)
+    + @total(frame.left, frame.top)
+}
+
+fn Tally.total(self, x: Int, y: Int) -> Int {
+  column = (x - @frame.left).clamp(0, @frame.columns())
+  row = (y - @frame.top).clamp(0, @frame.rows())
+  @totals[row * (@frame.columns() + 1) + column]
 }

@@ -55,18 +55,17 @@ pub fn Quilt.lay(edit self, window: Frame, menu: Menu, edit rng: Rng) -> Pixel {
   corner
 }
 
-// What a piece has to agree with: the pieces that it overlaps, and the picture round the stroke.
+// What a piece has to agree with: the pieces that it overlaps, and any drawing round the stroke.
 // Every second pixel of every second row is enough to judge by.
 pub fn Quilt.overlap(self, window: Frame) -> List<Probe> {
   var probes = List<Probe>()
   for y in window.top..window.bottom by 2 {
     for x in window.left..window.right by 2 {
       pixel = y * width + x
-      if @is_bare(pixel) { continue }
+      if @is_bare(pixel) or (not @area.has(pixel) and @colors[pixel] == paper) { continue }
 
-      // The paper outside the stroke counts for less, or its edges would be all pale pieces.
-      is_margin = not @area.has(pixel) and @colors[pixel] == paper
-      weight = if is_margin { 1 } else { 4 }
+      // It matters most that the stroke agrees with itself.
+      weight = if @area.has(pixel) { 4 } else { 1 }
       probes.push(Probe { offset: pixel - window.corner(), color: @colors[pixel], weight })
     }
   }

@@ -10,14 +10,12 @@ fn speckled_menu() -> Menu {
   Menu { slot: 0, sample, corners: pieces.corners(sample.value, :small) }
 }
 
-test "the overlap is the pieces already laid and the picture outside, but nothing that's bare" {
+test "the overlap is the pieces already laid and the drawing outside, but not blank paper" {
   var backdrop = List.filled(pixel_count, paper)
   backdrop[at(98, 100).pixel()] = 0x112233
   var quilt = Quilt(area_of(Frame.clipped(100, 100, 300, 300)), backdrop)
-  expect quilt.overlap(Frame.clipped(96, 100, 104, 102)) == [
-    Probe { offset: 0, color: paper, weight: 1 },
-    Probe { offset: 2, color: 0x112233, weight: 4 },
-  ]
+  expect quilt.overlap(Frame.clipped(96, 100, 104, 102))
+    == [Probe { offset: 2, color: 0x112233, weight: 1 }]
 
   var rng = random.new(1)
   corner = quilt.lay(square(100, 100, 32), speckled_menu(), edit rng)

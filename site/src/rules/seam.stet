@@ -4,6 +4,7 @@ import ./cut { Side }
 
 pub table Role | side: Side {
   keep         | :kept      // What's there has to stay.
+  beyond       | :kept      // Nothing is laid over it.
   cover        | :replaced  // What's there has to go.
   bare         | :replaced  // There's nothing there yet.
   either       | :undecided
@@ -29,10 +30,11 @@ const halving_outline = 48
 fn visibility(a: Spot, b: Spot) -> i32 {
   if a.role == :absent or b.role == :absent { return 0 }
   outline_under = if a.role == :bare or b.role == :bare { 0 } else { difference(a.under, b.under) }
-  outline = max(outline_under, difference(a.over, b.over))
+  outline_over = if a.role == :beyond or b.role == :beyond { 0 } else { difference(a.over, b.over) }
+  outline = max(outline_under, outline_over)
   i32(1 + max(clash(a), clash(b)) * halving_outline / (halving_outline + outline))
 }
 
 fn clash(spot: Spot) -> Int {
-  if spot.role == :bare { 0 } else { difference(spot.under, spot.over) }
+  if spot.role is :bare | :beyond { 0 } else { difference(spot.under, spot.over) }
 }

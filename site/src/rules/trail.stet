@@ -7,8 +7,10 @@ pub type Radius = Int where 1 <= it <= 200
 pub data Trail { dabs: List<Point>, radius: Radius }
 
 pub fn Trail.along(path: [Point], radius: Radius) -> Trail {
-  Trail { dabs: spaced_along(path, max(F64(radius) / 6.0, 1.0)), radius }
+  Trail { dabs: spaced_along(path, F64(spacing_for(radius))), radius }
 }
+
+fn spacing_for(radius: Radius) -> Int { max(radius / 6, 1) }
 
 pub spec fn Trail.covers(self, pixel: Pixel) -> Bool {
   any dab in @dabs { Point.of(pixel).squared_distance(dab) <= @radius * @radius }
@@ -21,7 +23,14 @@ pub fn Trail.percent_at(self, point: Point) -> Int {
   @nearest_dab(point) * 100 / (@dabs.size - 1)
 }
 
-pub fn Trail.nearest_dab(self, point: Point) -> Int {
+// How far it is to a point, by following the trail and then turning off it.
+pub fn Trail.distance_to(self, point: Point) -> Int {
+  nearest = @nearest_dab(point)
+  dab = @dabs.get(nearest) else return 0
+  nearest * spacing_for(@radius) + dab.distance(point).to_int_clamped(0, 9999)
+}
+
+fn Trail.nearest_dab(self, point: Point) -> Int {
   @dabs.find_min_by(dab => dab.squared_distance(point)) else 0
 }
 

@@ -1,0 +1,76 @@
+// The order in which a stroke is painted, from its start to its end.
+import ./area { Area }
+import ./pieces { Grain }
+import ./sheet { Frame, height, width }
+import ./trail { Trail }
+
+// A stroke is divided into tiles. Each one's piece goes in a window that overlaps its neighbors.
+pub data Site { tile: Frame, window: Frame, is_second: Bool }
+
+// A tile is revealed once the pieces on and beside it have all been laid.
+pub type Step = lay(Site) | reveal_tile(Frame)
+
+// The middle of the stroke runs ahead of its sides, so that each piece has plenty to overlap.
+pub fn plan(area: Area, trail: Trail, grain: Grain) -> List<Step> {
+  tiles = tiles_over(area, grain.step).sorted_by(tile => trail.distance_to(tile.middle()))
+  turns =
+    Map.of(List.filled_by(tiles.size, i => i), turn => ((tiles[turn].left, tiles[turn].top), turn))
+  var timed = List<(Int, Step)>()
+  for turn, tile in tiles {
+    site = Site {
+      tile,
+      window: window_for(tile, grain),
+      is_second: is_second(tile, grain, trail.percent_at(tile.middle())),
+    }
+
+    timed.push((2 * turn, :lay(site)))
+    timed.push((2 * last_turn_near(tile, turns, grain.step) + 1, :reveal_tile(tile)))
+  }
+
+  timed.sorted_by(((time, _)) => time).map(((_, step)) => step)
+}
+
+fn tiles_over(area: Area, step: Int) -> List<Frame> {
+  var tiles = List<Frame>()
+  for top in 0..height by step {
+    for left in 0..width by step {
+      tile = Frame.clipped(left, top, left + step, top + step)
+      if area.touches(tile) { tiles.push(tile) }
+    }
+  }
+
+  tiles
+}
+
+// A window is centered on its tile, unless that would put some of it off the sheet.
+fn window_for(tile: Frame, grain: Grain) -> Frame {
+  margin = (grain.side - grain.step) / 2
+  left = (tile.left - margin).clamp(0, width - grain.side)
+  top = (tile.top - margin).clamp(0, height - grain.side)
+  Frame { left, top, right: left + grain.side, bottom: top + grain.side }
+}
+
+fn last_turn_near(tile: Frame, turns: Map<(Int, Int), Int>, step: Int) -> Int {
+  var last = 0
+  for down in -1..=1 {
+    for across in -1..=1 {
+      last = max(last, turns.get((tile.left + across * step, tile.top + down * step)) else 0)
+    }
+  }
+
+  last
+}
+
+// Whether a stroke of two samples takes a tile's piece from the second, `percent` of the way along.
+// Each tile changes over at its own point. The multipliers put neighbors' points far apart, so that
+// the samples mingle evenly.
+fn is_second(tile: Frame, grain: Grain, percent: Int) -> Bool {
+  (column, row) = (tile.left / grain.step, tile.top / grain.step)
+  percent > 15 + (column * 53 + row * 40) % 70
+}
+
+pub proof fn changes_one_way(tile: Frame, grain: Grain, earlier: Int, later: Int) {
+  claim if earlier <= 15 { not is_second(tile, grain, earlier) }
+  claim if later >= 85 { is_second(tile, grain, later) }
+  claim if earlier <= later and is_second(tile, grain, earlier) { is_second(tile, grain, later) }
+}

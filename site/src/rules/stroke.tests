@@ -1,0 +1,88 @@
+import ./color { Color, paper }
+import ./helpers { at, feed, speckles, square }
+import ./sheet { pixel_count }
+
+fn painted(
+  take picture: Picture,
+  path: [Point],
+  radius: Radius,
+  last: Slot = 0,
+  seed: Int = 1,
+) -> Picture {
+  recipe = Recipe { first: 0, last, grain: :small }
+  var stroke = Stroke(picture, Trail.along(path, radius), recipe, seed)
+  while stroke.steps_left() > 0 { _ = stroke.advance(edit picture) }
+  picture
+}
+
+fn fed(pattern: fn(Point) -> Color) -> Picture {
+  var picture = Picture.blank()
+  feed(edit picture, square(0, 0, 72), pattern)
+  picture
+}
+
+fn share_from(picture: Picture, slot: Slot, frame: Frame) -> Int {
+  pixels = frame.pixels()
+  pixels.count(pixel => picture.source_at(pixel)?.slot == slot) * 100 / pixels.size
+}
+
+test "the middle of a stroke is all painted, and nothing beyond the brush is" {
+  picture = painted(fed(speckles), [at(200, 200), at(400, 200)], 40)
+  expect share_from(picture, 0, Frame.clipped(200, 178, 400, 223)) == 100
+  for pixel in 0..pixel_count {
+    if picture.source_at(pixel) is not none {
+      expect Frame.clipped(160, 160, 441, 241).has(Point.of(pixel))
+    }
+  }
+}
+
+test "a stroke reaches right into each corner of the sheet" {
+  for corner in [at(959, 0), at(0, 639), at(959, 639)] {
+    picture = painted(fed(speckles), [corner], 40)
+    expect share_from(picture, 0, Frame.around(corner).grown(14)) == 100
+  }
+}
+
+test "a stroke across the sample leaves it as it was" {
+  before = fed(speckles)
+  after = painted(before, [at(0, 36), at(160, 36)], 30)
+  expect square(0, 0, 72).pixels().all(pixel => after.cells[pixel] == before.cells[pixel])
+  expect share_from(after, 0, Frame.clipped(90, 30, 160, 42)) == 100
+  expect painted(before, [at(36, 36)], 20) fails Hindrance.no_room
+}
+
+test "shelves stay level all the way along a bent stroke" {
+  shelves = fed(point => if point.y % 12 < 4 { 0x804000 } else { 0x0080ff })
+  picture = painted(shelves, [at(200, 200), at(300, 240), at(400, 200)], 36)
+  var boards = List<Int>()
+  for pixel in 0..pixel_count {
+    if picture.source_at(pixel) is not none and picture.color_at(pixel) == 0x804000 {
+      boards.push_unique(Point.of(pixel).y % 12)
+    }
+  }
+
+  expect boards.size == 4
+}
+
+test "two samples give way gradually, in the direction of the stroke" {
+  var two = fed(speckles)
+  feed(edit two, square(100, 0, 72), speckles)
+  picture = painted(two, [at(900, 300), at(100, 300)], 50, last: 1)
+  shares =
+    [820, 620, 460, 300, 100].map(x => share_from(picture, 1, Frame.clipped(x, 272, x + 80, 328)))
+  expect shares[0] == 0 and shares[4] == 100
+  expect 0 < shares[1] < shares[2] < shares[3] < 100
+}
+
+test "the same stroke comes out differently with another seed" {
+  picture = fed(speckles)
+  strokes = [1, 2].map(seed => painted(picture, [at(300, 300)], 40, seed: seed).cells)
+  expect strokes[0] != strokes[1]
+}
+
+test "a stroke's edge goes round the dots of a pattern" {
+  dots = fed(point => if point.x % 12 < 6 and point.y % 12 < 6 { 0 } else { paper })
+  picture = painted(dots, [at(200, 200), at(300, 260)], 44)
+  inked = picture.colors().count(color => color == 0) - 36 * 36
+  expect inked > 40 * 36 and inked % 36 == 0
+}
