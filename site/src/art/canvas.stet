@@ -1,0 +1,35 @@
+// Moves pixels between the picture and the browser's canvases.
+import browser
+import ../rules/bitmap
+import ../rules/picture { Picture }
+import ../rules/sheet { Frame, height, width }
+
+pub type Pen = CanvasRenderingContext2D
+
+pub fn pen_of(canvas: HTMLCanvasElement) -> Pen {
+  canvas.get_context("2d") else panic("a canvas has a 2D context")
+}
+
+// A transparent canvas that's the size of the sheet, and isn't on the page.
+pub fn scratch() -> Pen {
+  canvas = document.create_element("canvas")
+  canvas.width = width
+  canvas.height = height
+  canvas.get_context("2d", will_read_frequently: true) else panic("a canvas has a 2D context")
+}
+
+// Has the browser draw something, and inks that onto the picture.
+pub fn ink(edit picture: Picture, frame: Frame, draw: fn(Pen)) {
+  pen = scratch()
+  draw(pen)
+  drawn = pen.get_image_data(frame.left, frame.top, frame.columns(), frame.rows())
+  bitmap.draw_over(edit picture, frame, drawn.data.list())
+}
+
+pub fn show(pen: Pen, picture: Picture, frame: Frame) {
+  pen.put_image_data(image(bitmap.of_picture(picture, frame), frame), frame.left, frame.top)
+}
+
+pub fn image(bytes: [u8], frame: Frame) -> ImageData {
+  ImageData(Uint8ClampedArray(bytes), frame.columns(), sh: frame.rows())
+}
