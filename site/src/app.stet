@@ -1,18 +1,12 @@
-import browser
-import ./art/canvas
-import ./art/sampler
-import ./rules/sheet
+import ./easel { Easel }
+import ./tools { Tool }
 
 view Page() {
   <main>
     <h1>"The Goat Samples Everything"</h1>
-    <canvas
-      id="picture"
-      width={sheet.width}
-      height={sheet.height}
-      role="img"
-      aria-label="The picture"
-      on.mount={canvas.show(canvas.pen_of(element), sampler.picture(), sheet.whole)}
-    ></canvas>
+    for tool in Tool.all {
+      <button aria-pressed={tools.tool == tool} on.click={tools.choose(tool)}>{tool.label}</button>
+    }
+    <Easel/>
   </main>
 }

@@ -1,7 +1,44 @@
-import test_tabs { TestColor, css, open_tab }
+import test_tabs { TestColor, css }
+import ./helpers { begin, color, finish, flowers, is_blank, open_studio, shelves, strip, use }
 
-test "the sheet starts with patches along the top, and blank paper below" with test_tabs {
-  tab = open_tab("/")
-  expect tab.color_at(css("#picture"), 600.0, 61.0) == TestColor { r: 178, g: 122, b: 75, a: 255 }
-  expect tab.color_at(css("#picture"), 600.0, 400.0) == TestColor { r: 255, g: 250, b: 239, a: 255 }
+with test_tabs
+
+const board = TestColor { r: 178, g: 122, b: 75, a: 255 }
+
+test "the sheet starts with patches along the top, and blank paper below" {
+  tab = open_studio()
+  expect color(tab, 600, 61) == board and is_blank(tab, 600, 400)
+}
+
+test "after a taste of the shelves, a stroke is filled with shelves 40 pixels apart" {
+  tab = open_studio()
+  use(tab, "Taste", shelves)
+  begin(tab, [(300, 400), (400, 400)])
+  expect is_blank(tab, 320, 400)
+  finish(tab)
+  row = List.filled_by(20, i => 370 + 2 * i).first_where(y => color(tab, 350, y) == board)
+    else panic("there's no shelf")
+  expect strip(tab, 320, row) == List.filled(12, board)
+  expect color(tab, 350, row + 40) == board or color(tab, 350, row - 40) == board
+  expect is_blank(tab, 320, 342) and is_blank(tab, 320, 458) and is_blank(tab, 458, 400)
+}
+
+test "a stroke across the sample leaves it alone" {
+  tab = open_studio()
+  before = strip(tab, 100, 106)
+  use(tab, "Taste", flowers)
+  use(tab, "Paint", [(130, 106), (130, 320)])
+  expect strip(tab, 100, 106) == before and not is_blank(tab, 100, 300)
+}
+
+test "a second finger is ignored, and an interrupted touch paints nothing" {
+  tab = open_studio()
+  use(tab, "Taste", flowers)
+  tab.finger_down(css(".sheet"), 200.0, 400.0)
+  tab.finger_down(css(".sheet"), 600.0, 400.0, finger: 2)
+  tab.finger_up(finger: 2)
+  expect tab.count(css(".wash")) == 1
+  tab.cancel_touch()
+  expect tab.count(css(".wash")) == 0
+  expect is_blank(tab, 170, 400) and is_blank(tab, 570, 400)
 }

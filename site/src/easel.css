@@ -1,0 +1,40 @@
+.sheet {
+  position: relative;
+  aspect-ratio: 3 / 2;
+  cursor: crosshair;
+  touch-action: none;
+  user-select: none;
+  box-shadow: 0 0 0 1px rgb(61 50 48 / 0.25), 0 10px 28px -10px rgb(30 50 20 / 0.5);
+}
+
+canvas,
+svg {
+  position: absolute;
+  inset: 0;
+  width: 100%;
+  height: 100%;
+}
+
+svg {
+  pointer-events: none;
+  fill: none;
+  stroke-linecap: round;
+  stroke-linejoin: round;
+}
+
+.reach {
+  stroke: #3d3230;
+  stroke-width: 1.5;
+  stroke-dasharray: 1 5;
+  filter: drop-shadow(0 0 1px white);
+}
+
+.nibbled {
+  stroke: #ffd23f;
+  opacity: 0.45;
+}
+
+.wash {
+  stroke: #6f9f5a;
+  opacity: 0.28;
+}

@@ -1,0 +1,68 @@
+// The sheet, and all that's shown over it.
+import browser
+import ./art/canvas
+import ./gesture
+import ./rules/sheet { Point, height, width }
+import ./rules/trail { Trail }
+import ./studio { Chore }
+import ./tools
+
+pub view Easel() {
+  <div
+    class="sheet"
+    role="application"
+    aria-label="The sheet"
+    on.pointerdown={if event.button == 0 { gesture.press(event.id, point_of(event)) }}
+    on.pointermove={gesture.move(event.id, point_of(event))}
+    on.pointerup={gesture.release(event.id)}
+    on.pointercancel={gesture.interrupt(event.id)}
+    on.pointerleave={if not event.touch { gesture.leave() }}
+  >
+    <canvas
+      id="picture"
+      width={width}
+      height={height}
+      on.mount={await keep_shown(element)}
+    ></canvas>
+    <svg viewBox="0 0 {width} {height}" aria-hidden="true">
+      for i, chore in studio.chores key i { <Preview chore={chore}/> }
+      if gesture.chore is some(chore) { <Preview chore={chore}/> }
+      if gesture.pointer is some(point) {
+        <circle class="reach" cx={point.x} cy={point.y} r={reach()}/>
+      }
+    </svg>
+  </div>
+}
+
+// The sheet may be shown at any size.
+fn point_of(event: PointerEvent) -> Point {
+  scale = F64(width) / event.width
+  Point.nearest(event.x * scale, event.y * scale)
+}
+
+fn keep_shown(element: HTMLCanvasElement) {
+  pen = canvas.pen_of(element)
+  loop {
+    await until studio.stale is not none
+    if studio.take_stale() is some(frame) { canvas.show(pen, studio.picture, frame) }
+  }
+}
+
+fn reach() -> Int {
+  match tools.tool {
+    :taste => tools.mouth_radius
+    :paint => tools.brush.radius
+  }
+}
+
+view Preview(chore: Chore) {
+  match chore {
+    :taste(trail) => <path class="nibbled" d={outline(trail)} stroke-width={2 * trail.radius}/>
+    :paint(trail, _) => <path class="wash" d={outline(trail)} stroke-width={2 * trail.radius}/>
+  }
+}
+
+// The line of no length at the end makes a single dab show.
+fn outline(trail: Trail) -> Text {
+  "M" + trail.dabs.map(dab => "{dab.x} {dab.y}").join(" L") + " h0"
+}

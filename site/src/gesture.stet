@@ -1,0 +1,54 @@
+// Follows the pointer over the sheet. Nothing is changed until it's lifted, so a gesture that's
+// interrupted leaves no trace.
+import ./rules/sheet { Point }
+import ./rules/trail { Trail }
+import ./studio { Chore }
+import ./tools { Brush, Tool }
+
+// A gesture keeps the tool that it began with.
+data Gesture { pointer_id: Int, tool: Tool, brush: Brush, path: List<Point> }
+
+var current: Gesture? = none
+
+// Where the pointer is, if it's over the sheet.
+pub var pointer: Point? = none
+
+// What the gesture would ask for if it ended now.
+pub live chore = @current.map(gesture => chore_of(gesture))
+
+fn chore_of(gesture: Gesture) -> Chore {
+  match gesture.tool {
+    :taste => :taste(Trail.along(gesture.path, tools.mouth_radius))
+    :paint => :paint(Trail.along(gesture.path, gesture.brush.radius), gesture.brush)
+  }
+}
+
+// While one pointer is down, any other is ignored.
+fn is_ignored(pointer_id: Int) -> Bool { @current is some(it) and it.pointer_id != pointer_id }
+
+pub fn press(pointer_id: Int, point: Point) {
+  if is_ignored(pointer_id) { return }
+  @pointer = point
+  @current = Gesture { pointer_id, tool: tools.tool, brush: tools.brush, path: [point] }
+}
+
+pub fn move(pointer_id: Int, point: Point) {
+  if is_ignored(pointer_id) { return }
+  @pointer = point
+  if edit @current is some(gesture) and gesture.path.last() != point { gesture.path.push(point) }
+}
+
+pub fn release(pointer_id: Int) {
+  if is_ignored(pointer_id) { return }
+  if @current.take() is some(gesture) { studio.request(chore_of(gesture)) }
+}
+
+pub fn interrupt(pointer_id: Int) {
+  if not is_ignored(pointer_id) { cancel() }
+}
+
+pub fn cancel() { @current = none }
+
+pub fn leave() {
+  if @current is none { @pointer = none }
+}

@@ -1,0 +1,56 @@
+// What a person does with the page, for its tests. Places are in the sheet's own pixels.
+import test_tabs { BrowserTab, TestColor, becomes_true, css, open_tab }
+
+pub const paper = TestColor { r: 255, g: 250, b: 239, a: 255 }
+
+// Paths that wander over the sampler's patches.
+pub const flowers = [(62, 62), (190, 62), (190, 106), (62, 106), (62, 150), (190, 150)]
+pub const pebbles = [(298, 62), (426, 62), (426, 106), (298, 106), (298, 150), (426, 150)]
+pub const shelves = [(534, 66), (662, 66), (662, 106), (534, 106), (534, 146), (662, 146)]
+
+pub fn open_studio() -> BrowserTab { open_tab("/") }
+
+// The middle of one of the sheet's pixels, on the screen.
+pub fn on_screen(tab: BrowserTab, x: Int, y: Int) -> (F64, F64) {
+  scale = tab.bounding_box(css(".sheet")).width / 960.0
+  ((F64(x) + 0.5) * scale, (F64(y) + 0.5) * scale)
+}
+
+pub fn point(tab: BrowserTab, x: Int, y: Int) {
+  (across, down) = on_screen(tab, x, y)
+  tab.point_at(css(".sheet"), across, down)
+}
+
+pub fn color(tab: BrowserTab, x: Int, y: Int) -> TestColor {
+  (across, down) = on_screen(tab, x, y)
+  tab.color_at(css("#picture"), across, down)
+}
+
+// Twelve colors along a row, which is enough to tell one texture from another.
+pub fn strip(tab: BrowserTab, x: Int, y: Int) -> List<TestColor> {
+  List.filled_by(12, i => color(tab, x + 5 * i, y))
+}
+
+pub fn is_blank(tab: BrowserTab, x: Int, y: Int) -> Bool { strip(tab, x, y).all(it => it == paper) }
+
+// Presses and moves, but doesn't let go.
+pub fn begin(tab: BrowserTab, path: [(Int, Int)]) {
+  point(tab, path[0].0, path[0].1)
+  tab.pointer_down()
+  for (x, y) in path[1..] { point(tab, x, y) }
+}
+
+pub fn finish(tab: BrowserTab) {
+  tab.pointer_up()
+  settle(tab)
+}
+
+pub fn settle(tab: BrowserTab) {
+  expect becomes_true(20s, () => tab.count(css(".wash, .nibbled")) == 0)
+}
+
+pub fn use(tab: BrowserTab, tool: Str, path: [(Int, Int)]) {
+  tab.click(tool)
+  begin(tab, path)
+  finish(tab)
+}

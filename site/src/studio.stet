@@ -1,0 +1,88 @@
+// The picture, and the work that's waiting to be done on it. A stroke takes a moment to paint, so
+// every change joins one queue, and they're made in the order that they were asked for.
+import ./art/sampler
+import ./rules/area { Area }
+import ./rules/sheet { Frame, Point }
+import ./rules/stroke { Recipe, Stroke }
+import ./rules/trail { Trail }
+import ./tools { Brush }
+
+pub type Chore = taste(Trail) | paint(Trail, Brush)
+
+// Why the last chore came to nothing.
+pub type Trouble = hungry | only_paper | too_many_samples | sample_too_thin | no_room
+
+pub var picture = sampler.picture()
+
+// The first of these is under way.
+pub var chores = List<Chore>()
+pub var trouble: Trouble? = none
+
+// Where the goat is working.
+pub var workplace: Point? = none
+
+// The part of the picture that has changed since it was last shown.
+pub var stale: Frame? = sheet.whole
+
+pub fn take_stale() -> Frame? { @stale.take() }
+
+fn mark_stale(frame: Frame) { @stale = frame.joined(@stale else frame) }
+
+pub fn request(take chore: Chore) {
+  @chores.push(chore)
+  work()
+}
+
+action work() {
+  skip if running
+
+  while @chores.first() is some(chore) {
+    @trouble = none
+    @trouble = match copy chore {
+      :taste(trail) => taste(trail)
+      :paint(trail, brush) => await paint(trail, brush)
+    }
+
+    @workplace = none
+    @chores.remove(0)
+  }
+}
+
+fn taste(trail: Trail) -> Trouble? {
+  @picture.taste(Area.under(trail).filled_in()) catch refusal {
+    return if refusal == :only_paper { :only_paper } else { :too_many_samples }
+  }
+
+  tools.take_up_brush()
+  none
+}
+
+fn paint(trail: Trail, brush: Brush) -> Trouble? {
+  recipe = recipe_for(brush) else return :hungry
+  var stroke = Stroke(@picture, trail, recipe, Random.below(1_000_000_000)) catch hindrance {
+    return if hindrance == :no_room { :no_room } else { :sample_too_thin }
+  }
+
+  // A long stroke goes faster, so that it doesn't keep the artist waiting.
+  steps_a_frame = (stroke.steps_left() / 100).clamp(3, 10)
+  while stroke.steps_left() > 0 {
+    _ = await Window.next_frame()
+    for _ in 0..steps_a_frame {
+      tile = stroke.advance(edit @picture) else continue
+      mark_stale(tile)
+      @workplace = tile.middle()
+    }
+  }
+
+  none
+}
+
+// This is none if the goat has nothing to paint with.
+pub fn recipe_for(brush: Brush) -> Recipe? {
+  (older, newer) = (try @picture.held.first(), try @picture.held.last())
+  Recipe {
+    first: if brush.flavor == :second { newer } else { older },
+    last: if brush.flavor == :first { older } else { newer },
+    grain: brush.grain,
+  }
+}
