@@ -20,7 +20,7 @@ test "after a taste of the shelves, a stroke is filled with shelves 40 pixels ap
     else panic("there's no shelf")
   expect strip(tab, 320, row) == List.filled(12, board)
   expect color(tab, 350, row + 40) == board or color(tab, 350, row - 40) == board
-  expect is_blank(tab, 320, 342) and is_blank(tab, 320, 458) and is_blank(tab, 458, 400)
+  expect is_blank(tab, 320, 335) and is_blank(tab, 320, 465) and is_blank(tab, 465, 400)
 }
 
 test "a stroke across the sample leaves it alone" {

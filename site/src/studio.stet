@@ -64,7 +64,7 @@ fn paint(trail: Trail, brush: Brush) -> Trouble? {
   }
 
   // A long stroke goes faster, so that it doesn't keep the artist waiting.
-  steps_a_frame = (stroke.steps_left() / 100).clamp(3, 10)
+  steps_a_frame = (stroke.steps_left() / 100).clamp(2, 10)
   while stroke.steps_left() > 0 {
     _ = await Window.next_frame()
     for _ in 0..steps_a_frame {

@@ -10,7 +10,7 @@ pub table Tool | label: Str {
 // Which of the goat's two samples a stroke uses.
 pub type Flavor = first | both | second
 
-pub data Brush { radius: Radius = 56, flavor: Flavor = :both, grain: Grain = :large }
+pub data Brush { radius: Radius = 64, flavor: Flavor = :both, grain: Grain = :large }
 
 pub const mouth_radius = 40
 

@@ -14,7 +14,7 @@ const petals = ["#f2617a", "#ff9f68", "#ffd35c", "#b08cf0", "#ffb3c7", "#6fb7f2"
 const greens = ["#4f9d5d", "#78b85f", "#37805a", "#a3c96b"]
 const stones = ["#9aa5ad", "#c9c0b1", "#74838f", "#ddd3c1", "#b59a85", "#8fa8a6", "#5f6b78"]
 const labels = ["#e4572e", "#f3b61f", "#3a9d6b", "#2e86c1", "#f08a9c", "#8e6bc9", "#f28c28"]
-const walls = ["#fff1d6", "#ffd9a8", "#f9c4b4", "#cfe6ea", "#ffffff"]
+const walls = ["#ffd98a", "#ffc38f", "#f7ab9b", "#a9d6e0", "#d9c2ea"]
 const roofs = ["#d1553b", "#b8432f", "#e57f4d", "#52708f"]
 
 pub fn draw(pen: Pen, motif: Motif, x: F64, y: F64, edit rng: Rng) {

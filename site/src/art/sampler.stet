@@ -72,7 +72,7 @@ fn shelves(pen: Pen, edit rng: Rng) {
     // Goods stand in twos and threes, as they do in a shop.
     var kind = 0
     for place in 0..12 {
-      if place == 0 or rng.chance(0.5) { kind = rng.below(1000) }
+      if place == 0 or rng.chance(0.7) { kind = rng.below(1000) }
       var same = random.new(kind)
       motifs.draw(pen, :grocery, 10.5 + 17.0 * F64(place), board - 14.5, edit same)
     }
@@ -81,9 +81,9 @@ fn shelves(pen: Pen, edit rng: Rng) {
 
 fn village(pen: Pen, edit rng: Rng) {
   var discs = List<Disc>()
-  scatter(edit discs, 11.0, edit rng)
+  scatter(edit discs, 12.5, edit rng)
   for disc in discs.sorted_by(it => it.y.to_int_clamped(0, 999)) {
-    motif: Motif = if rng.chance(0.55) { :house } else { :tree }
+    motif: Motif = if rng.chance(0.7) { :house } else { :tree }
     motifs.draw(pen, motif, disc.x, disc.y + 2.0, edit rng)
   }
 }

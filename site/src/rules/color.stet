@@ -14,6 +14,8 @@ pub fn rgb(r: u8, g: u8, b: u8) -> Color { i32(r) * 0x10000 + i32(g) * 0x100 + b
 
 pub fn css(color: Color) -> Text { "#{color.hex(6)}" }
 
+pub fn lightness(color: Color) -> Int { Int(red(color)) + green(color) + blue(color) }
+
 pub const largest_difference = 3 * 255
 
 pub type Difference = Int where 0 <= it <= largest_difference

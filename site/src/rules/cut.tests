@@ -6,8 +6,12 @@ const nodes = 16
 fn total(sides: [Side], cost: fn(Int, Int) -> i32) -> Int {
   var sum = 0
   for node in 0..nodes {
-    if node % columns < 3 and sides[node] != sides[node + 1] { sum += cost(node, node + 1) }
-    if node < 12 and sides[node] != sides[node + 4] { sum += cost(node, node + 4) }
+    for other in 0..nodes {
+      steps = (node % columns - other % columns).abs() + (node / columns - other / columns).abs()
+      if steps == 1 and sides[node] == :kept and sides[other] == :replaced {
+        sum += cost(node, other)
+      }
+    }
   }
 
   sum

@@ -5,9 +5,9 @@ import ./sheet { Frame, Pixel, Point, width }
 
 // Pieces are `side` pixels square and are laid `step` apart, so they overlap by the difference.
 pub table Grain | side: Int | step: Int {
-  huge          | 88        | 56
-  large         | 64        | 40
-  medium        | 48        | 32
+  huge          | 96        | 56
+  large         | 70        | 38
+  medium        | 48        | 28
   small         | 32        | 20
   tiny          | 16        | 10
 }

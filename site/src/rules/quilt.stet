@@ -56,11 +56,11 @@ pub fn Quilt.lay(edit self, window: Frame, menu: Menu, edit rng: Rng) -> Pixel {
 }
 
 // What a piece has to agree with: the pieces that it overlaps, and any drawing round the stroke.
-// Every second pixel of every second row is enough to judge by.
+// One pixel in eight is enough to judge by, if they're staggered to cross every row and column.
 pub fn Quilt.overlap(self, window: Frame) -> List<Probe> {
   var probes = List<Probe>()
-  for y in window.top..window.bottom by 2 {
-    for x in window.left..window.right by 2 {
+  for y in window.top..window.bottom {
+    for x in window.left + 3 * y % 8..window.right by 8 {
       pixel = y * width + x
       if @is_bare(pixel) or (not @area.has(pixel) and @colors[pixel] == paper) { continue }
 

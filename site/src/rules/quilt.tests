@@ -12,15 +12,21 @@ fn speckled_menu() -> Menu {
 
 test "the overlap is the pieces already laid and the drawing outside, but not blank paper" {
   var backdrop = List.filled(pixel_count, paper)
-  backdrop[at(98, 100).pixel()] = 0x112233
-  var quilt = Quilt(area_of(Frame.clipped(100, 100, 300, 300)), backdrop)
-  expect quilt.overlap(Frame.clipped(96, 100, 104, 102))
-    == [Probe { offset: 2, color: 0x112233, weight: 1 }]
+  backdrop[at(99, 97).pixel()] = 0x112233
+  var quilt = Quilt(area_of(Frame.clipped(100, 96, 300, 300)), backdrop)
+  expect quilt.overlap(square(96, 96, 8)) == [Probe { offset: 963, color: 0x112233, weight: 1 }]
 
   var rng = random.new(1)
-  corner = quilt.lay(square(100, 100, 32), speckled_menu(), edit rng)
-  expect quilt.overlap(Frame.clipped(130, 100, 140, 102))
+  corner = quilt.lay(square(100, 96, 32), speckled_menu(), edit rng)
+  expect quilt.overlap(Frame.clipped(130, 96, 150, 97))
     == [Probe { offset: 0, color: speckles(Point.of(corner + 30)), weight: 4 }]
+}
+
+test "the overlap takes in every row and column" {
+  quilt = Quilt(Area.empty(), List.filled(pixel_count, 0))
+  points = quilt.overlap(square(40, 50, 8)).map(probe => Point.of(probe.offset))
+  expect points.map(it => it.x).sorted() == [0, 1, 2, 3, 4, 5, 6, 7]
+  expect points.map(it => it.y) == [0, 1, 2, 3, 4, 5, 6, 7]
 }
 
 test "a piece carries on from the picture beside it, and the next carries on from that" {

@@ -1,5 +1,5 @@
 // Finds where to pass from what's there to what's laid over it, so that the join shows least.
-import ./color { Color, difference }
+import ./color { Color, difference, lightness }
 import ./cut { Side }
 
 pub table Role | side: Side {
@@ -11,7 +11,8 @@ pub table Role | side: Side {
   absent       | :kept  // It won't be seen, so a seam beside it is free.
 }
 
-pub data Spot { role: Role, under: Color, over: Color }
+// A higher toll makes a seam less welcome at a spot.
+pub data Spot { role: Role, under: Color, over: Color, toll: Int = 1 }
 
 // Whether each spot of a grid, in reading order, should show what's laid over it.
 pub fn least_visible(columns: Int, spots: [Spot]) -> List<Bool> {
@@ -23,18 +24,27 @@ pub fn least_visible(columns: Int, spots: [Spot]) -> List<Bool> {
   sides.map(side => side == :replaced)
 }
 
+// Past this, one clash looks as wrong as another.
+const worst_clash = 150
+
 // An outline this strong makes a seam along it half as visible.
-const halving_outline = 48
+const halving_outline = 80
 
 // A seam shows where the two layers disagree, but much less if it runs along an outline in either.
-fn visibility(a: Spot, b: Spot) -> i32 {
-  if a.role == :absent or b.role == :absent { return 0 }
-  outline_under = if a.role == :bare or b.role == :bare { 0 } else { difference(a.under, b.under) }
-  outline_over = if a.role == :beyond or b.role == :beyond { 0 } else { difference(a.over, b.over) }
-  outline = max(outline_under, outline_over)
-  i32(1 + max(clash(a), clash(b)) * halving_outline / (halving_outline + outline))
+fn visibility(kept: Spot, replaced: Spot) -> i32 {
+  if kept.role == :absent or replaced.role == :absent { return 0 }
+  under = if replaced.role == :bare { 0 } else { outline(kept.under, replaced.under) }
+  over = if kept.role == :beyond { 0 } else { outline(replaced.over, kept.over) }
+  clash = min(max(kept.clash(), replaced.clash()), worst_clash)
+  i32((4 + clash * halving_outline / (halving_outline + max(under, over))) * replaced.toll)
 }
 
-fn clash(spot: Spot) -> Int {
-  if spot.role is :bare | :beyond { 0 } else { difference(spot.under, spot.over) }
+// A shape should keep its dark outline, so an edge counts for more if its darker side shows.
+fn outline(shown: Color, hidden: Color) -> Int {
+  strength = difference(shown, hidden)
+  if lightness(shown) < lightness(hidden) { strength } else { strength / 6 }
+}
+
+fn Spot.clash(self) -> Int {
+  if @role is :bare | :beyond { 0 } else { difference(@under, @over) }
 }

@@ -39,9 +39,10 @@ pub fn Stroke.new(picture: Picture, take trail: Trail, recipe: Recipe, seed: Int
   grain = pieces.grain_for(samples, recipe.grain)
   area = picture.unfenced(Area.under(trail))
   frame = area.bounds() else fail Hindrance.no_room
+  first = menu(picture, recipe.first, grain)
   Stroke {
-    first: menu(picture, recipe.first, grain),
-    last: menu(picture, recipe.last, grain),
+    last: if recipe.last == recipe.first { first } else { menu(picture, recipe.last, grain) },
+    first,
     depths: Depths.of(area, frame),
     steps: route.plan(area, trail, grain),
     quilt: Quilt(area, picture.colors()),
@@ -95,10 +96,15 @@ fn Stroke.lay(edit self, site: Site) {
 
 // Copies a tile of the quilt to the picture, as far as the least visible seam between the two.
 fn Stroke.reveal_tile(edit self, tile: Frame, edit picture: Picture) {
-  window = tile.grown(min(tile.columns(), tile.rows()) / 2)
+  window = tile.grown(min(tile.columns(), tile.rows()) * 3 / 4)
   pixels = window.pixels()
   spots = pixels.map(pixel => {
-    Spot { role: @role(pixel), under: @quilt.backdrop[pixel], over: @quilt.colors[pixel] }
+    Spot {
+      role: @role(pixel),
+      under: @quilt.backdrop[pixel],
+      over: @quilt.colors[pixel],
+      toll: 6 + @depths.at(pixel) / 3,
+    }
   })
 
   shows_quilt = seam.least_visible(window.columns(), spots)
@@ -122,4 +128,4 @@ fn Stroke.role(self, pixel: Pixel) -> Role {
 
 // The stroke's edge may fall anywhere within this distance of the brush's, so that it can go round
 // a flower instead of through it.
-pub fn rim(radius: Radius) -> Int { min(radius * 2 / 5, 24) }
+pub fn rim(radius: Radius) -> Int { min(radius * 3 / 5, 36) }
