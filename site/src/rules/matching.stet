@@ -36,34 +36,79 @@ pub fn choose(corners: [Pixel], sample: Sample, overlap: [Probe], edit rng: Rng)
   require not corners.is_empty()
   claim is_among_best(result, corners, sample, overlap)
 
-  var rivals = near_best(corners, sample, overlap)
-
-  // Moving to a random better piece, until few are better, gives tied pieces an equal chance.
-  loop {
-    chosen = rivals[rng.below(rivals.size)]
-    better = rivals.filter(rival => rival.score < chosen.score)
-    if better.size < shortlist_size { return chosen.corner }
-    rivals = better
-  }
+  scores = scores_of(corners, sample, overlap)
+  chosen = shortlisted(scores, edit rng)
+  proof same_count(corners, scores, sample, overlap, scores[chosen])
+  corners[chosen]
 }
-
-data Rival { corner: Pixel, score: Int }
 
 fn allowance(best: Int) -> Int { best + best / 10 }
 
-// The pieces that are within a tenth of the best.
-fn near_best(corners: [Pixel], sample: Sample, overlap: [Probe]) -> List<Rival> {
-  require not corners.is_empty()
+// The position of one of the lowest scores.
+fn shortlisted(scores: [Int], edit rng: Rng) -> Int {
+  require not scores.is_empty()
+  claim 0 <= result < scores.size
+  claim scores.count(score => score < scores[result]) < shortlist_size
+  claim every score in scores { scores[result] <= score + score / 10 }
 
-  var best = score_up_to(Int.max_value(), sample, corners[0], overlap)
-  var rivals = List<Rival>()
-  for corner in corners {
-    score = score_up_to(allowance(best), sample, corner, overlap)
-    best = min(best, score)
-    rivals.push(Rival { corner, score })
+  best = scores.min() else panic("there are scores")
+  var chosen = any_up_to(allowance(best), scores, edit rng)
+
+  // Moving to a random better piece, until few are better, gives tied pieces an equal chance.
+  while scores.count(score => score < scores[chosen]) >= shortlist_size {
+    invariant 0 <= chosen < scores.size and scores[chosen] <= allowance(best)
+
+    chosen = any_up_to(scores[chosen] - 1, scores, edit rng)
   }
 
-  rivals.filter(rival => rival.score <= allowance(best))
+  chosen
+}
+
+fn any_up_to(limit: Int, scores: [Int], edit rng: Rng) -> Int {
+  claim 0 <= result < scores.size and scores[result] <= limit
+
+  var positions = List<Int>()
+  for at, score in scores {
+    if score <= limit { positions.push(at) }
+  }
+
+  positions[rng.below(positions.size)]
+}
+
+// A piece's score is its mismatch, or else something less that's still too high to be chosen.
+spec fn is_fair(score: Int, true_score: Int, scores: [Int]) -> Bool {
+  0 <= score <= true_score
+    and (score == true_score or any best in scores { score > best + best / 10 })
+}
+
+fn scores_of(corners: [Pixel], sample: Sample, overlap: [Probe]) -> List<Int> {
+  claim result.size == corners.size
+  claim every i in 0..corners.size {
+    is_fair(result[i], mismatch(sample, corners[i], overlap), result)
+  }
+
+  var scores = List<Int>(), limit = Int.max_value()
+  for at, corner in corners {
+    invariant scores.size == at
+    invariant limit == Int.max_value() or any best in scores { limit == best + best / 10 }
+    invariant every i in 0..at {
+      is_fair(scores[i], mismatch(sample, corners[i], overlap), scores)
+    }
+
+    score = score_up_to(limit, sample, corner, overlap)
+    limit = min(limit, allowance(score))
+    scores.push(score)
+  }
+
+  scores
+}
+
+proof fn same_count(corners: [Pixel], scores: [Int], sample: Sample, overlap: [Probe], bar: Int) {
+  require corners.size == scores.size
+  require every i in 0..scores.size { scores[i] <= mismatch(sample, corners[i], overlap) }
+  claim corners.count(it => mismatch(sample, it, overlap) < bar) <= scores.count(it => it < bar)
+
+  if corners.size > 0 { same_count(corners[1..], scores[1..], sample, overlap, bar) }
 }
 
 // The mismatch, except that it stops counting once that's over `limit`.

@@ -36,6 +36,18 @@ pub fn Quilt.is_bare(self, pixel: Pixel) -> Bool { @area.has(pixel) and not @is_
 
 // Lays one of the best pieces over a window, and returns the corner that it was cut from.
 pub fn Quilt.lay(edit self, window: Frame, menu: Menu, edit rng: Rng) -> Pixel {
+  claim matching.is_among_best(result, menu.corners, menu.sample.value, (old self).overlap(window))
+
+  // Whatever changes is a part of that piece.
+  claim every pixel: Pixel {
+    @cells[pixel] == old @cells[pixel]
+      or (@source_at(pixel) is some(source)
+        and source.slot == menu.slot
+        and source.pixel - result == pixel - window.corner())
+  }
+
+  claim identical(@area, old @area)
+
   corner = matching.choose(menu.corners, menu.sample.value, @overlap(window), edit rng)
   shift = corner - window.corner()
   pixels = window.pixels()

@@ -71,6 +71,12 @@ pub fn Stroke.advance(edit self, edit picture: Picture) -> Frame? {
       or (@trail.covers(pixel) and not (old picture).is_fenced(pixel))
   }
 
+  // Whatever changes is given the source that it has in the quilt.
+  claim every pixel: Pixel {
+    picture.cells[pixel] == old picture.cells[pixel]
+      or (picture.source_at(pixel) is some(source) and @quilt.source_at(pixel) == source)
+  }
+
   claim identical(picture.samples, old picture.samples) and picture.held == old picture.held
   claim identical(@trail, old @trail)
 
