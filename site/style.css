@@ -1,5 +1,111 @@
 @import "stet/look";
 
-/* The build works out the page's colors from this one. `stet doc PAGE-PARTS.look` has the other settings, and the classes. */
-@palette { color: #2a5bd7 }
-.sheet { width: 960px; }
+@palette { color: #3f7d4e; gray: warm }
+
+:root {
+  --paper: #fffaef;
+  --ink: #3d3230;
+  --radius: 0.7rem;
+  --font-heading: "Iowan Old Style", "Palatino Linotype", Palatino, Georgia, serif;
+}
+
+body {
+  min-height: 100dvh;
+  background: linear-gradient(
+    light-dark(#dff0f2, #17232e),
+    light-dark(#eef5dc, #1c2b2a) 55%,
+    light-dark(#bfdc96, #24392a)
+  );
+}
+
+/* The sheet is as large as will fit, with room for the header above it and the goat below. */
+.studio {
+  display: grid;
+  grid-template:
+    "header header" 3.6rem
+    "aside main" auto
+    / 16.5rem minmax(0, max(30rem, (100dvh - 10rem) * 1.5));
+  justify-content: center;
+  gap: 0 1.1rem;
+  padding: 0 1rem;
+  overflow-x: clip;
+}
+
+.studio > header {
+  grid-area: header;
+  display: flex;
+  align-items: center;
+  gap: 0.35rem;
+}
+
+h1 {
+  margin: 0 auto 0 0;
+  font-size: 1.6rem;
+}
+
+main {
+  grid-area: main;
+}
+
+aside {
+  grid-area: aside;
+  align-self: start;
+  display: grid;
+  gap: 1rem;
+  padding: 0.85rem;
+  border-radius: 1.1rem;
+  background: var(--card);
+  box-shadow: 0 0 0 1px rgb(61 50 48 / 0.1), 0 10px 28px -14px rgb(30 50 20 / 0.4);
+}
+
+aside h2 {
+  margin: 0;
+  font-size: 1.05rem;
+}
+
+/* The goat stands on the left, in a space that's a share of the sheet's width, as the goat is. */
+.pasture {
+  display: flex;
+  align-items: center;
+  min-height: 6.2rem;
+  padding-left: max(14%, 5.2rem);
+}
+
+.speech {
+  position: relative;
+  margin: 0;
+  padding: 0.65rem 1rem;
+  border-radius: 1.1rem;
+  background: var(--card);
+  box-shadow: 0 3px 12px -4px rgb(30 50 20 / 0.4);
+  font: 1.1rem/1.3 var(--font-heading);
+}
+
+.speech::before {
+  content: "";
+  position: absolute;
+  top: calc(50% - 0.5rem);
+  right: calc(100% - 1px);
+  border: 0.5rem solid transparent;
+  border-right-color: var(--card);
+}
+
+@media (max-width: 50rem) {
+  .studio {
+    grid-template: "header" "main" "aside" / minmax(0, 1fr);
+    padding: 0 0.5rem 1rem;
+  }
+
+  .studio > header {
+    flex-wrap: wrap;
+    padding-block: 0.5rem;
+  }
+
+  h1 {
+    font-size: 1.3rem;
+  }
+
+  .speech {
+    font-size: 0.95rem;
+  }
+}

@@ -1,12 +1,23 @@
+import widgets/tooltips
 import ./easel { Easel }
-import ./tools { Tool }
+import ./speech
+import ./stomachs { Stomachs }
+import ./toolbox { Settings, Toolbox }
 
 view Page() {
-  <main>
-    <h1>"The Goat Samples Everything"</h1>
-    for tool in Tool.all {
-      <button aria-pressed={tools.tool == tool} on.click={tools.choose(tool)}>{tool.label}</button>
-    }
-    <Easel/>
-  </main>
+  <div class="studio">
+    <header>
+      <h1>"The Goat Samples Everything"</h1>
+    </header>
+    <main>
+      <Easel/>
+      <div class="pasture"><p class="speech" role="status">{speech.line}</p></div>
+    </main>
+    <aside aria-label="Tools and samples">
+      <Toolbox/>
+      <Stomachs/>
+      <Settings/>
+    </aside>
+    <tooltips.Tooltips/>
+  </div>
 }

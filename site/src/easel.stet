@@ -59,6 +59,7 @@ view Preview(chore: Chore) {
   match chore {
     :taste(trail) => <path class="nibbled" d={outline(trail)} stroke-width={2 * trail.radius}/>
     :paint(trail, _) => <path class="wash" d={outline(trail)} stroke-width={2 * trail.radius}/>
+    else => {}
   }
 }
 

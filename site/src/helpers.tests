@@ -54,3 +54,5 @@ pub fn use(tab: BrowserTab, tool: Str, path: [(Int, Int)]) {
   begin(tab, path)
   finish(tab)
 }
+
+pub fn says(tab: BrowserTab, words: Str) -> Bool { tab.has_text(css(".speech"), words) }

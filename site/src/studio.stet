@@ -2,17 +2,21 @@
 // every change joins one queue, and they're made in the order that they were asked for.
 import ./art/sampler
 import ./rules/area { Area }
+import ./rules/picture { Slot }
 import ./rules/sheet { Frame, Point }
 import ./rules/stroke { Recipe, Stroke }
 import ./rules/trail { Trail }
 import ./tools { Brush }
 
-pub type Chore = taste(Trail) | paint(Trail, Brush)
+pub type Chore = taste(Trail) | paint(Trail, Brush) | spit_out(Slot)
 
 // Why the last chore came to nothing.
 pub type Trouble = hungry | only_paper | too_many_samples | sample_too_thin | no_room
 
 pub var picture = sampler.picture()
+
+// The samples that the goat is holding, oldest first.
+pub live meals = @picture.held.map(slot => @picture.samples[slot])
 
 // The first of these is under way.
 pub var chores = List<Chore>()
@@ -28,6 +32,13 @@ pub fn take_stale() -> Frame? { @stale.take() }
 
 fn mark_stale(frame: Frame) { @stale = frame.joined(@stale else frame) }
 
+// A complaint is out of date once another tool has been picked up.
+task forget_trouble {
+  restart on tools.tool
+
+  @trouble = none
+}
+
 pub fn request(take chore: Chore) {
   @chores.push(chore)
   work()
@@ -41,6 +52,7 @@ action work() {
     @trouble = match copy chore {
       :taste(trail) => taste(trail)
       :paint(trail, brush) => await paint(trail, brush)
+      :spit_out(slot) => spit_out(slot)
     }
 
     @workplace = none
@@ -54,6 +66,12 @@ fn taste(trail: Trail) -> Trouble? {
   }
 
   tools.take_up_brush()
+  none
+}
+
+fn spit_out(slot: Slot) -> Trouble? {
+  @picture.spit_out(slot)
+  if @picture.held.is_empty() { tools.put_down_brush() }
   none
 }
 

@@ -8,7 +8,11 @@ pub table Tool | label: Str {
 }
 
 // Which of the goat's two samples a stroke uses.
-pub type Flavor = first | both | second
+pub table Flavor | label: Str {
+  first          | "First"
+  both           | "Blend"
+  second         | "Second"
+}
 
 pub data Brush { radius: Radius = 64, flavor: Flavor = :both, grain: Grain = :large }
 
@@ -25,4 +29,8 @@ pub fn set_brush(next: Brush) { @brush = next }
 pub fn take_up_brush() {
   if @tool == :taste { @tool = :paint }
   @brush.flavor = :both
+}
+
+pub fn put_down_brush() {
+  if @tool == :paint { @tool = :taste }
 }

@@ -2,6 +2,7 @@
 import browser
 import ../rules/bitmap
 import ../rules/picture { Picture }
+import ../rules/sample { Sample }
 import ../rules/sheet { Frame, height, width }
 
 pub type Pen = CanvasRenderingContext2D
@@ -28,6 +29,13 @@ pub fn ink(edit picture: Picture, frame: Frame, draw: fn(Pen)) {
 
 pub fn show(pen: Pen, picture: Picture, frame: Frame) {
   pen.put_image_data(image(bitmap.of_picture(picture, frame), frame), frame.left, frame.top)
+}
+
+// Makes a canvas just the size of a sample, and shows that.
+pub fn show_sample(canvas: HTMLCanvasElement, sample: Sample) {
+  canvas.width = sample.frame.columns()
+  canvas.height = sample.frame.rows()
+  pen_of(canvas).put_image_data(image(bitmap.of_sample(sample), sample.frame), 0, 0)
 }
 
 pub fn image(bytes: [u8], frame: Frame) -> ImageData {

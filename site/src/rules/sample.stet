@@ -9,7 +9,13 @@ type Morsel = i32 where untasted <= it <= 0xffffff
 
 // A sample's pixels keep the numbers that they had on the sheet, so it holds whole rows. `start` is
 // the first pixel of the first of them.
-pub type Sample { pub readonly frame: Frame, start: Pixel, morsels: List<Morsel> }
+pub type Sample {
+  pub readonly frame: Frame,
+  // One color to stand for it.
+  pub readonly tint: Color,
+  start: Pixel,
+  morsels: List<Morsel>,
+}
 
 // Takes the colors of an area, unless that's empty.
 pub fn Sample.of(area: Area, colors: [Color]) -> Sample? {
@@ -28,7 +34,19 @@ pub fn Sample.of(area: Area, colors: [Color]) -> Sample? {
     morsels.push(if area.has(pixel) { colors[pixel] } else { untasted })
   }
 
-  Sample { frame, start, morsels }
+  Sample { frame, tint: commonest_ink(morsels), start, morsels }
+}
+
+// Every seventh pixel is enough to tell.
+fn commonest_ink(morsels: [Morsel]) -> Color {
+  var counts = Map<Color, Int>()
+  for at in 0..morsels.size by 7 {
+    if Color.of(morsels[at]) is some(color) and color != paper {
+      counts.get_or_insert(color, 0) += 1
+    }
+  }
+
+  counts.keys().max_by(color => counts.get(color) else 0) else paper
 }
 
 fn Sample.morsel_at(self, pixel: Int) -> Morsel {

@@ -1,0 +1,29 @@
+// What the goat has to say, which is the page's help.
+import ./studio { Trouble }
+import ./tools
+
+pub live line = if studio.trouble is some(trouble) { complaint(trouble) } else { advice() }
+
+table complaint(trouble: Trouble) -> Str {
+  :hungry           => "I can't paint on an empty stomach. Choose Taste, and lead me over a patch."
+  :only_paper       => "Bleh, that's only paper. Lead me over something that's been drawn."
+  :too_many_samples => "I can't remember any more samples. Start a new sheet."
+  :sample_too_thin  => "That sample is too thin to cut up. Let me taste a wider one."
+  :no_room          => "I never paint over a patch that I'm digesting. Try beside it."
+}
+
+fn advice() -> Str {
+  match tools.tool {
+    :taste => tasting_advice(studio.meals.size)
+    :paint if studio.meals.is_empty() => complaint(:hungry)
+    :paint if studio.meals.size > 1 and tools.brush.flavor == :both =>
+      "Make a long stroke. I'll start with my first sample, and drift into the second."
+    :paint => "Mmm. Drag anywhere, and I'll paint more of that with my beard."
+  }
+}
+
+table tasting_advice(meals: Int) -> Str {
+  0    => "Lead me over a patch, or all the way round it, and I'll have a nibble."
+  1    => "There's room for one more. Lead me over another patch, and I can blend the two."
+  else => "I'm full, so my next taste will push out the first."
+}

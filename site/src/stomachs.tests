@@ -1,0 +1,39 @@
+import test_tabs { BrowserTab, role }
+import ./helpers { flowers, is_blank, open_studio, says, use }
+
+with test_tabs
+
+// A sample's canvas is as tall as the path that the goat took, plus its mouth.
+fn heights(tab: BrowserTab) -> List<Text> {
+  ["first", "second"].filter_map(ordinal => {
+    sample = role(:img, "The {ordinal} sample")
+    if tab.count(sample) == 0 { none } else { tab.attribute(sample, "height") }
+  })
+}
+
+test "the goat holds its last two tastes, and spits out the one that it's told to" {
+  tab = open_studio()
+  use(tab, "Taste", [(120, 100)])
+  expect heights(tab) == ["81"]
+  use(tab, "Taste", [(360, 80), (360, 116)])
+  expect heights(tab) == ["81", "117"]
+  use(tab, "Taste", [(600, 70), (600, 130)])
+  expect heights(tab) == ["117", "141"]
+  tab.click("Spit out the first sample")
+  expect heights(tab) == ["141"]
+}
+
+test "the goat says why it won't taste paper, or paint while hungry, or paint on its sample" {
+  tab = open_studio()
+  use(tab, "Taste", [(400, 400), (500, 400)])
+  expect says(tab, "only paper") and heights(tab).is_empty()
+  tab.click("Paint")
+  expect says(tab, "empty stomach")
+  use(tab, "Paint", [(400, 400), (500, 400)])
+  expect is_blank(tab, 420, 400)
+  use(tab, "Taste", flowers)
+  expect says(tab, "Drag anywhere")
+  tab.type("Brush size", "24")
+  use(tab, "Paint", [(126, 106)])
+  expect says(tab, "never paint over")
+}

@@ -1,0 +1,67 @@
+// The tools, and the settings of the one that's in hand.
+import icons { Icon }
+import ./rules/pieces { Grain }
+import ./studio
+import ./tools { Brush, Flavor, Tool }
+
+pub view Toolbox() {
+  <div class="tools" role="group" aria-label="Tools">
+    for tool in Tool.all {
+      <button aria-pressed={tools.tool == tool} on.click={tools.choose(tool)}>
+        <Icon name={icon_of(tool)}/>
+        {tool.label}
+      </button>
+    }
+  </div>
+}
+
+fn icon_of(tool: Tool) -> icons.Drawing {
+  match tool {
+    :taste => icons.carrot
+    :paint => icons.paintbrush
+  }
+}
+
+pub view Settings() {
+  if tools.tool == :paint { <BrushSettings brush={tools.brush}/> }
+}
+
+const grains = [(Grain.medium, "Small"), (Grain.large, "Medium"), (Grain.huge, "Large")]
+
+view BrushSettings(brush: Brush) {
+  <section class="settings">
+    if studio.meals.size > 1 {
+      <div class="segmented" role="group" aria-label="Paint with">
+        for flavor in Flavor.all {
+          <button
+            aria-pressed={brush.flavor == flavor}
+            on.click={tools.set_brush(Brush { ..brush, flavor })}
+          >
+            {flavor.label}
+          </button>
+        }
+      </div>
+    }
+    <label>
+      "Brush size"
+      <input
+        type="range"
+        min="24"
+        max="140"
+        value={brush.radius}
+        on.input={tools.set_brush(Brush { ..brush, radius: value })}
+      />
+    </label>
+    <span id="grain">"Piece size"</span>
+    <div class="segmented" role="group" aria-labelledby="grain">
+      for (grain, label) in grains key grain {
+        <button
+          aria-pressed={brush.grain == grain}
+          on.click={tools.set_brush(Brush { ..brush, grain })}
+        >
+          {label}
+        </button>
+      }
+    </div>
+  </section>
+}
