@@ -3,6 +3,7 @@ import ./easel { Easel }
 import ./speech
 import ./stomachs { Stomachs }
 import ./toolbox { Settings, Toolbox }
+import ./trace
 
 view Page() {
   <div class="studio">
@@ -17,6 +18,7 @@ view Page() {
       <Toolbox/>
       <Stomachs/>
       <Settings/>
+      <trace.Panel/>
     </aside>
     <tooltips.Tooltips/>
   </div>

@@ -1,6 +1,7 @@
 .sheet {
   position: relative;
   aspect-ratio: 3 / 2;
+  container-type: inline-size;
   cursor: crosshair;
   touch-action: none;
   user-select: none;
@@ -16,10 +17,16 @@ svg {
 }
 
 svg {
+  overflow: visible;
   pointer-events: none;
   fill: none;
   stroke-linecap: round;
   stroke-linejoin: round;
+}
+
+/* The goat may step off the sheet, but a brush's mark may not. */
+.on-sheet {
+  overflow: hidden;
 }
 
 .reach {
@@ -27,6 +34,11 @@ svg {
   stroke-width: 1.5;
   stroke-dasharray: 1 5;
   filter: drop-shadow(0 0 1px white);
+}
+
+.fence {
+  stroke: #e9a800;
+  stroke-width: 2;
 }
 
 .nibbled {

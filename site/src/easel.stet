@@ -2,10 +2,13 @@
 import browser
 import ./art/canvas
 import ./gesture
+import ./goat { Goat }
 import ./rules/sheet { Point, height, width }
+import ./rules/tracing
 import ./rules/trail { Trail }
 import ./studio { Chore }
 import ./tools
+import ./trace
 
 pub view Easel() {
   <div
@@ -24,13 +27,18 @@ pub view Easel() {
       height={height}
       on.mount={await keep_shown(element)}
     ></canvas>
-    <svg viewBox="0 0 {width} {height}" aria-hidden="true">
-      for i, chore in studio.chores key i { <Preview chore={chore}/> }
+    <trace.Overlay/>
+    <svg class="on-sheet" viewBox="0 0 {width} {height}" aria-hidden="true">
+      <Fences/>
+      for i, chore in studio.chores key i {
+        <Preview chore={chore} ahead={if i == 0 { studio.ahead } else { none }}/>
+      }
       if gesture.chore is some(chore) { <Preview chore={chore}/> }
-      if gesture.pointer is some(point) {
-        <circle class="reach" cx={point.x} cy={point.y} r={reach()}/>
+      if gesture.pointer is some(point) and reach() is some(radius) {
+        <circle class="reach" cx={point.x} cy={point.y} r={radius}/>
       }
     </svg>
+    <svg viewBox="0 0 {width} {height}" aria-hidden="true"><Goat/></svg>
   </div>
 }
 
@@ -48,17 +56,30 @@ fn keep_shown(element: HTMLCanvasElement) {
   }
 }
 
-fn reach() -> Int {
+fn reach() -> Int? {
   match tools.tool {
     :taste => tools.mouth_radius
     :paint => tools.brush.radius
+    :trace => none
   }
 }
 
-view Preview(chore: Chore) {
+// The patches that the brush will leave alone.
+view Fences() {
+  for i, sample in studio.meals key i {
+    <path class="fence" d={tracing.outline(sample.frame, pixel => sample.has(pixel))}/>
+  }
+}
+
+// A stroke's wash shrinks to what's `ahead` of the goat.
+view Preview(chore: Chore, ahead: Trail? = none) {
   match chore {
     :taste(trail) => <path class="nibbled" d={outline(trail)} stroke-width={2 * trail.radius}/>
-    :paint(trail, _) => <path class="wash" d={outline(trail)} stroke-width={2 * trail.radius}/>
+    :paint(trail, _) => <path
+      class="wash"
+      d={outline(ahead else trail)}
+      stroke-width={2 * trail.radius}
+    />
     else => {}
   }
 }

@@ -14,12 +14,13 @@ var current: Gesture? = none
 pub var pointer: Point? = none
 
 // What the gesture would ask for if it ended now.
-pub live chore = @current.map(gesture => chore_of(gesture))
+pub live chore = if @current is some(gesture) { chore_of(gesture) } else { none }
 
-fn chore_of(gesture: Gesture) -> Chore {
+fn chore_of(gesture: Gesture) -> Chore? {
   match gesture.tool {
     :taste => :taste(Trail.along(gesture.path, tools.mouth_radius))
     :paint => :paint(Trail.along(gesture.path, gesture.brush.radius), gesture.brush)
+    :trace => none
   }
 }
 
@@ -40,7 +41,8 @@ pub fn move(pointer_id: Int, point: Point) {
 
 pub fn release(pointer_id: Int) {
   if is_ignored(pointer_id) { return }
-  if @current.take() is some(gesture) { studio.request(chore_of(gesture)) }
+  gesture = @current.take() else return
+  if chore_of(gesture) is some(asked) { studio.request(asked) }
 }
 
 pub fn interrupt(pointer_id: Int) {

@@ -56,3 +56,21 @@ pub fn use(tab: BrowserTab, tool: Str, path: [(Int, Int)]) {
 }
 
 pub fn says(tab: BrowserTab, words: Str) -> Bool { tab.has_text(css(".speech"), words) }
+
+// Points at a pixel, and reads back where the page says that it came from.
+pub fn source_of(tab: BrowserTab, x: Int, y: Int) -> (Int, Int)? {
+  point(tab, x, y)
+  words = tab.texts(css(".source p"))
+    .join("")
+    .replace(",", "")
+    .replace(".", "")
+    .words()
+    .list()
+    .map(it => "{it}")
+  ["Pixel", across, down, "is", shade, "from", source_x, source_y] = words else return none
+  shown = color(tab, x, y)
+  expect across == "{x}"
+    and down == "{y}"
+    and shade == "#{shown.r.hex(2)}{shown.g.hex(2)}{shown.b.hex(2)}"
+  (try source_x.to_int(), try source_y.to_int())
+}

@@ -19,6 +19,7 @@ fn advice() -> Str {
     :paint if studio.meals.size > 1 and tools.brush.flavor == :both =>
       "Make a long stroke. I'll start with my first sample, and drift into the second."
     :paint => "Mmm. Drag anywhere, and I'll paint more of that with my beard."
+    :trace => "The pink lines are my seams. Point at any paint, and I'll show you where I got it."
   }
 }
 

@@ -22,8 +22,9 @@ pub live meals = @picture.held.map(slot => @picture.samples[slot])
 pub var chores = List<Chore>()
 pub var trouble: Trouble? = none
 
-// Where the goat is working.
-pub var workplace: Point? = none
+// The part of its trail that the goat has still to walk, while it's at work.
+pub var ahead: Trail? = none
+pub live workplace: Point? = @ahead?.dabs.first()
 
 // The part of the picture that has changed since it was last shown.
 pub var stale: Frame? = sheet.whole
@@ -55,7 +56,7 @@ action work() {
       :spit_out(slot) => spit_out(slot)
     }
 
-    @workplace = none
+    @ahead = none
     @chores.remove(0)
   }
 }
@@ -82,14 +83,15 @@ fn paint(trail: Trail, brush: Brush) -> Trouble? {
   }
 
   // A long stroke goes faster, so that it doesn't keep the artist waiting.
-  steps_a_frame = (stroke.steps_left() / 100).clamp(2, 10)
+  steps = stroke.steps_left()
+  steps_a_frame = (steps / 100).clamp(2, 10)
   while stroke.steps_left() > 0 {
     _ = await Window.next_frame()
     for _ in 0..steps_a_frame {
-      tile = stroke.advance(edit @picture) else continue
-      mark_stale(tile)
-      @workplace = tile.middle()
+      if stroke.advance(edit @picture) is some(tile) { mark_stale(tile) }
     }
+
+    @ahead = trail.last_part(stroke.steps_left(), steps)
   }
 
   none

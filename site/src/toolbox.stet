@@ -19,6 +19,7 @@ fn icon_of(tool: Tool) -> icons.Drawing {
   match tool {
     :taste => icons.carrot
     :paint => icons.paintbrush
+    :trace => icons.search
   }
 }
 

@@ -5,6 +5,7 @@ import ./rules/trail { Radius }
 pub table Tool | label: Str {
   taste        | "Taste"
   paint        | "Paint"
+  trace        | "Trace"
 }
 
 // Which of the goat's two samples a stroke uses.

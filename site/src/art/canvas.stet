@@ -3,7 +3,7 @@ import browser
 import ../rules/bitmap
 import ../rules/picture { Picture }
 import ../rules/sample { Sample }
-import ../rules/sheet { Frame, height, width }
+import ../rules/sheet { Frame, height, whole, width }
 
 pub type Pen = CanvasRenderingContext2D
 
@@ -31,6 +31,10 @@ pub fn show(pen: Pen, picture: Picture, frame: Frame) {
   pen.put_image_data(image(bitmap.of_picture(picture, frame), frame), frame.left, frame.top)
 }
 
+pub fn show_seams(pen: Pen, picture: Picture) {
+  pen.put_image_data(image(bitmap.of_seams(picture), whole), 0, 0)
+}
+
 // Makes a canvas just the size of a sample, and shows that.
 pub fn show_sample(canvas: HTMLCanvasElement, sample: Sample) {
   canvas.width = sample.frame.columns()
@@ -38,6 +42,6 @@ pub fn show_sample(canvas: HTMLCanvasElement, sample: Sample) {
   pen_of(canvas).put_image_data(image(bitmap.of_sample(sample), sample.frame), 0, 0)
 }
 
-pub fn image(bytes: [u8], frame: Frame) -> ImageData {
+fn image(bytes: [u8], frame: Frame) -> ImageData {
   ImageData(Uint8ClampedArray(bytes), frame.columns(), sh: frame.rows())
 }

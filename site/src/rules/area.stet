@@ -86,10 +86,7 @@ pub fn Area.filled_in(self) -> Area {
   while outside.pop() is some(pixel) {
     if @has(pixel) or not filled.has(pixel) { continue }
     filled.remove(pixel)
-    if pixel % width > 0 { outside.push(pixel - 1) }
-    if pixel % width < width - 1 { outside.push(pixel + 1) }
-    if pixel >= width { outside.push(pixel - width) }
-    if pixel < pixel_count - width { outside.push(pixel + width) }
+    sheet.push_neighbors(edit outside, pixel)
   }
 
   filled

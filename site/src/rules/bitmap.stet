@@ -3,7 +3,8 @@
 import ./color { Color, blue, green, red, rgb }
 import ./picture { Picture }
 import ./sample { Sample }
-import ./sheet { Frame, width }
+import ./sheet { Frame, Point, whole, width }
+import ./tracing { is_on_seam }
 
 pub fn of_picture(picture: Picture, frame: Frame) -> List<u8> {
   render(frame, pixel => picture.color_at(pixel))
@@ -12,6 +13,13 @@ pub fn of_picture(picture: Picture, frame: Frame) -> List<u8> {
 // All that wasn't tasted is transparent.
 pub fn of_sample(sample: Sample) -> List<u8> {
   render(sample.frame, pixel => if sample.has(pixel) { sample.color_at(pixel) } else { none })
+}
+
+const seam_color: Color = 0xe6007e
+
+// The picture's seams, and nothing else.
+pub fn of_seams(picture: Picture) -> List<u8> {
+  render(whole, pixel => if is_on_seam(picture, Point.of(pixel)) { seam_color } else { none })
 }
 
 fn render(frame: Frame, color_at: fn(Int) -> Color?) -> List<u8> {

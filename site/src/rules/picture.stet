@@ -61,6 +61,8 @@ pub fn Picture.source_at(self, pixel: Pixel) -> Source? {
   source_in(@cells[pixel])
 }
 
+pub fn Picture.is_painted(self, pixel: Pixel) -> Bool { @cells[pixel] < 0 }
+
 pub fn Picture.color_at(self, pixel: Pixel) -> Color {
   cell = @cells[pixel]
   source = source_in(cell) else return cell

@@ -8,6 +8,14 @@ pub const pixel_count = width * height
 // direction, adds the same number to each of its pixels.
 pub type Pixel = Int where 0 <= it < pixel_count
 
+// Adds the pixels that share a side with this one.
+pub fn push_neighbors(edit pixels: List<Pixel>, pixel: Pixel) {
+  if pixel % width > 0 { pixels.push(pixel - 1) }
+  if pixel % width < width - 1 { pixels.push(pixel + 1) }
+  if pixel >= width { pixels.push(pixel - width) }
+  if pixel < pixel_count - width { pixels.push(pixel + width) }
+}
+
 pub type Column = Int where 0 <= it < width
 pub type Row = Int where 0 <= it < height
 pub data Point { x: Column, y: Row }

@@ -23,6 +23,13 @@ pub fn Trail.percent_at(self, point: Point) -> Int {
   @nearest_dab(point) * 100 / (@dabs.size - 1)
 }
 
+// The end of the trail, which is `left` out of `whole` of it.
+pub fn Trail.last_part(self, left: Int, whole: Int) -> Trail {
+  require 0 <= left <= whole and whole > 0
+
+  Trail { dabs: @dabs.last_items(max(@dabs.size * left / whole, 1)).list(), radius: @radius }
+}
+
 // How far it is to a point, by following the trail and then turning off it.
 pub fn Trail.distance_to(self, point: Point) -> Int {
   nearest = @nearest_dab(point)

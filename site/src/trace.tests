@@ -1,0 +1,50 @@
+import test_tabs { css }
+import ./helpers { color, flowers, open_studio, pebbles, source_of, use }
+
+with test_tabs
+
+test "pointing at paint shows a pixel of the patch that has the same color" {
+  tab = open_studio()
+  use(tab, "Taste", pebbles)
+  use(tab, "Paint", [(300, 400), (380, 400)])
+  for x in 300..380 by 16 {
+    (across, down) = source_of(tab, x, 400) else panic("the stroke has a hole")
+    expect 258 <= across <= 466 and 22 <= down <= 190
+    expect color(tab, across, down) == color(tab, x, 400)
+    ends = ["x1", "y1", "x2", "y2"].map(name => tab.attribute(css(".thread line"), name) else "")
+    expect ends == ["{x}", "400", "{across}", "{down}"]
+  }
+
+  expect source_of(tab, 700, 400) is none and source_of(tab, 360, 100) is none
+  expect tab.count(css(".thread")) == 0
+}
+
+test "a blend starts with the first sample and ends with the second, unless one is chosen" {
+  set_time_limit(120s)
+  tab = open_studio()
+  use(tab, "Taste", flowers)
+  use(tab, "Taste", pebbles)
+  tab.type("Brush size", "24")
+  use(tab, "Paint", [(800, 300), (400, 300)])
+  tab.click("First")
+  use(tab, "Paint", [(100, 500)])
+  tab.click("Second")
+  use(tab, "Paint", [(200, 500)])
+  places = [(800, 300), (400, 300), (100, 500), (200, 500)]
+  expect places.map(((x, y)) => source_of(tab, x, y).map(it => it.0 < 240))
+    == [true, false, true, false]
+}
+
+test "Trace outlines a piece in both places, and still can once its sample has been spat out" {
+  tab = open_studio()
+  use(tab, "Taste", flowers)
+  use(tab, "Paint", [(300, 400)])
+  expect tab.count(css(".fence")) == 1
+  tab.click("Spit out the first sample")
+  tab.click("Trace")
+  expect tab.count(css(".fence")) == 0 and tab.count(css(".seams")) == 1
+  (x, y) = source_of(tab, 300, 400) else panic("the paint has no source")
+  expect tab.attribute(css(".piece [transform]"), "transform") == "translate({x - 300} {y - 400})"
+  (sheet, memory) = (tab.bounding_box(css(".sheet")), tab.bounding_box(css(".memory")))
+  expect (memory.x - sheet.x - 22.0).abs() < 1.0 and (memory.y - sheet.y - 22.0).abs() < 1.0
+}
