@@ -63,6 +63,17 @@ aside h2 {
   font-size: 1.05rem;
 }
 
+.settings {
+  display: grid;
+  gap: 0.5rem;
+}
+
+.settings label,
+.settings > span {
+  font-size: 0.85rem;
+  font-weight: 500;
+}
+
 /* The goat stands on the left, in a space that's a share of the sheet's width, as the goat is. */
 .pasture {
   display: flex;

@@ -3,6 +3,7 @@ import ./easel { Easel }
 import ./speech
 import ./stomachs { Stomachs }
 import ./toolbox { Settings, Toolbox }
+import ./tools
 import ./trace
 
 view Page() {
@@ -18,7 +19,7 @@ view Page() {
       <Toolbox/>
       <Stomachs/>
       <Settings/>
-      <trace.Panel/>
+      if tools.tool != :draw { <trace.Panel/> }
     </aside>
     <tooltips.Tooltips/>
   </div>

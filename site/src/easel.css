@@ -41,6 +41,10 @@ svg {
   stroke-width: 2;
 }
 
+.erased {
+  stroke: var(--paper);
+}
+
 .nibbled {
   stroke: #ffd23f;
   opacity: 0.45;

@@ -1,6 +1,7 @@
 // The sheet, and all that's shown over it.
 import browser
 import ./art/canvas
+import ./art/doodle { Doodle }
 import ./gesture
 import ./goat { Goat }
 import ./rules/sheet { Point, height, width }
@@ -27,6 +28,7 @@ pub view Easel() {
       height={height}
       on.mount={await keep_shown(element)}
     ></canvas>
+    <Doodles/>
     <trace.Overlay/>
     <svg class="on-sheet" viewBox="0 0 {width} {height}" aria-hidden="true">
       <Fences/>
@@ -58,10 +60,38 @@ fn keep_shown(element: HTMLCanvasElement) {
 
 fn reach() -> Int? {
   match tools.tool {
+    :draw => if tools.kit.nib == :eraser { tools.eraser_radius } else { none }
     :taste => tools.mouth_radius
     :paint => tools.brush.radius
     :trace => none
   }
+}
+
+// What's being drawn by hand, or is waiting its turn to go on the picture.
+view Doodles() {
+  var pen: canvas.Pen? = none
+  live doodles =
+    studio.chores.filter_map(doodle_in) + [gesture.chore].filter_map(it => doodle_in(try it))
+
+  task keep_drawn {
+    restart on @doodles
+
+    if @pen is some(it) {
+      it.clear_rect(0, 0, width, height)
+      for doodle in @doodles { doodle.draw(it) }
+    }
+  }
+
+  <canvas
+    id="doodles"
+    width={width}
+    height={height}
+    on.mount={@pen = canvas.pen_of(element)}
+  ></canvas>
+}
+
+fn doodle_in(chore: Chore) -> Doodle? {
+  if chore is :draw(doodle) { doodle } else { none }
 }
 
 // The patches that the brush will leave alone.
@@ -74,6 +104,7 @@ view Fences() {
 // A stroke's wash shrinks to what's `ahead` of the goat.
 view Preview(chore: Chore, ahead: Trail? = none) {
   match chore {
+    :erase(trail) => <path class="erased" d={outline(trail)} stroke-width={2 * trail.radius}/>
     :taste(trail) => <path class="nibbled" d={outline(trail)} stroke-width={2 * trail.radius}/>
     :paint(trail, _) => <path
       class="wash"

@@ -1,12 +1,13 @@
 // Follows the pointer over the sheet. Nothing is changed until it's lifted, so a gesture that's
 // interrupted leaves no trace.
+import ./art/doodle { Doodle, Mark }
 import ./rules/sheet { Point }
 import ./rules/trail { Trail }
 import ./studio { Chore }
-import ./tools { Brush, Tool }
+import ./tools { Brush, Kit, Tool }
 
 // A gesture keeps the tool that it began with.
-data Gesture { pointer_id: Int, tool: Tool, brush: Brush, path: List<Point> }
+data Gesture { pointer_id: Int, tool: Tool, brush: Brush, kit: Kit, seed: Int, path: List<Point> }
 
 var current: Gesture? = none
 
@@ -18,10 +19,21 @@ pub live chore = if @current is some(gesture) { chore_of(gesture) } else { none 
 
 fn chore_of(gesture: Gesture) -> Chore? {
   match gesture.tool {
+    :draw => drawing(gesture)
     :taste => :taste(Trail.along(gesture.path, tools.mouth_radius))
     :paint => :paint(Trail.along(gesture.path, gesture.brush.radius), gesture.brush)
     :trace => none
   }
+}
+
+fn drawing(gesture: Gesture) -> Chore {
+  mark: Mark = match gesture.kit.nib {
+    :pencil => :line(gesture.kit.color, gesture.kit.thickness)
+    :stamp(motif) => :stamps(motif)
+    :eraser => return :erase(Trail.along(gesture.path, tools.eraser_radius))
+  }
+
+  :draw(Doodle { mark, path: gesture.path, seed: gesture.seed })
 }
 
 // While one pointer is down, any other is ignored.
@@ -30,7 +42,14 @@ fn is_ignored(pointer_id: Int) -> Bool { @current is some(it) and it.pointer_id 
 pub fn press(pointer_id: Int, point: Point) {
   if is_ignored(pointer_id) { return }
   @pointer = point
-  @current = Gesture { pointer_id, tool: tools.tool, brush: tools.brush, path: [point] }
+  @current = Gesture {
+    pointer_id,
+    tool: tools.tool,
+    brush: tools.brush,
+    kit: tools.kit,
+    seed: Random.below(1_000_000),
+    path: [point],
+  }
 }
 
 pub fn move(pointer_id: Int, point: Point) {

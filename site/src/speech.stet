@@ -14,6 +14,7 @@ table complaint(trouble: Trouble) -> Str {
 
 fn advice() -> Str {
   match tools.tool {
+    :draw => "Draw me a patch about twice my size, and keep it busy. Then choose Taste."
     :taste => tasting_advice(studio.meals.size)
     :paint if studio.meals.is_empty() => complaint(:hungry)
     :paint if studio.meals.size > 1 and tools.brush.flavor == :both =>

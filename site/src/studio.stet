@@ -1,14 +1,17 @@
 // The picture, and the work that's waiting to be done on it. A stroke takes a moment to paint, so
 // every change joins one queue, and they're made in the order that they were asked for.
+import ./art/canvas
+import ./art/doodle { Doodle }
 import ./art/sampler
 import ./rules/area { Area }
+import ./rules/color { paper }
 import ./rules/picture { Slot }
 import ./rules/sheet { Frame, Point }
 import ./rules/stroke { Recipe, Stroke }
 import ./rules/trail { Trail }
 import ./tools { Brush }
 
-pub type Chore = taste(Trail) | paint(Trail, Brush) | spit_out(Slot)
+pub type Chore = draw(Doodle) | erase(Trail) | taste(Trail) | paint(Trail, Brush) | spit_out(Slot)
 
 // Why the last chore came to nothing.
 pub type Trouble = hungry | only_paper | too_many_samples | sample_too_thin | no_room
@@ -51,6 +54,8 @@ action work() {
   while @chores.first() is some(chore) {
     @trouble = none
     @trouble = match copy chore {
+      :draw(doodle) => draw(doodle)
+      :erase(trail) => erase(trail)
       :taste(trail) => taste(trail)
       :paint(trail, brush) => await paint(trail, brush)
       :spit_out(slot) => spit_out(slot)
@@ -59,6 +64,23 @@ action work() {
     @ahead = none
     @chores.remove(0)
   }
+}
+
+fn draw(doodle: Doodle) -> Trouble? {
+  canvas.ink(edit @picture, doodle.frame(), pen => doodle.draw(pen))
+  mark_stale(doodle.frame())
+  none
+}
+
+fn erase(trail: Trail) -> Trouble? {
+  area = Area.under(trail)
+  frame = try area.bounds()
+  for pixel in frame.pixels() {
+    if area.has(pixel) { @picture.ink(pixel, paper) }
+  }
+
+  mark_stale(frame)
+  none
 }
 
 fn taste(trail: Trail) -> Trouble? {

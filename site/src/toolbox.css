@@ -24,17 +24,6 @@
   color: var(--primary-foreground);
 }
 
-.settings {
-  display: grid;
-  gap: 0.5rem;
-}
-
-.settings label,
-.settings > span {
-  font-size: 0.85rem;
-  font-weight: 500;
-}
-
 .segmented {
   display: flex;
   width: 100%;

@@ -1,5 +1,6 @@
 // The tools, and the settings of the one that's in hand.
 import icons { Icon }
+import ./kit { KitSettings }
 import ./rules/pieces { Grain }
 import ./studio
 import ./tools { Brush, Flavor, Tool }
@@ -17,6 +18,7 @@ pub view Toolbox() {
 
 fn icon_of(tool: Tool) -> icons.Drawing {
   match tool {
+    :draw => icons.pencil
     :taste => icons.carrot
     :paint => icons.paintbrush
     :trace => icons.search
@@ -24,6 +26,7 @@ fn icon_of(tool: Tool) -> icons.Drawing {
 }
 
 pub view Settings() {
+  if tools.tool == :draw { <KitSettings kit={tools.kit}/> }
   if tools.tool == :paint { <BrushSettings brush={tools.brush}/> }
 }
 

@@ -9,6 +9,10 @@ pub type Motif = flower | leaf | pebble | grocery | house | tree
 // No motif reaches further than this from its origin.
 pub const reach = 36
 
+// A grocery comes with this much shelving.
+pub const shelf_width = 17
+pub const shelf_height = 40
+
 const outline = "#3d3230"
 const petals = ["#f2617a", "#ff9f68", "#ffd35c", "#b08cf0", "#ffb3c7", "#6fb7f2", "#ffffff"]
 const greens = ["#4f9d5d", "#78b85f", "#37805a", "#a3c96b"]
@@ -28,7 +32,10 @@ pub fn draw(pen: Pen, motif: Motif, x: F64, y: F64, edit rng: Rng) {
     :flower => flower(pen, edit rng)
     :leaf => leaf(pen, edit rng)
     :pebble => pebble(pen, between(8.0, 14.0, edit rng), edit rng)
-    :grocery => grocery(pen, edit rng)
+    :grocery => {
+      shelving(pen)
+      grocery(pen, edit rng)
+    }
     :house => house(pen, edit rng)
     :tree => tree(pen, edit rng)
   }
@@ -98,6 +105,13 @@ pub fn pebble(pen: Pen, size: F64, edit rng: Rng) {
   pen.begin_path()
   pen.arc(0, 0, short * 0.6, tau * 0.54, tau * 0.7)
   pen.stroke()
+}
+
+fn shelving(pen: Pen) {
+  for (color, top) in [("#f1dfc0", -20), ("#b27a4b", 14), ("#6b4429", 18)] {
+    pen.fill_style = color
+    pen.fill_rect(F64(-shelf_width) / 2.0, top, shelf_width, shelf_height / 2 - top)
+  }
 }
 
 // A can, a bottle, a box or a jar, which stands on a line 14 pixels below the origin.

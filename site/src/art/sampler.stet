@@ -60,21 +60,14 @@ fn pebbles(pen: Pen, edit rng: Rng) {
 }
 
 fn shelves(pen: Pen, edit rng: Rng) {
-  pen.fill_style = "#f1dfc0"
-  pen.fill_rect(0, 4, patch_width, 160)
   for row in 0..4 {
-    board = 38.0 + 40.0 * F64(row)
-    pen.fill_style = "#b27a4b"
-    pen.fill_rect(0, board, patch_width, 6)
-    pen.fill_style = "#6b4429"
-    pen.fill_rect(0, board + 4.0, patch_width, 2)
-
     // Goods stand in twos and threes, as they do in a shop.
     var kind = 0
     for place in 0..12 {
       if place == 0 or rng.chance(0.7) { kind = rng.below(1000) }
       var same = random.new(kind)
-      motifs.draw(pen, :grocery, 10.5 + 17.0 * F64(place), board - 14.5, edit same)
+      (x, y) = (F64(place * motifs.shelf_width) + 10.5, F64(row * motifs.shelf_height) + 24.0)
+      motifs.draw(pen, :grocery, x, y, edit same)
     }
   }
 }
