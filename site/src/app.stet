@@ -1,4 +1,5 @@
 import widgets/tooltips
+import ./actions { Actions }
 import ./easel { Easel }
 import ./speech
 import ./stomachs { Stomachs }
@@ -10,6 +11,7 @@ view Page() {
   <div class="studio">
     <header>
       <h1>"The Goat Samples Everything"</h1>
+      <Actions/>
     </header>
     <main>
       <Easel/>

@@ -1,22 +1,42 @@
 // The picture, and the work that's waiting to be done on it. A stroke takes a moment to paint, so
 // every change joins one queue, and they're made in the order that they were asked for.
+import extra/undo { History }
 import ./art/canvas
 import ./art/doodle { Doodle }
 import ./art/sampler
 import ./rules/area { Area }
 import ./rules/color { paper }
-import ./rules/picture { Slot }
+import ./rules/picture { Picture, Slot }
 import ./rules/sheet { Frame, Point }
 import ./rules/stroke { Recipe, Stroke }
 import ./rules/trail { Trail }
-import ./tools { Brush }
+import ./tools { Brush, Tool }
 
-pub type Chore = draw(Doodle) | erase(Trail) | taste(Trail) | paint(Trail, Brush) | spit_out(Slot)
+pub type Chore =
+  | draw(Doodle)
+  | erase(Trail)
+  | taste(Trail)
+  | paint(Trail, Brush)
+  | spit_out(Slot)
+  | blank_sheet
+  | sampler_sheet
 
 // Why the last chore came to nothing.
 pub type Trouble = hungry | only_paper | too_many_samples | sample_too_thin | no_room
 
 pub var picture = sampler.picture()
+
+// This goes up whenever a change to the picture is finished or undone.
+pub var revision = 0
+
+// Each step costs 2.5 MB.
+var history = History<Picture>.new(max_steps: 40)
+
+// The picture as it was when the chore that's under way began.
+var before: Picture? = none
+
+pub live can_undo = @history.can_undo() or not @chores.is_empty()
+pub live can_redo = @history.can_redo() and @chores.is_empty()
 
 // The samples that the goat is holding, oldest first.
 pub live meals = @picture.held.map(slot => @picture.samples[slot])
@@ -52,13 +72,12 @@ action work() {
   skip if running
 
   while @chores.first() is some(chore) {
+    @before = @picture
     @trouble = none
-    @trouble = match copy chore {
-      :draw(doodle) => draw(doodle)
-      :erase(trail) => erase(trail)
-      :taste(trail) => taste(trail)
-      :paint(trail, brush) => await paint(trail, brush)
-      :spit_out(slot) => spit_out(slot)
+    @trouble = await perform(copy chore)
+    if @before.take() is some(earlier) and earlier != @picture {
+      @history.record(earlier)
+      @revision += 1
     }
 
     @ahead = none
@@ -66,21 +85,63 @@ action work() {
   }
 }
 
-fn draw(doodle: Doodle) -> Trouble? {
-  canvas.ink(edit @picture, doodle.frame(), pen => doodle.draw(pen))
-  mark_stale(doodle.frame())
+fn perform(chore: Chore) -> Trouble? {
+  match chore {
+    :taste(trail) => return taste(trail)
+    :paint(trail, brush) => return await paint(trail, brush)
+    :draw(doodle) => draw(doodle)
+    :erase(trail) => erase(trail)
+    :spit_out(slot) => @picture.spit_out(slot)
+    :blank_sheet => start_over(Picture.blank(), :draw)
+    :sampler_sheet => start_over(sampler.picture(), :taste)
+  }
+
   none
 }
 
-fn erase(trail: Trail) -> Trouble? {
+// Takes back the last thing that was asked for, even if it's still waiting or half done.
+pub fn undo() {
+  if @chores.size > 1 {
+    @chores.pop()
+    return
+  }
+
+  work.stop()
+  if @chores.pop() is none { @history.undo(edit @picture) }
+  if @before.take() is some(earlier) { @picture = earlier }
+  show_afresh()
+}
+
+pub fn redo() {
+  if @can_redo and @history.redo(edit @picture) { show_afresh() }
+}
+
+fn show_afresh() {
+  @ahead = none
+  @trouble = none
+  @revision += 1
+  mark_stale(sheet.whole)
+}
+
+fn start_over(take fresh: Picture, tool: Tool) {
+  @picture = fresh
+  mark_stale(sheet.whole)
+  tools.choose(tool)
+}
+
+fn draw(doodle: Doodle) {
+  canvas.ink(edit @picture, doodle.frame(), pen => doodle.draw(pen))
+  mark_stale(doodle.frame())
+}
+
+fn erase(trail: Trail) {
   area = Area.under(trail)
-  frame = try area.bounds()
+  frame = area.bounds() else return
   for pixel in frame.pixels() {
     if area.has(pixel) { @picture.ink(pixel, paper) }
   }
 
   mark_stale(frame)
-  none
 }
 
 fn taste(trail: Trail) -> Trouble? {
@@ -89,12 +150,6 @@ fn taste(trail: Trail) -> Trouble? {
   }
 
   tools.take_up_brush()
-  none
-}
-
-fn spit_out(slot: Slot) -> Trouble? {
-  @picture.spit_out(slot)
-  if @picture.held.is_empty() { tools.put_down_brush() }
   none
 }
 

@@ -42,7 +42,3 @@ pub fn take_up_brush() {
   if @tool == :taste { @tool = :paint }
   @brush.flavor = :both
 }
-
-pub fn put_down_brush() {
-  if @tool == :paint { @tool = :taste }
-}

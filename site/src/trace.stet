@@ -29,6 +29,7 @@ pub view Overlay() {
 
   if @is_tracing and studio.chores.is_empty() {
     <canvas
+      key={studio.revision}
       class="layer seams"
       width={width}
       height={height}

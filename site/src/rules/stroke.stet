@@ -39,11 +39,16 @@ pub fn Stroke.new(picture: Picture, take trail: Trail, recipe: Recipe, seed: Int
   grain = pieces.grain_for(samples, recipe.grain)
   area = picture.unfenced(Area.under(trail))
   frame = area.bounds() else fail Hindrance.no_room
+  depths = Depths.of(area, frame)
+  if not frame.pixels().any(pixel => depths.at(pixel) > rim(trail.radius)) {
+    fail Hindrance.no_room
+  }
+
   first = menu(picture, recipe.first, grain)
   Stroke {
     last: if recipe.last == recipe.first { first } else { menu(picture, recipe.last, grain) },
     first,
-    depths: Depths.of(area, frame),
+    depths,
     steps: route.plan(area, trail, grain),
     quilt: Quilt(area, picture.colors()),
     trail,

@@ -49,6 +49,7 @@ test "a stroke across the sample leaves it as it was" {
   expect square(0, 0, 72).pixels().all(pixel => after.cells[pixel] == before.cells[pixel])
   expect share_from(after, 0, Frame.clipped(90, 30, 160, 42)) == 100
   expect painted(before, [at(36, 36)], 20) fails Hindrance.no_room
+  expect painted(before, [at(55, 36)], 20) fails Hindrance.no_room
 }
 
 test "shelves stay level all the way along a bent stroke" {

@@ -1,0 +1,33 @@
+// The buttons along the top, which act on the whole sheet.
+import icons { Icon }
+import widgets/menus { Menu, MenuItem }
+import ./studio
+
+pub view Actions() {
+  <button
+    class="ghost icon"
+    aria-label="Undo"
+    data-tip="Undo"
+    disabled={not studio.can_undo}
+    on.click={studio.undo()}
+  >
+    <Icon name={icons.undo_2}/>
+  </button>
+  <button
+    class="ghost icon"
+    aria-label="Redo"
+    data-tip="Redo"
+    disabled={not studio.can_redo}
+    on.click={studio.redo()}
+  >
+    <Icon name={icons.redo_2}/>
+  </button>
+  <Menu class="ghost" aria-label="New">
+    view label() {
+      <Icon name={icons.file_plus}/>
+      <span class="wide-only">"New"</span>
+    }
+    <MenuItem on.click={studio.request(:blank_sheet)}>"Blank sheet"</MenuItem>
+    <MenuItem on.click={studio.request(:sampler_sheet)}>"Sheet with four patches"</MenuItem>
+  </Menu>
+}

@@ -1,0 +1,66 @@
+import test_tabs { css, wait }
+import ./helpers { begin, flowers, is_blank, open_studio, settle, source_of, strip, use }
+
+with test_tabs
+
+test "Undo takes back a stroke and then the taste, and Redo brings back the very same paint" {
+  tab = open_studio()
+  expect tab.is_disabled("Undo") and tab.is_disabled("Redo")
+  use(tab, "Taste", [(500, 500)])
+  expect tab.is_disabled("Undo")
+  use(tab, "Taste", flowers)
+  use(tab, "Paint", [(300, 400)])
+  (colors, source) = (strip(tab, 270, 400), source_of(tab, 300, 400))
+  tab.click("Undo")
+  expect is_blank(tab, 270, 400) and tab.count(css(".fence")) == 1
+  tab.click("Undo")
+  expect tab.count(css(".fence")) == 0 and tab.is_disabled("Undo")
+  tab.click("Redo")
+  tab.click("Redo")
+  expect strip(tab, 270, 400) == colors
+    and source is not none
+    and source_of(tab, 300, 400) == source
+}
+
+test "what's asked for while the goat is painting waits its turn, and can be undone meanwhile" {
+  set_time_limit(120s)
+  tab = open_studio()
+  use(tab, "Taste", flowers)
+  for path in [[(100, 400), (400, 400)], [(600, 400)], [(800, 400)]] {
+    begin(tab, path)
+    tab.pointer_up()
+  }
+
+  expect tab.count(css(".wash")) == 3
+  tab.click("Undo")
+  tab.click("Spit out the first sample")
+  settle(tab)
+  expect not is_blank(tab, 370, 400) and not is_blank(tab, 570, 400) and is_blank(tab, 770, 400)
+  expect tab.count(css(".fence")) == 0
+}
+
+test "Undo stops a stroke that's half painted, and clears it all away" {
+  tab = open_studio()
+  use(tab, "Taste", flowers)
+  begin(tab, [(100, 400), (700, 400)])
+  tab.pointer_up()
+  wait(400ms)
+  expect not is_blank(tab, 70, 400) and is_blank(tab, 670, 400)
+  tab.click("Undo")
+  wait(2s)
+  expect is_blank(tab, 70, 400) and is_blank(tab, 670, 400)
+  expect tab.count(css(".fence")) == 1 and tab.is_disabled("Redo")
+  use(tab, "Paint", [(700, 400)])
+  expect not is_blank(tab, 670, 400)
+}
+
+test "a new sheet empties the goat, and can be undone" {
+  tab = open_studio()
+  use(tab, "Taste", flowers)
+  tab.click("New")
+  tab.click("Blank sheet")
+  expect is_blank(tab, 100, 100) and tab.count(css(".fence")) == 0
+  expect tab.attribute("Draw", "aria-pressed") == "true"
+  tab.click("Undo")
+  expect not is_blank(tab, 100, 100) and tab.count(css(".fence")) == 1
+}
