@@ -47,6 +47,17 @@ main {
   grid-area: main;
 }
 
+.drop-zone {
+  display: block;
+  padding: 0;
+  border: 0;
+}
+
+.drop-zone.dropping {
+  outline: 3px dashed var(--primary);
+  outline-offset: 4px;
+}
+
 aside {
   grid-area: aside;
   align-self: start;

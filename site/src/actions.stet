@@ -1,6 +1,8 @@
 // The buttons along the top, which act on the whole sheet.
 import icons { Icon }
+import uploads { FileButton }
 import widgets/menus { Menu, MenuItem }
+import ./files
 import ./studio
 
 pub view Actions() {
@@ -30,4 +32,17 @@ pub view Actions() {
     <MenuItem on.click={studio.request(:blank_sheet)}>"Blank sheet"</MenuItem>
     <MenuItem on.click={studio.request(:sampler_sheet)}>"Sheet with four patches"</MenuItem>
   </Menu>
+  <FileButton
+    class="ghost"
+    aria-label="Add a photo"
+    accept="image/*"
+    on.files={for file in value { files.add_photo(file) }}
+  >
+    <Icon name={icons.image_plus}/>
+    <span class="wide-only">"Add a photo"</span>
+  </FileButton>
+  <button class="primary" aria-label="Download" on.click={files.download()}>
+    <Icon name={icons.download}/>
+    <span class="wide-only">"Download"</span>
+  </button>
 }

@@ -1,6 +1,9 @@
+import uploads { DropZone }
+import widgets/toasts
 import widgets/tooltips
 import ./actions { Actions }
 import ./easel { Easel }
+import ./files
 import ./speech
 import ./stomachs { Stomachs }
 import ./toolbox { Settings, Toolbox }
@@ -14,7 +17,7 @@ view Page() {
       <Actions/>
     </header>
     <main>
-      <Easel/>
+      <DropZone on.files={for file in value { files.add_photo(file) }}><Easel/></DropZone>
       <div class="pasture"><p class="speech" role="status">{speech.line}</p></div>
     </main>
     <aside aria-label="Tools and samples">
@@ -23,6 +26,7 @@ view Page() {
       <Settings/>
       if tools.tool != :draw { <trace.Panel/> }
     </aside>
+    <toasts.ToastList/>
     <tooltips.Tooltips/>
   </div>
 }

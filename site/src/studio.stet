@@ -6,6 +6,7 @@ import ./art/doodle { Doodle }
 import ./art/sampler
 import ./rules/area { Area }
 import ./rules/color { paper }
+import ./rules/photo { Photo }
 import ./rules/picture { Picture, Slot }
 import ./rules/sheet { Frame, Point }
 import ./rules/stroke { Recipe, Stroke }
@@ -18,6 +19,7 @@ pub type Chore =
   | taste(Trail)
   | paint(Trail, Brush)
   | spit_out(Slot)
+  | add_photo(Photo)
   | blank_sheet
   | sampler_sheet
 
@@ -92,6 +94,10 @@ fn perform(chore: Chore) -> Trouble? {
     :draw(doodle) => draw(doodle)
     :erase(trail) => erase(trail)
     :spit_out(slot) => @picture.spit_out(slot)
+    :add_photo(photo) => {
+      mark_stale(photo.put_on(edit @picture))
+      tools.choose(:taste)
+    }
     :blank_sheet => start_over(Picture.blank(), :draw)
     :sampler_sheet => start_over(sampler.picture(), :taste)
   }

@@ -1,0 +1,37 @@
+// Brings a photo onto the sheet, and takes the picture away as a PNG.
+import browser
+import widgets/toasts
+import ./art/canvas
+import ./rules/photo { Photo }
+import ./rules/sheet
+import ./studio
+
+pub action add_photo(file: File) {
+  queue if running
+
+  image = await window.create_image_bitmap(file) catch _ {
+    toasts.show("The goat can't make out that file. Try a PNG or a JPEG.", kind: :error)
+    return
+  }
+
+  (columns, rows) = photo.fitted(image.width, image.height)
+  pen = canvas.scratch()
+  pen.image_smoothing_quality = :high
+  pen.draw_image(image, 0, 0, columns, rows)
+  image.close()
+  bytes = pen.get_image_data(0, 0, columns, rows).data.list()
+  studio.request(:add_photo(Photo { columns, rows, bytes }))
+}
+
+pub action download() {
+  skip if running
+
+  await until studio.chores.is_empty()
+  pen = canvas.scratch()
+  canvas.show(pen, studio.picture, sheet.whole)
+  if await pen.canvas.blob("image/png") is some(png) {
+    Files.download(File([png], "goat-painting.png", type: "image/png"))
+  } else {
+    toasts.show("This browser wouldn't make a PNG.", kind: :error)
+  }
+}
