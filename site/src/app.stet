@@ -4,20 +4,24 @@ import widgets/tooltips
 import ./actions { Actions }
 import ./easel { Easel }
 import ./files
+import ./keeper
 import ./speech
 import ./stomachs { Stomachs }
+import ./studio
 import ./toolbox { Settings, Toolbox }
 import ./tools
 import ./trace
 
 view Page() {
-  <div class="studio">
+  <div class="studio" aria-busy={not studio.is_open}>
     <header>
       <h1>"The Goat Samples Everything"</h1>
       <Actions/>
     </header>
     <main>
-      <DropZone on.files={for file in value { files.add_photo(file) }}><Easel/></DropZone>
+      <DropZone on.files={for file in value { files.add_photo(file) }}>
+        <Easel/>
+      </DropZone>
       <div class="pasture"><p class="speech" role="status">{speech.line}</p></div>
     </main>
     <aside aria-label="Tools and samples">
@@ -26,6 +30,7 @@ view Page() {
       <Settings/>
       if tools.tool != :draw { <trace.Panel/> }
     </aside>
+    <keeper.Keeper/>
     <toasts.ToastList/>
     <tooltips.Tooltips/>
   </div>

@@ -8,7 +8,15 @@ pub const flowers = [(62, 62), (190, 62), (190, 106), (62, 106), (62, 150), (190
 pub const pebbles = [(298, 62), (426, 62), (426, 106), (298, 106), (298, 150), (426, 150)]
 pub const shelves = [(534, 66), (662, 66), (662, 106), (534, 106), (534, 146), (662, 146)]
 
-pub fn open_studio() -> BrowserTab { open_tab("/") }
+pub fn open_studio() -> BrowserTab {
+  tab = open_tab("/")
+  await_opening(tab)
+  tab
+}
+
+pub fn await_opening(tab: BrowserTab) {
+  expect becomes_true(10s, () => tab.count(css(".studio[aria-busy=true]")) == 0)
+}
 
 // The middle of one of the sheet's pixels, on the screen.
 pub fn on_screen(tab: BrowserTab, x: Int, y: Int) -> (F64, F64) {

@@ -26,7 +26,10 @@ pub type Chore =
 // Why the last chore came to nothing.
 pub type Trouble = hungry | only_paper | too_many_samples | sample_too_thin | no_room
 
-pub var picture = sampler.picture()
+pub var picture = Picture.blank()
+
+// No work is done until the picture from the last visit has been looked for.
+pub var is_open = false
 
 // This goes up whenever a change to the picture is finished or undone.
 pub var revision = 0
@@ -37,7 +40,7 @@ var history = History<Picture>.new(max_steps: 40)
 // The picture as it was when the chore that's under way began.
 var before: Picture? = none
 
-pub live can_undo = @history.can_undo() or not @chores.is_empty()
+pub live can_undo = @is_open and (@history.can_undo() or not @chores.is_empty())
 pub live can_redo = @history.can_redo() and @chores.is_empty()
 
 // The samples that the goat is holding, oldest first.
@@ -53,6 +56,14 @@ pub live workplace: Point? = @ahead?.dabs.first()
 
 // The part of the picture that has changed since it was last shown.
 pub var stale: Frame? = sheet.whole
+
+pub fn open(take opened: Picture) {
+  start_over(opened, if opened.held.is_empty() { :taste } else { :paint })
+  @is_open = true
+}
+
+// The picture without any stroke that's half painted.
+pub fn finished_picture() -> Picture { @before else @picture }
 
 pub fn take_stale() -> Frame? { @stale.take() }
 
@@ -73,6 +84,7 @@ pub fn request(take chore: Chore) {
 action work() {
   skip if running
 
+  await until @is_open
   while @chores.first() is some(chore) {
     @before = @picture
     @trouble = none
@@ -107,6 +119,7 @@ fn perform(chore: Chore) -> Trouble? {
 
 // Takes back the last thing that was asked for, even if it's still waiting or half done.
 pub fn undo() {
+  if not @can_undo { return }
   if @chores.size > 1 {
     @chores.pop()
     return

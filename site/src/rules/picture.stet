@@ -50,6 +50,20 @@ pub fn Picture.blank() -> Picture {
   Picture { cells: List.filled(pixel_count, paper), samples: [], held: [] }
 }
 
+// Puts a picture together from parts that came from outside, unless they break its rules.
+pub fn Picture.checked(
+  take cells: List<Cell>,
+  take samples: List<Frozen<Sample>>,
+  take held: List<Slot>,
+) -> Picture? {
+  if cells.size != pixel_count or samples.size > slot_count or held.size > stomachs { return none }
+  if held.any(slot => slot >= samples.size) or not cells.all(cell => is_sound(cell, samples)) {
+    return none
+  }
+
+  Picture { cells, samples, held }
+}
+
 // This is none for paper, and for whatever was drawn by hand.
 pub fn Picture.source_at(self, pixel: Pixel) -> Source? {
   claim if result is some(source) {

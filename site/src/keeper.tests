@@ -1,0 +1,38 @@
+import test_tabs { becomes_true, css, wait }
+import ./helpers { await_opening, begin, flowers, is_blank, open_studio, source_of, strip, use }
+
+with test_tabs
+
+test "a reload keeps the paint, its sources and the goat's meal, but not half a stroke" {
+  tab = open_studio()
+  use(tab, "Taste", flowers)
+  use(tab, "Paint", [(300, 400)])
+  (colors, source) = (strip(tab, 270, 400), source_of(tab, 300, 400))
+  begin(tab, [(100, 560), (900, 560)])
+  tab.pointer_up()
+  expect becomes_true(2s, () => tab.stored_file("picture") is not none)
+  wait(500ms)
+  expect not is_blank(tab, 70, 560)
+  tab.reload()
+  await_opening(tab)
+  expect strip(tab, 270, 400) == colors
+    and source is not none
+    and source_of(tab, 300, 400) == source
+  expect is_blank(tab, 70, 560) and tab.count(css(".fence")) == 1
+  expect tab.attribute("Paint", "aria-pressed") == "true"
+}
+
+test "a damaged picture gives way to a new one, with a word of warning" {
+  tab = open_studio()
+  tab.store_file("picture", "hay".bytes)
+  tab.reload()
+  await_opening(tab)
+  expect tab.has_text(css(".toasts"), "damaged") and not is_blank(tab, 100, 100)
+}
+
+test "the page says so if it can't keep the picture" {
+  tab = open_studio()
+  tab.set_storage_full(true)
+  use(tab, "Taste", flowers)
+  expect becomes_true(5s, () => tab.has_text(css(".toasts"), "won't keep your picture"))
+}

@@ -1,0 +1,33 @@
+import ./helpers { at, feed, speckles, square }
+import ./picture { Source }
+import ./trail { Trail }
+
+fn example() -> Picture {
+  var picture = Picture.blank()
+  feed(edit picture, square(940, 620, 20), speckles)
+  picture.paint(0, Source { slot: 0, pixel: pixel_count - 1 })
+  picture.taste(Area.under(Trail.along([at(950, 620)], 12)))
+  picture.spit_out(0)
+  picture
+}
+
+test "a picture reads back just as it was" { expect decode(encode(example())) == example() }
+
+test "bytes that are cut short are refused" {
+  bytes = encode(example())
+  for size in [0, 3, 4, 4 * pixel_count, bytes.size - 40, bytes.size - 1] {
+    expect decode(bytes[..size]) is none
+  }
+}
+
+test "paint from a pixel that was never tasted is refused, and so is a sample that isn't there" {
+  var bytes = encode(example())
+
+  // The first cell's source moves 20 pixels to the left, which is just outside its sample.
+  bytes[4] += 20
+  expect decode(bytes) is none
+
+  bytes = encode(example())
+  bytes[bytes.size - 4] = 2
+  expect decode(bytes) is none
+}
