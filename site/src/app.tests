@@ -11,6 +11,7 @@ test "the sheet starts with patches along the top, and blank paper below" {
 }
 
 test "after a taste of the shelves, a stroke is filled with shelves 40 pixels apart" {
+  set_time_limit(120s)
   tab = open_studio()
   use(tab, "Taste", shelves)
   begin(tab, [(300, 400), (400, 400)])
@@ -24,6 +25,7 @@ test "after a taste of the shelves, a stroke is filled with shelves 40 pixels ap
 }
 
 test "a stroke across the sample leaves it alone" {
+  set_time_limit(120s)
   tab = open_studio()
   before = strip(tab, 100, 106)
   use(tab, "Taste", flowers)

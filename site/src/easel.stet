@@ -106,6 +106,10 @@ view Preview(chore: Chore, ahead: Trail? = none) {
   match chore {
     :erase(trail) => <path class="erased" d={outline(trail)} stroke-width={2 * trail.radius}/>
     :taste(trail) => <path class="nibbled" d={outline(trail)} stroke-width={2 * trail.radius}/>
+    :graze(trail) => if ahead is some(rest) {
+      eaten = Trail { ..trail, dabs: trail.dabs[..=trail.dabs.size - rest.dabs.size].list() }
+      <path class="nibbled" d={outline(eaten)} stroke-width={2 * trail.radius}/>
+    }
     :paint(trail, _) => <path
       class="wash"
       d={outline(ahead else trail)}

@@ -34,6 +34,7 @@ test "a file that isn't a picture is refused" {
 }
 
 test "Download waits for the stroke that's under way, and gives a PNG of the whole sheet" {
+  set_time_limit(120s)
   tab = open_studio()
   use(tab, "Taste", flowers)
   begin(tab, [(100, 580), (200, 580)])

@@ -17,10 +17,11 @@ const eagerness = 0.009
 var place = home
 var faces_left = false
 
-live is_nibbling = gesture.chore is some(:taste(_))
+live is_led = gesture.chore is some(:taste(_))
+live is_nibbling = @is_led or studio.is_grazing
 
 // The hand that holds its lead.
-live hand = if @is_nibbling or (tools.tool == :taste and studio.workplace is none) {
+live hand = if @is_led or (tools.tool == :taste and studio.workplace is none) {
   gesture.pointer
 } else {
   none
@@ -28,9 +29,10 @@ live hand = if @is_nibbling or (tools.tool == :taste and studio.workplace is non
 
 live goal = if @hand is some(point) {
   // Until it's asked to eat, it hangs back so that the patch can be seen.
-  Place { x: F64(point.x) - (if @is_nibbling { 0.0 } else { 52.0 }), y: F64(point.y) }
+  Place { x: F64(point.x) - (if @is_led { 0.0 } else { 52.0 }), y: F64(point.y) }
 } else if studio.workplace is some(point) {
-  Place { x: F64(point.x), y: F64(point.y) - 26.0 }
+  // It paints with the tip of its beard.
+  Place { x: F64(point.x), y: F64(point.y) - (if studio.is_grazing { 0.0 } else { 26.0 }) }
 } else {
   home
 }

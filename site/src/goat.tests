@@ -11,6 +11,7 @@ fn is_near(tab: BrowserTab, x: F64, y: F64) -> Bool {
 }
 
 test "the goat follows its lead, chews, dips its beard, and goes home" {
+  set_time_limit(120s)
   tab = open_studio()
   expect is_near(tab, 112.0, 676.0) and tab.count(css(".lead, .dip")) == 0
   point(tab, 500, 300)

@@ -11,6 +11,10 @@ pub const shelves = [(534, 66), (662, 66), (662, 106), (534, 106), (534, 146), (
 pub fn open_studio() -> BrowserTab {
   tab = open_tab("/")
   await_opening(tab)
+
+  // This takes back the demonstration's three chores before the first is done.
+  for _ in 0..3 { tab.click("Undo") }
+  expect tab.is_disabled("Undo")
   tab
 }
 

@@ -1,6 +1,7 @@
 // Keeps the picture in the browser, so that it's still there after a reload.
 import widgets/toasts
 import ./art/sampler
+import ./demo
 import ./rules/archive
 import ./rules/picture { Picture }
 import ./studio
@@ -47,6 +48,7 @@ fn restore_from(file: File) {
 fn begin_afresh(may_save: Bool = true) {
   @may_save = may_save
   studio.open(sampler.picture())
+  demo.play()
 }
 
 fn keep() {

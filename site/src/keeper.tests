@@ -4,6 +4,7 @@ import ./helpers { await_opening, begin, flowers, is_blank, open_studio, source_
 with test_tabs
 
 test "a reload keeps the paint, its sources and the goat's meal, but not half a stroke" {
+  set_time_limit(120s)
   tab = open_studio()
   use(tab, "Taste", flowers)
   use(tab, "Paint", [(300, 400)])

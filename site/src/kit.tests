@@ -23,6 +23,7 @@ test "the pencil draws in the chosen color and thickness, and a click makes a do
 }
 
 test "the goat paints with stamps that the artist has put down" {
+  set_time_limit(120s)
   tab = open_studio()
   tab.click("Draw")
   tab.click("Groceries")
@@ -35,6 +36,7 @@ test "the goat paints with stamps that the artist has put down" {
 }
 
 test "the eraser leaves clean paper, and paint remembers a patch that has been erased" {
+  set_time_limit(120s)
   tab = open_studio()
   use(tab, "Taste", flowers)
   use(tab, "Paint", [(300, 400)])

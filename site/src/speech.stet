@@ -13,12 +13,16 @@ table complaint(trouble: Trouble) -> Str {
 }
 
 fn advice() -> Str {
+  if studio.is_grazing {
+    return "Watch me. First a nibble of this, and then a nibble of that…"
+  }
+
   match tools.tool {
     :draw => "Draw me a patch about twice my size, and keep it busy. Then choose Taste."
     :taste => tasting_advice(studio.meals.size)
     :paint if studio.meals.is_empty() => complaint(:hungry)
     :paint if studio.meals.size > 1 and tools.brush.flavor == :both =>
-      "Make a long stroke. I'll start with my first sample, and drift into the second."
+      "Make a long stroke, and I'll blend my two samples. Or choose Taste to feed me more."
     :paint => "Mmm. Drag anywhere, and I'll paint more of that with my beard."
     :trace => "The pink lines are my seams. Point at any paint, and I'll show you where I got it."
   }

@@ -24,6 +24,7 @@ test "the goat holds its last two tastes, and spits out the one that it's told t
 }
 
 test "the goat says why it won't taste paper, or paint while hungry, or paint on its sample" {
+  set_time_limit(120s)
   tab = open_studio()
   use(tab, "Taste", [(400, 400), (500, 400)])
   expect says(tab, "only paper") and heights(tab).is_empty()

@@ -17,6 +17,8 @@ pub type Chore =
   | draw(Doodle)
   | erase(Trail)
   | taste(Trail)
+  // This is a taste for which the goat walks the trail by itself.
+  | graze(Trail)
   | paint(Trail, Brush)
   | spit_out(Slot)
   | add_photo(Photo)
@@ -52,6 +54,7 @@ pub var trouble: Trouble? = none
 
 // The part of its trail that the goat has still to walk, while it's at work.
 pub var ahead: Trail? = none
+pub live is_grazing = @chores.first() is some(:graze(_))
 pub live workplace: Point? = @ahead?.dabs.first()
 
 // The part of the picture that has changed since it was last shown.
@@ -102,6 +105,7 @@ action work() {
 fn perform(chore: Chore) -> Trouble? {
   match chore {
     :taste(trail) => return taste(trail)
+    :graze(trail) => return await graze(trail)
     :paint(trail, brush) => return await paint(trail, brush)
     :draw(doodle) => draw(doodle)
     :erase(trail) => erase(trail)
@@ -170,6 +174,16 @@ fn taste(trail: Trail) -> Trouble? {
 
   tools.take_up_brush()
   none
+}
+
+fn graze(trail: Trail) -> Trouble? {
+  steps = 60
+  for left in reverse 0..steps {
+    @ahead = trail.last_part(left, steps)
+    await sleep(20ms)
+  }
+
+  taste(trail)
 }
 
 fn paint(trail: Trail, brush: Brush) -> Trouble? {

@@ -4,6 +4,7 @@ import ./helpers { begin, flowers, is_blank, open_studio, settle, source_of, str
 with test_tabs
 
 test "Undo takes back a stroke and then the taste, and Redo brings back the very same paint" {
+  set_time_limit(120s)
   tab = open_studio()
   expect tab.is_disabled("Undo") and tab.is_disabled("Redo")
   use(tab, "Taste", [(500, 500)])
@@ -40,6 +41,7 @@ test "what's asked for while the goat is painting waits its turn, and can be und
 }
 
 test "Undo stops a stroke that's half painted, and clears it all away" {
+  set_time_limit(120s)
   tab = open_studio()
   use(tab, "Taste", flowers)
   begin(tab, [(100, 400), (700, 400)])

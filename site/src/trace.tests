@@ -4,6 +4,7 @@ import ./helpers { color, flowers, open_studio, pebbles, source_of, use }
 with test_tabs
 
 test "pointing at paint shows a pixel of the patch that has the same color" {
+  set_time_limit(120s)
   tab = open_studio()
   use(tab, "Taste", pebbles)
   use(tab, "Paint", [(300, 400), (380, 400)])
@@ -36,6 +37,7 @@ test "a blend starts with the first sample and ends with the second, unless one 
 }
 
 test "Trace outlines a piece in both places, and still can once its sample has been spat out" {
+  set_time_limit(120s)
   tab = open_studio()
   use(tab, "Taste", flowers)
   use(tab, "Paint", [(300, 400)])

@@ -1,0 +1,27 @@
+// On a first visit, the goat shows what it can do. It asks for the same chores that a person would,
+// so Undo takes them back.
+import math { tau }
+import ./rules/sheet { Point }
+import ./rules/trail { Trail }
+import ./studio
+import ./tools { Brush }
+
+pub fn play() {
+  studio.request(:graze(zigzag(62)))
+  studio.request(:graze(zigzag(298)))
+  brush = Brush {}
+  studio.request(:paint(Trail.along(wave(), brush.radius), brush))
+}
+
+// Back and forth over one of the sampler's patches.
+fn zigzag(left: Int) -> Trail {
+  turns = [(0, 62), (128, 62), (128, 106), (0, 106), (0, 150), (128, 150)]
+  Trail.along(turns.map(((x, y)) => Point { x: left + x, y }), tools.mouth_radius)
+}
+
+fn wave() -> List<Point> {
+  List.filled_by(41, i => {
+    share = F64(i) / 40.0
+    Point.nearest(80.0 + 810.0 * share, 335.0 + 45.0 * (tau * share).sin())
+  })
+}
