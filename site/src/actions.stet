@@ -3,9 +3,13 @@ import icons { Icon }
 import uploads { FileButton }
 import widgets/menus { Menu, MenuItem }
 import ./files
+import ./keys
 import ./studio
 
 pub view Actions() {
+  <button class="ghost icon" aria-label="Help" data-tip="Help" on.click={keys.show_help()}>
+    <Icon name={icons.circle_question_mark}/>
+  </button>
   <button
     class="ghost icon"
     aria-label="Undo"

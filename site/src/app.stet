@@ -5,6 +5,7 @@ import ./actions { Actions }
 import ./easel { Easel }
 import ./files
 import ./keeper
+import ./keys
 import ./speech
 import ./stomachs { Stomachs }
 import ./studio
@@ -13,7 +14,7 @@ import ./tools
 import ./trace
 
 view Page() {
-  <div class="studio" aria-busy={not studio.is_open}>
+  <div class="studio" aria-busy={not studio.is_open} on.keydown={keys.press(event)}>
     <header>
       <h1>"The Goat Samples Everything"</h1>
       <Actions/>
@@ -31,6 +32,7 @@ view Page() {
       if tools.tool != :draw { <trace.Panel/> }
     </aside>
     <keeper.Keeper/>
+    <keys.Help/>
     <toasts.ToastList/>
     <tooltips.Tooltips/>
   </div>

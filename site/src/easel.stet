@@ -4,6 +4,7 @@ import ./art/canvas
 import ./art/doodle { Doodle }
 import ./gesture
 import ./goat { Goat }
+import ./keys
 import ./rules/sheet { Point, height, width }
 import ./rules/tracing
 import ./rules/trail { Trail }
@@ -16,6 +17,9 @@ pub view Easel() {
     class="sheet"
     role="application"
     aria-label="The sheet"
+    tabindex="0"
+    on.keydown={keys.steer(event)}
+    on.blur={gesture.interrupt(gesture.keyboard)}
     on.pointerdown={if event.button == 0 { gesture.press(event.id, point_of(event)) }}
     on.pointermove={gesture.move(event.id, point_of(event))}
     on.pointerup={gesture.release(event.id)}
@@ -36,8 +40,8 @@ pub view Easel() {
         <Preview chore={chore} ahead={if i == 0 { studio.ahead } else { none }}/>
       }
       if gesture.chore is some(chore) { <Preview chore={chore}/> }
-      if gesture.pointer is some(point) and reach() is some(radius) {
-        <circle class="reach" cx={point.x} cy={point.y} r={radius}/>
+      if gesture.pointer is some(point) {
+        <circle class="reach" cx={point.x} cy={point.y} r={reach()}/>
       }
     </svg>
     <svg viewBox="0 0 {width} {height}" aria-hidden="true"><Goat/></svg>
@@ -58,12 +62,19 @@ fn keep_shown(element: HTMLCanvasElement) {
   }
 }
 
-fn reach() -> Int? {
+const least_reach = 6
+
+// The radius of the ring round the pointer.
+fn reach() -> Int {
   match tools.tool {
-    :draw => if tools.kit.nib == :eraser { tools.eraser_radius } else { none }
+    :draw => match tools.kit.nib {
+      :pencil => max(tools.kit.thickness / 2, least_reach)
+      :eraser => tools.eraser_radius
+      :stamp(_) => 2 * least_reach
+    }
     :taste => tools.mouth_radius
     :paint => tools.brush.radius
-    :trace => none
+    :trace => least_reach
   }
 }
 

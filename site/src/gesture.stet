@@ -9,7 +9,11 @@ import ./tools { Brush, Kit, Tool }
 // A gesture keeps the tool that it began with.
 data Gesture { pointer_id: Int, tool: Tool, brush: Brush, kit: Kit, seed: Int, path: List<Point> }
 
+// The keyboard acts as one more pointer, with this id.
+pub const keyboard = -2
+
 var current: Gesture? = none
+pub live is_under_way = @current is not none
 
 // Where the pointer is, if it's over the sheet.
 pub var pointer: Point? = none
@@ -40,7 +44,8 @@ fn drawing(gesture: Gesture) -> Chore {
 fn is_ignored(pointer_id: Int) -> Bool { @current is some(it) and it.pointer_id != pointer_id }
 
 pub fn press(pointer_id: Int, point: Point) {
-  if is_ignored(pointer_id) { return }
+  // A stroke that the keyboard left unfinished mustn't lock the mouse out.
+  if is_ignored(pointer_id) and @current?.pointer_id != keyboard { return }
   @pointer = point
   @current = Gesture {
     pointer_id,
@@ -69,6 +74,14 @@ pub fn interrupt(pointer_id: Int) {
 }
 
 pub fn cancel() { @current = none }
+
+// A button that's let go in another window may never be reported.
+task cancel_on_blur {
+  loop {
+    await Window.wait_for(["blur"])
+    cancel()
+  }
+}
 
 pub fn leave() {
   if @current is none { @pointer = none }
