@@ -90,7 +90,7 @@ aside h2 {
   display: flex;
   align-items: center;
   min-height: 6.2rem;
-  padding-left: max(14%, 5.2rem);
+  padding-left: calc(13% + 0.6rem);
 }
 
 .speech {
@@ -120,11 +120,20 @@ aside h2 {
 
   .studio > header {
     flex-wrap: wrap;
+    justify-content: center;
     padding-block: 0.5rem;
   }
 
   h1 {
-    font-size: 1.3rem;
+    width: 100%;
+    font-size: 1.5rem;
+    text-align: center;
+  }
+
+  .pasture {
+    align-items: start;
+    min-height: 5.2rem;
+    padding-block: 0.6rem;
   }
 
   .speech {

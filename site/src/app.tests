@@ -1,5 +1,7 @@
 import test_tabs { TestColor, css }
-import ./helpers { begin, color, finish, flowers, is_blank, open_studio, shelves, strip, use }
+import ./helpers {
+  begin, settle, color, finish, flowers, is_blank, open_studio, shelves, strip, use,
+}
 
 with test_tabs
 
@@ -43,4 +45,27 @@ test "a second finger is ignored, and an interrupted touch paints nothing" {
   tab.cancel_touch()
   expect tab.count(css(".wash")) == 0
   expect is_blank(tab, 170, 400) and is_blank(tab, 570, 400)
+}
+
+test "on a phone the page fits, a finger paints where it touches, and a tap traces the paint" {
+  set_time_limit(120s)
+  tab = open_studio()
+  use(tab, "Taste", flowers)
+  tab.resize(390, 800)
+  expect not tab.overflows_horizontally(css("html"))
+  (x, y) = helpers.on_screen(tab, 700, 500)
+  tab.finger_down(css(".sheet"), x, y)
+  tab.finger_up()
+  settle(tab)
+  expect not is_blank(tab, 670, 500) and is_blank(tab, 250, 300)
+
+  tab.tap("Trace")
+  tab.finger_down(css(".sheet"), x, y)
+  tab.finger_up()
+  expect tab.count(css(".piece")) == 1
+}
+
+test "random use doesn't break the page" {
+  set_time_limit(180s)
+  open_studio().run_random_steps(60)
 }

@@ -19,12 +19,16 @@ pub view Easel() {
     aria-label="The sheet"
     tabindex="0"
     on.keydown={keys.steer(event)}
-    on.blur={gesture.interrupt(gesture.keyboard)}
+    on.blur={
+      gesture.interrupt(gesture.keyboard)
+      gesture.leave()
+    }
     on.pointerdown={if event.button == 0 { gesture.press(event.id, point_of(event)) }}
     on.pointermove={gesture.move(event.id, point_of(event))}
     on.pointerup={gesture.release(event.id)}
     on.pointercancel={gesture.interrupt(event.id)}
-    on.pointerleave={if not event.touch { gesture.leave() }}
+    // A finger can't hover, so Trace goes on showing the place that it last touched.
+    on.pointerleave={if not (event.touch and tools.tool == :trace) { gesture.leave() }}
   >
     <canvas
       id="picture"

@@ -27,7 +27,8 @@ table label_of(motif: Motif) -> Str {
 
 pub view KitSettings(kit: Kit) {
   <section class="settings">
-    <div class="nibs" role="group" aria-label="Draw with">
+    <h2 id="nibs">"Draw with"</h2>
+    <div class="nibs" role="group" aria-labelledby="nibs">
       <NibButton nib={:pencil} label="Pencil"><Icon name={icons.pencil_line}/></NibButton>
       <NibButton nib={:eraser} label="Eraser"><Icon name={icons.eraser}/></NibButton>
       for motif in Motif.all {

@@ -37,20 +37,30 @@
 
 .source {
   display: grid;
-  align-content: start;
+  grid-template-rows: auto 1fr;
   gap: 0.5rem;
-  min-height: 11.2rem;
+  height: 11.6rem;
 }
 
 .source p {
   margin: 0;
   font-size: 0.8rem;
   font-variant-numeric: tabular-nums;
+  text-align: center;
+}
+
+.waiting {
+  display: grid;
+  place-items: center;
+  padding: 1.5rem;
+  border: 1.5px dashed var(--border);
+  border-radius: 0.9rem;
+  text-align: center;
 }
 
 .map {
   position: relative;
-  justify-self: center;
+  place-self: center;
 }
 
 .map > :global(canvas) {

@@ -114,7 +114,7 @@ pub view Panel() {
         "Pixel {found.here.x}, {found.here.y} is {shade}, from {found.source.x}, {found.source.y}."
       </p>
     } else {
-      <p class="muted">"Point at anything that the goat has painted."</p>
+      <p class="muted waiting">"Point at anything that the goat has painted."</p>
     }
   </section>
 }
