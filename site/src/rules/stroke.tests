@@ -87,3 +87,47 @@ test "a stroke's edge goes round the dots of a pattern" {
   inked = picture.colors().count(color => color == 0) - 36 * 36
   expect inked > 40 * 36 and inked % 36 == 0
 }
+
+type BrushSize = Int where 24 <= it <= 60
+type Nudge = Int where -60 <= it <= 60
+
+test "any stroke fills its middle, and stays inside the brush" (
+  start: Point,
+  moves: [(Nudge, Nudge); 2],
+  radius: BrushSize,
+  mouth: Point,
+  grain: Grain,
+) {
+  set_time_limit(120s)
+  var picture = Picture.blank()
+  bite = Trail.along([mouth], 40)
+  for pixel in Frame.around(mouth).grown(40).pixels() {
+    picture.ink(pixel, speckles(Point.of(pixel)))
+  }
+
+  picture.taste(Area.under(bite))
+  before = picture
+
+  path = [start] + moves.map(((x, y)) => Point.nearest(F64(start.x + x), F64(start.y + y)))
+  var stroke = Stroke(
+    picture,
+    Trail.along(path, radius),
+    Recipe { first: 0, last: 0, grain },
+    1,
+  ) catch hindrance {
+    expect hindrance == :no_room and start.distance(mouth) < 42.0 + F64(rim(radius))
+    return
+  }
+
+  while stroke.steps_left() > 0 { _ = stroke.advance(edit picture) }
+  for pixel in 0..pixel_count {
+    if picture.cells[pixel] == before.cells[pixel] { continue }
+    point = Point.of(pixel)
+    expect point.distance(mouth) > 40.0
+    expect stroke.trail.dabs.any(dab => dab.distance(point) <= F64(radius))
+  }
+
+  for dab in stroke.trail.dabs {
+    if dab.distance(mouth) > 44.0 + F64(rim(radius)) { expect picture.is_painted(dab.pixel()) }
+  }
+}
