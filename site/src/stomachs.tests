@@ -38,3 +38,11 @@ test "the goat says why it won't taste paper, or paint while hungry, or paint on
   use(tab, "Paint", [(126, 106)])
   expect says(tab, "never paint over")
 }
+
+test "to lead the goat round a patch is to taste all of it" {
+  tab = open_studio()
+  use(tab, "Taste", [(40, 40), (210, 40), (210, 180), (40, 180), (40, 40)])
+  sample = role(:img, "The first sample")
+  box = tab.bounding_box(sample)
+  expect tab.color_at(sample, box.width / 2.0, box.height / 2.0).a == 255
+}

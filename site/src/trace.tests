@@ -1,5 +1,5 @@
-import test_tabs { css }
-import ./helpers { color, flowers, open_studio, pebbles, source_of, use }
+import test_tabs { BrowserTab, css }
+import ./helpers { color, flowers, on_screen, open_studio, pebbles, source_of, use }
 
 with test_tabs
 
@@ -49,4 +49,30 @@ test "Trace outlines a piece in both places, and still can once its sample has b
   expect tab.attribute(css(".piece [transform]"), "transform") == "translate({x - 300} {y - 400})"
   (sheet, memory) = (tab.bounding_box(css(".sheet")), tab.bounding_box(css(".memory")))
   expect (memory.x - sheet.x - 22.0).abs() < 1.0 and (memory.y - sheet.y - 22.0).abs() < 1.0
+}
+
+test "the panel marks the source in its sample, and the seams follow Undo" {
+  set_time_limit(120s)
+  tab = open_studio()
+  use(tab, "Taste", flowers)
+  use(tab, "Paint", [(300, 400)])
+  tab.click("Trace")
+  (x, y) = source_of(tab, 300, 400) else panic("nothing was painted")
+
+  // The sample starts at 22, 22, and is 209 pixels by 169, less a dab at most.
+  (map, spot) = (tab.bounding_box(css(".map")), tab.bounding_box(css(".spot")))
+  across = (spot.x + spot.width / 2.0 - map.x) / map.width * 209.0 + 22.0
+  down = (spot.y + spot.height / 2.0 - map.y) / map.height * 169.0 + 22.0
+  expect (across - F64(x)).abs() < 4.0 and (down - F64(y)).abs() < 4.0
+
+  expect has_seam(tab)
+  tab.click("Undo")
+  expect not has_seam(tab)
+}
+
+// Whether a seam crosses row 400 between the middle of the stroke and the paper to its right.
+fn has_seam(tab: BrowserTab) -> Bool {
+  List
+    .filled_by(45, i => on_screen(tab, 322 + i, 400))
+    .any(((x, y)) => { tab.color_at(css(".seams"), x, y).a > 0 })
 }
