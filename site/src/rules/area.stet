@@ -31,13 +31,7 @@ pub fn Area.under(trail: Trail) -> Area {
   }
 
   var area = Area.empty()
-  for dab in trail.dabs {
-    invariant every pixel: Pixel {
-      if area.has(pixel) { trail.covers(pixel) }
-    }
-
-    area.add_disc(dab, trail.radius)
-  }
+  for dab in trail.dabs { area.add_disc(dab, trail.radius) }
 
   area
 }

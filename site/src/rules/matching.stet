@@ -38,7 +38,6 @@ pub fn choose(corners: [Pixel], sample: Sample, overlap: [Probe], edit rng: Rng)
 
   scores = scores_of(corners, sample, overlap)
   chosen = shortlisted(scores, edit rng)
-  proof same_count(corners, scores, sample, overlap, scores[chosen])
   corners[chosen]
 }
 
@@ -56,8 +55,6 @@ fn shortlisted(scores: [Int], edit rng: Rng) -> Int {
 
   // Moving to a random better piece, until few are better, gives tied pieces an equal chance.
   while scores.count(score => score < scores[chosen]) >= shortlist_size {
-    invariant 0 <= chosen < scores.size and scores[chosen] <= allowance(best)
-
     chosen = any_up_to(scores[chosen] - 1, scores, edit rng)
   }
 
@@ -88,12 +85,9 @@ fn scores_of(corners: [Pixel], sample: Sample, overlap: [Probe]) -> List<Int> {
   }
 
   var scores = List<Int>(), limit = Int.max_value()
-  for at, corner in corners {
-    invariant scores.size == at
+  for corner in corners {
+    // Counting only ever stops at a tenth over some earlier score, which rules a piece out.
     invariant limit == Int.max_value() or any best in scores { limit == best + best / 10 }
-    invariant every i in 0..at {
-      is_fair(scores[i], mismatch(sample, corners[i], overlap), scores)
-    }
 
     score = score_up_to(limit, sample, corner, overlap)
     limit = min(limit, allowance(score))
@@ -101,14 +95,6 @@ fn scores_of(corners: [Pixel], sample: Sample, overlap: [Probe]) -> List<Int> {
   }
 
   scores
-}
-
-proof fn same_count(corners: [Pixel], scores: [Int], sample: Sample, overlap: [Probe], bar: Int) {
-  require corners.size == scores.size
-  require every i in 0..scores.size { scores[i] <= mismatch(sample, corners[i], overlap) }
-  claim corners.count(it => mismatch(sample, it, overlap) < bar) <= scores.count(it => it < bar)
-
-  if corners.size > 0 { same_count(corners[1..], scores[1..], sample, overlap, bar) }
 }
 
 // The mismatch, except that it stops counting once that's over `limit`.

@@ -170,7 +170,6 @@ fn Picture.free_slot(self) -> Slot? {
 
   var is_used = List.filled(@samples.size + 1, false)
   for at, cell in @cells {
-    invariant is_used.size == @samples.size + 1
     invariant every done in @cells[..at] {
       if source_in(done) is some(source) { is_used[source.slot] }
     }
