@@ -1,10 +1,11 @@
 // On a first visit, the goat shows what it can do. It asks for the same chores that a person would,
 // so Undo takes them back.
 import math { tau }
+import ./rules/brush { Brush }
 import ./rules/sheet { Point }
 import ./rules/trail { Trail }
 import ./studio
-import ./tools { Brush }
+import ./tools
 
 pub fn play() {
   studio.request(:graze(zigzag(62)))

@@ -1,18 +1,7 @@
 import test_tabs { TestColor, becomes_true, css }
-import ./helpers { begin, color, flowers, is_blank, open_studio, paper, use }
+import ./helpers { begin, color, flowers, is_blank, open_studio, paper, teal_square, use }
 
 with test_tabs
-
-// A BMP file of one color.
-fn teal_square(side: Int) -> List<u8> {
-  var bytes = concat(["BM"])
-  for field in [54 + 4 * side * side, 0, 54, 40, side, side, 0x200001, 0, 0, 0, 0, 0, 0] {
-    bytes.put_le32(u32(field))
-  }
-
-  for _ in 0..side * side { bytes.put_le32(0xff008080) }
-  bytes
-}
 
 test "a dropped photo is shrunk to a patch, and lands on clear paper" {
   teal = TestColor { r: 0, g: 128, b: 128, a: 255 }

@@ -1,10 +1,11 @@
 // Follows the pointer over the sheet. Nothing is changed until it's lifted, so a gesture that's
 // interrupted leaves no trace.
 import ./art/doodle { Doodle, Mark }
+import ./rules/brush { Brush }
 import ./rules/sheet { Point }
 import ./rules/trail { Trail }
 import ./studio { Chore }
-import ./tools { Brush, Kit, Tool }
+import ./tools { Kit, Tool }
 
 // A gesture keeps the tool that it began with.
 data Gesture { pointer_id: Int, tool: Tool, brush: Brush, kit: Kit, seed: Int, path: List<Point> }
@@ -22,6 +23,11 @@ pub var pointer: Point? = none
 pub live chore = if @current is some(gesture) { chore_of(gesture) } else { none }
 
 fn chore_of(gesture: Gesture) -> Chore? {
+  // A stroke has the brush's settings, and is as wide as the brush.
+  claim if gesture.tool == :paint {
+    result is some(:paint(trail, brush)) and brush == gesture.brush and trail.radius == brush.radius
+  }
+
   match gesture.tool {
     :draw => drawing(gesture)
     :taste => :taste(Trail.along(gesture.path, tools.mouth_radius))

@@ -86,3 +86,14 @@ pub fn source_of(tab: BrowserTab, x: Int, y: Int) -> (Int, Int)? {
     and shade == "#{shown.r.hex(2)}{shown.g.hex(2)}{shown.b.hex(2)}"
   (try source_x.to_int(), try source_y.to_int())
 }
+
+// A BMP file of one color.
+pub fn teal_square(side: Int) -> List<u8> {
+  var bytes = concat(["BM"])
+  for field in [54 + 4 * side * side, 0, 54, 40, side, side, 0x200001, 0, 0, 0, 0, 0, 0] {
+    bytes.put_le32(u32(field))
+  }
+
+  for _ in 0..side * side { bytes.put_le32(0xff008080) }
+  bytes
+}

@@ -5,13 +5,14 @@ import ./art/canvas
 import ./art/doodle { Doodle }
 import ./art/sampler
 import ./rules/area { Area }
+import ./rules/brush { Brush }
 import ./rules/color { paper }
 import ./rules/photo { Photo }
 import ./rules/picture { Picture, Slot }
 import ./rules/sheet { Frame, Point }
-import ./rules/stroke { Recipe, Stroke }
+import ./rules/stroke { Stroke }
 import ./rules/trail { Trail }
-import ./tools { Brush, Tool }
+import ./tools { Tool }
 
 pub type Chore =
   | draw(Doodle)
@@ -187,7 +188,12 @@ fn graze(trail: Trail) -> Trouble? {
 }
 
 fn paint(trail: Trail, brush: Brush) -> Trouble? {
-  recipe = recipe_for(brush) else return :hungry
+  // The stroke is the one that was asked for.
+  claim before Stroke.new(picture, painted, recipe, _) {
+    identical(painted, trail) and brush.recipe(picture.held) == recipe
+  }
+
+  recipe = brush.recipe(@picture.held) else return :hungry
   var stroke = Stroke(@picture, trail, recipe, Random.below(1_000_000_000)) catch hindrance {
     return if hindrance == :no_room { :no_room } else { :sample_too_thin }
   }
@@ -205,14 +211,4 @@ fn paint(trail: Trail, brush: Brush) -> Trouble? {
   }
 
   none
-}
-
-// This is none if the goat has nothing to paint with.
-pub fn recipe_for(brush: Brush) -> Recipe? {
-  (older, newer) = (try @picture.held.first(), try @picture.held.last())
-  Recipe {
-    first: if brush.flavor == :second { newer } else { older },
-    last: if brush.flavor == :first { older } else { newer },
-    grain: brush.grain,
-  }
 }

@@ -1,9 +1,10 @@
 // The tools, and the settings of the one that's in hand.
 import icons { Icon }
 import ./kit { KitSettings }
+import ./rules/brush { Brush, Flavor }
 import ./rules/pieces { Grain }
 import ./studio
-import ./tools { Brush, Flavor, Tool }
+import ./tools { Tool }
 
 pub view Toolbox() {
   <div class="tools" role="group" aria-label="Tools">

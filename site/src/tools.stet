@@ -1,6 +1,6 @@
 // The tool that's in hand, and its settings.
 import ./art/motifs { Motif }
-import ./rules/pieces { Grain }
+import ./rules/brush { Brush }
 import ./rules/trail { Radius }
 
 pub table Tool | label: Str {
@@ -9,15 +9,6 @@ pub table Tool | label: Str {
   paint        | "Paint"
   trace        | "Trace"
 }
-
-// Which of the goat's two samples a stroke uses.
-pub table Flavor | label: Str {
-  first          | "First"
-  both           | "Blend"
-  second         | "Second"
-}
-
-pub data Brush { radius: Radius = 64, flavor: Flavor = :both, grain: Grain = :large }
 
 // What the Draw tool draws with.
 pub type Nib = pencil | eraser | stamp(Motif)
