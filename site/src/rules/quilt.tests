@@ -51,3 +51,54 @@ test "a piece that doesn't match is joined inside the overlap" {
 
   expect widths.all(it => 21 <= it <= 32) and widths.min() != widths.max()
 }
+
+// A menu that has just one small piece, which shows what `pattern` would in a window.
+fn only_piece(window: Frame, pattern: fn(Point) -> Color) -> Menu {
+  var picture = Picture.blank()
+  feed(edit picture, window, pattern)
+  sample = picture.samples[0]
+  Menu { slot: 0, sample, corners: pieces.corners(sample.value, :small) }
+}
+
+type Way = right | left | down | up
+
+// How far a point is into the square at 100, 100 when that's entered in some way, and how far
+// along the side that it's entered by.
+fn into_and_along(point: Point, way: Way) -> (Int, Int) {
+  match way {
+    :right => (point.x - 100, point.y - 100)
+    :left => (131 - point.x, point.y - 100)
+    :down => (point.y - 100, point.x - 100)
+    :up => (131 - point.y, point.x - 100)
+  }
+}
+
+test "two pieces are joined along the one winding band in which they agree" (seed: Int) {
+  set_time_limit(120s)
+  var rng = random.new(seed), middles: List<Int> = [2 + rng.below(9)]
+  for i in 0..31 { middles.push((middles[i] + rng.below(3) - 1).clamp(2, 10)) }
+
+  // Both pieces look like noise, so the band can only be found by comparing the two.
+  window = square(100, 100, 32)
+  for (way, left, top) in [
+    (Way.right, 80, 100),
+    (:left, 120, 100),
+    (:down, 100, 80),
+    (:up, 100, 120),
+  ] {
+    earlier = square(left, top, 32)
+    clashing = only_piece(window, point => {
+      (into, along) = into_and_along(point, way)
+      if -2 <= into - middles[along] < 2 { speckles(point) } else { speckles(point) ^ 0x808080 }
+    })
+
+    var quilt = Quilt(area_of(window.joined(earlier)), List.filled(pixel_count, paper))
+    _ = quilt.lay(earlier, only_piece(earlier, speckles), edit rng)
+    _ = quilt.lay(window, clashing, edit rng)
+    for pixel in window.pixels() {
+      (into, along) = into_and_along(Point.of(pixel), way)
+      shows_earlier = quilt.colors[pixel] == speckles(Point.of(pixel))
+      expect shows_earlier == (into < middles[along] + 2)
+    }
+  }
+}

@@ -131,3 +131,22 @@ test "any stroke fills its middle, and stays inside the brush" (
     if dab.distance(mouth) > 44.0 + F64(rim(radius)) { expect picture.is_painted(dab.pixel()) }
   }
 }
+
+test "a stroke's edge follows a winding band in which the drawing agrees with it" {
+  (teal, red) = (Color(0x008080), Color(0xff0000))
+  var picture = fed(_ => teal)
+
+  // The brush reaches up to row 250, and its edge may fall as low as row 280.
+  for pixel in Frame.clipped(0, 240, 500, 300).pixels() {
+    point = Point.of(pixel)
+    picture.ink(pixel, if 0 <= point.y - band_top(point.x) < 4 { teal } else { red })
+  }
+
+  after = painted(picture, [at(100, 300), at(400, 300)], 50)
+  for pixel in Frame.clipped(150, 240, 350, 300).pixels() {
+    point = Point.of(pixel)
+    expect after.color_at(pixel) == if point.y < band_top(point.x) { red } else { teal }
+  }
+}
+
+fn band_top(x: Int) -> Int { 256 + (x / 3 % 24 - 12).abs() }
