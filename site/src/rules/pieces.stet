@@ -1,7 +1,9 @@
 // Cuts a sample into the square pieces that the goat chooses among.
 import ./color { paper }
 import ./sample { Sample }
-import ./sheet { Frame, Pixel, Point, width }
+import ./sheet { Frame, Pixel, Point, height, width }
+
+part proofs/pieces
 
 // Pieces are `side` pixels square and are laid `step` apart, so they overlap by the difference.
 pub table Grain | side: Int | step: Int {
@@ -26,9 +28,19 @@ pub fn grain_for(samples: [Frozen<Sample>], wanted: Grain) -> Grain {
   }) else :tiny
 }
 
+// Whether the goat tasted all of the square that has this top left corner.
+pub spec fn is_inside(sample: Sample, corner: Pixel, side: Int) -> Bool {
+  (left, top) = (corner % width, corner / width)
+  left + side <= width and top + side <= height and every y in top..top + side {
+    every x in left..left + side { sample.has(y * width + x) }
+  }
+}
+
 // The top left corner of each piece. Pieces with more blank paper than is usual for the sample are
 // left out, since paper matches paper perfectly and a stroke would soon fade to nothing.
 pub fn corners(sample: Sample, grain: Grain) -> List<Pixel> {
+  claim every corner in result { is_inside(sample, corner, grain.side) }
+
   ink = Tally.of(sample.frame, pixel => sample.color_at(pixel) != paper)
   lush = Tally.of(sample.frame, pixel => ink.within(Frame.around(Point.of(pixel)).grown(gap)) > 0)
   all = fitting(sample, grain.side)
@@ -44,13 +56,18 @@ fn square(corner: Pixel, side: Int) -> Frame {
 
 // The squares that lie wholly inside a sample, at every second column and row.
 fn fitting(sample: Sample, side: Int) -> List<Pixel> {
+  require side > 0
+  claim every corner in result { is_inside(sample, corner, side) }
+
   frame = sample.frame
   tasted = Tally.of(frame, pixel => sample.has(pixel))
   var found = List<Pixel>()
   for y in frame.top..=frame.bottom - side by 2 {
     for x in frame.left..=frame.right - side by 2 {
       corner = y * width + x
-      if tasted.within(square(corner, side)) == side * side { found.push(corner) }
+      if tasted.within(square(corner, side)) != side * side { continue }
+      proof full_square(tasted, sample, x, y, side)
+      found.push(corner)
     }
   }
 
@@ -58,6 +75,8 @@ fn fitting(sample: Sample, side: Int) -> List<Pixel> {
 }
 
 fn thinned(all: [Pixel]) -> List<Pixel> {
+  claim every corner in result { all.has(corner) }
+
   count = min(all.size, most)
   List.filled_by(count, i => all[i * all.size / count])
 }
@@ -67,13 +86,33 @@ fn thinned(all: [Pixel]) -> List<Pixel> {
 type Tally { frame: Frame, totals: List<i32> }
 
 fn Tally.of(frame: Frame, is_counted: fn(Pixel) -> Bool) -> Tally {
+  claim result.frame == frame and result.totals.size == (frame.columns() + 1) * (frame.rows() + 1)
+  claim every y in 0..frame.rows() {
+    every x in 0..frame.columns() { is_tallied(result.totals, frame, x, y, is_counted) }
+  }
+
   stride = frame.columns() + 1
   var totals = List.filled(stride * (frame.rows() + 1), i32(0))
   for y in 0..frame.rows() {
+    invariant every row in 0..=frame.rows() { entry(totals, stride, 0, row) == 0 }
+    invariant every row in 0..y {
+      every column in 0..frame.columns() { is_tallied(totals, frame, column, row, is_counted) }
+    }
+
     var in_row: i32 = 0
     for x in 0..frame.columns() {
+      invariant every row in 0..=frame.rows() { entry(totals, stride, 0, row) == 0 }
+      invariant in_row == entry(totals, stride, x, y + 1) - entry(totals, stride, x, y)
+      invariant every row in 0..=y {
+        every column in 0..frame.columns() {
+          if row < y or column < x { is_tallied(totals, frame, column, row, is_counted) }
+        }
+      }
+
+      spec before = totals
       if is_counted((frame.top + y) * width + frame.left + x) { in_row += 1 }
       totals[(y + 1) * stride + x + 1] = totals[y * stride + x + 1] + in_row
+      proof one_entry_changes(before, totals, stride, x + 1, y + 1)
     }
   }
 
@@ -88,6 +127,10 @@ fn Tally.within(self, frame: Frame) -> Int {
 }
 
 fn Tally.total(self, x: Int, y: Int) -> Int {
+  claim if @frame.left <= x <= @frame.right and @frame.top <= y <= @frame.bottom {
+    result == entry(@totals, @frame.columns() + 1, x - @frame.left, y - @frame.top)
+  }
+
   column = (x - @frame.left).clamp(0, @frame.columns())
   row = (y - @frame.top).clamp(0, @frame.rows())
   @totals[row * (@frame.columns() + 1) + column]

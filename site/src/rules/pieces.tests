@@ -1,3 +1,4 @@
+import random
 import ./area { Area }
 import ./color
 import ./helpers { area_of, at, speckles }
@@ -36,4 +37,35 @@ test "the smaller sample decides the grain" {
 test "a sample too thin for any piece has none, and the whole sheet doesn't have too many" {
   expect corners(speckled(area_of(Frame.clipped(0, 0, 500, 15))), :tiny).is_empty()
   expect corners(speckled(area_of(whole)), :large).size == 4000
+}
+
+test "the pieces of a large sample come from all over it" {
+  points = corners(speckled(area_of(whole)), :large).map(corner => Point.of(corner))
+  for (left, top) in [(0, 0), (446, 0), (0, 286), (446, 286)] {
+    expect 950
+      <= points.count(it => Frame.clipped(left, top, left + 446, top + 286).has(it))
+      <= 1050
+  }
+}
+
+// How many pixels of a square have some ink within five columns and five rows of them.
+fn lushness(corner: Pixel, dots: [Point]) -> Int {
+  square(corner, 16).pixels().count(pixel => {
+    Point { x, y } = Point.of(pixel)
+    dots.any(dot => (dot.x - x).abs() <= 5 and (dot.y - y).abs() <= 5)
+  })
+}
+
+test "a piece is left out just if it's barer than is usual for its sample" (seed: Int) {
+  set_time_limit(120s)
+  var rng = random.new(seed), colors = List.filled(pixel_count, paper)
+  frame = Frame.clipped(916, 600, 960, 640)
+  dots = List.filled_by(1 + rng.below(30), _ => at(916 + rng.below(44), 600 + rng.below(40)))
+  for dot in dots { colors[dot.pixel()] = 0 }
+  sample = Sample.of(area_of(frame), colors) else panic("no area")
+
+  squares =
+    Frame.clipped(916, 600, 945, 625).pixels().filter(it => it % 2 == 0 and it / width % 2 == 0)
+  usual = squares.map(it => lushness(it, dots)).sorted()[squares.size * 2 / 3]
+  expect corners(sample, :tiny) == squares.filter(it => 100 * lushness(it, dots) >= 97 * usual)
 }
