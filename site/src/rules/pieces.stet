@@ -32,8 +32,21 @@ pub fn grain_for(samples: [Frozen<Sample>], wanted: Grain) -> Grain {
 pub spec fn is_inside(sample: Sample, corner: Pixel, side: Int) -> Bool {
   (left, top) = (corner % width, corner / width)
   left + side <= width and top + side <= height and every y in top..top + side {
-    every x in left..left + side { sample.has(y * width + x) }
+    every x in left..left + side { has_point(sample, x, y) }
   }
+}
+
+spec fn has_point(sample: Sample, x: Int, y: Int) -> Bool { sample.has(y * width + x) }
+
+// A window of such a square's size takes only tasted pixels from it.
+pub proof fn is_tasted_at(sample: Sample, corner: Pixel, window: Frame, pixel: Pixel) {
+  require is_inside(sample, corner, window.columns()) and window.rows() == window.columns()
+  require window.has(Point.of(pixel))
+  claim sample.has(corner + pixel - window.corner())
+
+  spec y = corner / width + pixel / width - window.top
+  spec x = corner % width + pixel % width - window.left
+  prove has_point(sample, x, y)
 }
 
 // The top left corner of each piece. Pieces with more blank paper than is usual for the sample are

@@ -3,13 +3,11 @@ import random { Rng }
 import ./area { Area }
 import ./color { Color, paper }
 import ./matching { Probe }
-import ./picture { Cell, Slot, Source, cell_of, source_in }
-import ./sample { Sample }
+import ./menu { Menu }
+import ./picture { Cell, Source, cell_of, source_in }
+import ./pieces
 import ./seam { Role, Spot }
 import ./sheet { Frame, Pixel, Point, height, pixel_count, width }
-
-// A sample, and the corners of the pieces that it has been cut into.
-pub data Menu { slot: Slot, sample: Frozen<Sample>, corners: List<Pixel> }
 
 pub type Quilt {
   // Where it's to go.
@@ -24,6 +22,10 @@ pub type Quilt {
 
 pub fn Quilt.new(take area: Area, take backdrop: List<Color>) -> Quilt {
   require backdrop.size == pixel_count
+  claim identical(result.area, old area)
+    and result.backdrop == old backdrop
+    and result.colors == old backdrop
+  claim every pixel: Pixel { result.source_at(pixel) is none }
 
   Quilt { area, colors: backdrop, backdrop, cells: List.filled(pixel_count, paper) }
 }
@@ -36,17 +38,9 @@ pub fn Quilt.is_bare(self, pixel: Pixel) -> Bool { @area.has(pixel) and not @is_
 
 // Lays one of the best pieces over a window, and returns the corner that it was cut from.
 pub fn Quilt.lay(edit self, window: Frame, menu: Menu, edit rng: Rng) -> Pixel {
-  claim matching.is_among_best(result, menu.corners, menu.sample.value, (old self).overlap(window))
-
-  // Whatever changes is a part of that piece.
-  claim every pixel: Pixel {
-    @cells[pixel] == old @cells[pixel]
-      or (@source_at(pixel) is some(source)
-        and source.slot == menu.slot
-        and source.pixel - result == pixel - window.corner())
-  }
-
-  claim identical(@area, old @area)
+  proved require window.columns() == menu.grain.side and window.rows() == menu.grain.side
+  claim @gained_piece(old self, window, menu, result)
+  claim identical(@area, old @area) and @backdrop == old @backdrop
 
   corner = matching.choose(menu.corners, menu.sample.value, @overlap(window), edit rng)
   shift = corner - window.corner()
@@ -59,12 +53,46 @@ pub fn Quilt.lay(edit self, window: Frame, menu: Menu, edit rng: Rng) -> Pixel {
 
   shows_piece = seam.least_visible(window.columns(), spots)
   for i, pixel in pixels {
+    invariant every other: Pixel { @is_same_or_from(old self, other, window, menu, corner) }
+
     if not shows_piece[i] { continue }
+    prove window.has(Point.of(pixel))
+    proof pieces.is_tasted_at(menu.sample.value, corner, window, pixel)
     @cells[pixel] = cell_of(Source { slot: menu.slot, pixel: pixel + shift })
     @colors[pixel] = spots[i].over
   }
 
   corner
+}
+
+// Whether the piece at `corner` was among the best for a window, and all that has changed since
+// `before` is that parts of it have been laid there.
+pub spec fn Quilt.gained_piece(
+  self,
+  before: Quilt,
+  window: Frame,
+  menu: Menu,
+  corner: Pixel,
+) -> Bool {
+  matching.is_among_best(corner, menu.corners, menu.sample.value, before.overlap(window))
+    and every pixel: Pixel { @is_same_or_from(before, pixel, window, menu, corner) }
+}
+
+spec fn Quilt.is_same_or_from(
+  self,
+  before: Quilt,
+  pixel: Pixel,
+  window: Frame,
+  menu: Menu,
+  corner: Pixel,
+) -> Bool {
+  if @cells[pixel] == before.cells[pixel] and @colors[pixel] == before.colors[pixel] { return true }
+  source = @source_at(pixel) else return false
+  window.has(Point.of(pixel))
+    and source.slot == menu.slot
+    and source.pixel - corner == pixel - window.corner()
+    and menu.sample.has(source.pixel)
+    and @colors[pixel] == menu.sample.color_at(source.pixel)
 }
 
 // What a piece has to agree with: the pieces that it overlaps, and any drawing round the stroke.

@@ -1,13 +1,11 @@
 import random
 import ./helpers { area_of, at, feed, speckles, square }
 import ./picture { Picture }
-import ./pieces
 
 fn speckled_menu() -> Menu {
   var picture = Picture.blank()
   feed(edit picture, square(0, 0, 80), speckles)
-  sample = picture.samples[0]
-  Menu { slot: 0, sample, corners: pieces.corners(sample.value, :small) }
+  Menu.of(picture, 0, :small) else panic("no piece fits")
 }
 
 test "the overlap is the pieces already laid and the drawing outside, but not blank paper" {
@@ -42,8 +40,8 @@ test "a piece carries on from the picture beside it, and the next carries on fro
 test "a piece that doesn't match is joined inside the overlap" {
   var quilt = Quilt(area_of(Frame.clipped(100, 0, 300, 32)), List.filled(pixel_count, paper))
   var rng = random.new(1)
-  _ = quilt.lay(square(100, 0, 32), Menu { ..speckled_menu(), corners: [0] }, edit rng)
-  _ = quilt.lay(square(120, 0, 32), Menu { ..speckled_menu(), corners: [0] }, edit rng)
+  _ = quilt.lay(square(100, 0, 32), only_piece(square(0, 0, 32), speckles), edit rng)
+  _ = quilt.lay(square(120, 0, 32), only_piece(square(0, 0, 32), speckles), edit rng)
   widths = List.filled_by(32, y => {
     row = Frame.clipped(100, y, 152, y + 1).pixels()
     row.count(pixel => quilt.source_at(pixel)?.pixel == pixel - 100)
@@ -56,8 +54,7 @@ test "a piece that doesn't match is joined inside the overlap" {
 fn only_piece(window: Frame, pattern: fn(Point) -> Color) -> Menu {
   var picture = Picture.blank()
   feed(edit picture, window, pattern)
-  sample = picture.samples[0]
-  Menu { slot: 0, sample, corners: pieces.corners(sample.value, :small) }
+  Menu.of(picture, 0, :small) else panic("no piece fits")
 }
 
 type Way = right | left | down | up

@@ -1,28 +1,48 @@
 // The order in which a stroke is painted, from its start to its end.
 import ./area { Area }
 import ./pieces { Grain }
-import ./sheet { Frame, height, width }
+import ./sheet { Frame, Point, height, width }
 import ./trail { Trail }
 
 // A stroke is divided into tiles. Each one's piece goes in a window that overlaps its neighbors.
 pub data Site { tile: Frame, window: Frame, is_second: Bool }
+
+// A window is the size of a piece. A tile in the first 15% of a stroke is given the first sample,
+// and one in the last 15% is given the second.
+pub spec fn Site.suits(self, trail: Trail, grain: Grain) -> Bool {
+  percent = trail.percent_at(@tile.middle())
+  @window.columns() == grain.side
+    and @window.rows() == grain.side
+    and @window.has(@tile.middle())
+    and @is_second == is_second(@tile, grain, percent)
+    and if @is_second { percent > 15 } else { percent < 85 }
+}
 
 // A tile is revealed once the pieces on and beside it have all been laid.
 pub type Step = lay(Site) | reveal_tile(Frame)
 
 // The middle of the stroke runs ahead of its sides, so that each piece has plenty to overlap.
 pub fn plan(area: Area, trail: Trail, grain: Grain) -> List<Step> {
+  claim every step in result {
+    if step is :lay(site) { site.suits(trail, grain) }
+  }
+
   tiles = tiles_over(area, grain.step).sorted_by(tile => trail.distance_to(tile.middle()))
   turns =
     Map.of(List.filled_by(tiles.size, i => i), turn => ((tiles[turn].left, tiles[turn].top), turn))
   var timed = List<(Int, Step)>()
   for turn, tile in tiles {
+    invariant every (_, step) in timed {
+      if step is :lay(site) { site.suits(trail, grain) }
+    }
+
     site = Site {
       tile,
       window: window_for(tile, grain),
       is_second: is_second(tile, grain, trail.percent_at(tile.middle())),
     }
 
+    prove site.suits(trail, grain)
     timed.push((2 * turn, :lay(site)))
     timed.push((2 * last_turn_near(tile, turns, grain.step) + 1, :reveal_tile(tile)))
   }
@@ -31,6 +51,9 @@ pub fn plan(area: Area, trail: Trail, grain: Grain) -> List<Step> {
 }
 
 fn tiles_over(area: Area, step: Int) -> List<Frame> {
+  require step > 0
+  claim every tile in result { 0 < tile.columns() <= step and 0 < tile.rows() <= step }
+
   var tiles = List<Frame>()
   for top in 0..height by step {
     for left in 0..width by step {
@@ -44,6 +67,13 @@ fn tiles_over(area: Area, step: Int) -> List<Frame> {
 
 // A window is centered on its tile, unless that would put some of it off the sheet.
 fn window_for(tile: Frame, grain: Grain) -> Frame {
+  claim result.columns() == grain.side and result.rows() == grain.side
+  claim if tile.columns() <= grain.step and tile.rows() <= grain.step {
+    every point: Point {
+      if tile.has(point) { result.has(point) }
+    }
+  }
+
   margin = (grain.side - grain.step) / 2
   left = (tile.left - margin).clamp(0, width - grain.side)
   top = (tile.top - margin).clamp(0, height - grain.side)

@@ -86,11 +86,15 @@ pub fn Frame.has(self, point: Point) -> Bool {
 }
 
 pub fn Frame.middle(self) -> Point {
+  claim if @columns() > 0 and @rows() > 0 { @has(result) }
+
   Point.nearest(F64(@left + @right) / 2.0, F64(@top + @bottom) / 2.0)
 }
 
 // Its pixels, in reading order.
 pub fn Frame.pixels(self) -> List<Pixel> {
+  claim every pixel: Pixel { result.has(pixel) == @has(Point.of(pixel)) }
+
   var pixels = List<Pixel>()
   for y in @top..@bottom {
     for x in @left..@right { pixels.push(y * width + x) }

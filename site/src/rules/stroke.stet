@@ -2,9 +2,10 @@
 import random { Rng }
 import ./area { Area }
 import ./depth { Depths }
+import ./menu { Menu }
 import ./picture { Picture, Slot }
 import ./pieces { Grain }
-import ./quilt { Menu, Quilt }
+import ./quilt { Quilt }
 import ./route { Site, Step }
 import ./seam { Role, Spot }
 import ./sheet { Frame, Pixel, Point }
@@ -29,6 +30,10 @@ pub type Stroke {
   claim every pixel: Pixel {
     if @quilt.area.has(pixel) { @trail.covers(pixel) }
   }
+  claim @first.grain == @last.grain
+  claim every step in @steps {
+    if step is :lay(site) { site.suits(@trail, @first.grain) }
+  }
 
 pub type Hindrance = sample_too_thin | no_room
 
@@ -44,9 +49,9 @@ pub fn Stroke.new(picture: Picture, take trail: Trail, recipe: Recipe, seed: Int
     fail Hindrance.no_room
   }
 
-  first = menu(picture, recipe.first, grain)
+  first = menu_for(picture, recipe.first, grain)
   Stroke {
-    last: if recipe.last == recipe.first { first } else { menu(picture, recipe.last, grain) },
+    last: if recipe.last == recipe.first { first } else { menu_for(picture, recipe.last, grain) },
     first,
     depths,
     steps: route.plan(area, trail, grain),
@@ -59,11 +64,8 @@ pub fn Stroke.new(picture: Picture, take trail: Trail, recipe: Recipe, seed: Int
   }
 }
 
-fn menu(picture: Picture, slot: Slot, grain: Grain) -> Menu {
-  sample = picture.samples[slot]
-  corners = pieces.corners(sample.value, grain)
-  if corners.is_empty() { fail Hindrance.sample_too_thin }
-  Menu { slot, sample, corners }
+fn menu_for(picture: Picture, slot: Slot, grain: Grain) -> Menu {
+  Menu.of(picture, slot, grain) else fail Hindrance.sample_too_thin
 }
 
 pub fn Stroke.steps_left(self) -> Int { @steps.size - @steps_taken }
@@ -100,6 +102,8 @@ pub fn Stroke.advance(edit self, edit picture: Picture) -> Frame? {
 }
 
 fn Stroke.lay(edit self, site: Site) {
+  proved require site.suits(@trail, @first.grain)
+
   if not site.tile.pixels().any(pixel => @quilt.is_bare(pixel)) { return }
   menu = if site.is_second { @last } else { @first }
   _ = @quilt.lay(site.window, menu, edit @rng)

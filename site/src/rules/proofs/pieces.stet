@@ -98,7 +98,7 @@ proof fn full_square(tally: Tally, sample: Sample, left: Int, top: Int, side: In
   full_block(tally.totals, stride, left - frame.left, top - frame.top, side, side)
   prove every y in top..top + side {
     every x in left..left + side {
-      single(tally.totals, stride, x - frame.left, y - frame.top) == 1 and sample.has(y * width + x)
+      single(tally.totals, stride, x - frame.left, y - frame.top) == 1 and has_point(sample, x, y)
     }
   }
 }
