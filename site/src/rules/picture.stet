@@ -117,7 +117,7 @@ pub fn Picture.ink(edit self, pixel: Pixel, color: Color) {
 
 // Paints with the goat's brush, which passes over a fenced pixel without marking it.
 pub fn Picture.paint(edit self, pixel: Pixel, source: Source) {
-  require source.slot < @samples.size and @samples[source.slot].has(source.pixel)
+  proved require source.slot < @samples.size and @samples[source.slot].has(source.pixel)
   claim identical(@samples, old @samples) and @held == old @held
   claim @cells[pixel] == if @is_fenced(pixel) { old @cells[pixel] } else { cell_of(source) }
   claim every other: Pixel { other == pixel or @cells[other] == old @cells[other] }

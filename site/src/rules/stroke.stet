@@ -3,12 +3,12 @@ import random { Rng }
 import ./area { Area }
 import ./depth { Depths }
 import ./menu { Menu }
-import ./picture { Picture, Slot }
+import ./picture { Picture, Slot, Source }
 import ./pieces { Grain }
 import ./quilt { Quilt }
 import ./route { Site, Step }
 import ./seam { Role, Spot }
-import ./sheet { Frame, Pixel, Point }
+import ./sheet { Frame, Pixel, Point, width }
 import ./trail { Radius, Trail }
 
 // A stroke starts with one sample and ends with another, or with the same one.
@@ -34,11 +34,46 @@ pub type Stroke {
   claim every step in @steps {
     if step is :lay(site) { site.suits(@trail, @first.grain) }
   }
+  // Every pixel that has been laid was tasted, and is from the right sample for its place.
+  claim every pixel: Pixel {
+    if @quilt.source_at(pixel) is some(source) {
+      (is_from(source, @first) and is_near_part(pixel, @trail, @first.grain, 0, 84))
+        or (is_from(source, @last) and is_near_part(pixel, @trail, @first.grain, 16, 100))
+    }
+  }
+
+spec fn is_from(source: Source, menu: Menu) -> Bool {
+  source.slot == menu.slot and menu.sample.has(source.pixel)
+}
+
+// Whether a pixel is less than a piece's side, across and down, from some point that's between
+// `least` and `most` percent of the way along a trail.
+spec fn is_near_part(pixel: Pixel, trail: Trail, grain: Grain, least: Int, most: Int) -> Bool {
+  any point: Point {
+    (point.x - pixel % width).abs() < grain.side
+      and (point.y - pixel / width).abs() < grain.side
+      and least <= trail.percent_at(point) <= most
+  }
+}
+
+// Whether a picture still has the samples that the stroke was begun with.
+pub fn Stroke.belongs_to(self, picture: Picture) -> Bool {
+  picture.samples.get(@first.slot) == @first.sample
+    and picture.samples.get(@last.slot) == @last.sample
+}
 
 pub type Hindrance = sample_too_thin | no_room
 
 pub fn Stroke.new(picture: Picture, take trail: Trail, recipe: Recipe, seed: Int) -> Stroke {
-  claim if succeeds { identical(result.trail, old trail) }
+  claim if succeeds {
+    identical(result.trail, old trail)
+      and result.first.slot == recipe.first
+      and result.last.slot == recipe.last
+      and result.first.grain
+        == pieces.grain_for([result.first.sample, result.last.sample], recipe.grain)
+      and result.belongs_to(picture)
+      and every pixel: Pixel { result.quilt.source_at(pixel) is none }
+  }
 
   samples = [picture.samples[recipe.first], picture.samples[recipe.last]]
   grain = pieces.grain_for(samples, recipe.grain)
@@ -72,6 +107,8 @@ pub fn Stroke.steps_left(self) -> Int { @steps.size - @steps_taken }
 
 // Takes the next step, if there is one, and returns the part of the picture that it painted in.
 pub fn Stroke.advance(edit self, edit picture: Picture) -> Frame? {
+  require @belongs_to(picture)
+
   // Nothing outside the brushed area changes, and nor does a patch that the goat is holding.
   claim every pixel: Pixel {
     picture.cells[pixel] == old picture.cells[pixel]
@@ -84,8 +121,32 @@ pub fn Stroke.advance(edit self, edit picture: Picture) -> Frame? {
       or (picture.source_at(pixel) is some(source) and @quilt.source_at(pixel) == source)
   }
 
+  // That's a tasted pixel of one of the stroke's two samples.
+  claim every pixel: Pixel {
+    picture.cells[pixel] == old picture.cells[pixel]
+      or (picture.source_at(pixel) is some(source)
+        and (is_from(source, @first) or is_from(source, @last)))
+  }
+
+  // The quilt only changes by gaining one of the best pieces of the sample that the plan names.
+  claim identical(@quilt, old @quilt)
+    or (@steps.get(old @steps_taken) is some(:lay(site)) and any corner: Pixel {
+      @quilt.gained_piece(
+        old @quilt,
+        site.window,
+        if site.is_second { @last } else { @first },
+        corner,
+      )
+    })
+
+  // The page is told of every change, so that it can show it.
+  claim every pixel: Pixel {
+    picture.cells[pixel] == old picture.cells[pixel]
+      or (result is some(tile) and tile.has(Point.of(pixel)))
+  }
+
   claim identical(picture.samples, old picture.samples) and picture.held == old picture.held
-  claim identical(@trail, old @trail)
+  claim identical((@trail, @first, @last, @steps), old (@trail, @first, @last, @steps))
 
   step = try @steps.get(@steps_taken)
   @steps_taken += 1
@@ -111,6 +172,8 @@ fn Stroke.lay(edit self, site: Site) {
 
 // Copies a tile of the quilt to the picture, as far as the least visible seam between the two.
 fn Stroke.reveal_tile(edit self, tile: Frame, edit picture: Picture) {
+  proved require @belongs_to(picture)
+
   window = tile.grown(min(tile.columns(), tile.rows()) * 3 / 4)
   pixels = window.pixels()
   spots = pixels.map(pixel => {

@@ -1,6 +1,6 @@
 import ./color { Color, paper }
 import ./helpers { at, feed, speckles, square }
-import ./sheet { pixel_count }
+import ./sheet { pixel_count, whole }
 
 fn painted(
   take picture: Picture,
@@ -150,3 +150,45 @@ test "a stroke's edge follows a winding band in which the drawing agrees with it
 }
 
 fn band_top(x: Int) -> Int { 256 + (x / 3 % 24 - 12).abs() }
+
+test "a stroke finds the one perfect match for its surroundings, in any part of the sample" {
+  set_time_limit(120s)
+  var picture = Picture.blank()
+  feed(edit picture, square(0, 0, 150), speckles)
+  shift = at(300, 200).pixel()
+  for pixel in square(0, 0, 150).pixels() { picture.ink(pixel + shift, picture.color_at(pixel)) }
+
+  for dab in [at(334, 234), at(414, 234), at(334, 314), at(414, 314)] {
+    after = painted(picture, [dab], 12)
+    expect after.is_painted(dab.pixel())
+    for pixel in square(300, 200, 150).pixels() {
+      if after.source_at(pixel) is some(source) { expect source.pixel == pixel - shift }
+    }
+  }
+}
+
+test "a stroke uses only the samples that it's asked to, though another would match better" {
+  set_time_limit(120s)
+  var picture = fed(_ => 0x008080)
+  feed(edit picture, square(100, 0, 72), speckles)
+  for pixel in Frame.clipped(200, 200, 600, 400).pixels() { picture.ink(pixel, 0x008080) }
+  trail = Trail.along([at(300, 300), at(500, 300)], 30)
+  var stroke = Stroke(picture, trail, Recipe { first: 1, last: 1, grain: :small }, 1)
+  while stroke.steps_left() > 0 { _ = stroke.advance(edit picture) }
+  expect share_from(picture, 1, Frame.clipped(300, 290, 500, 310)) == 100
+  expect not whole.pixels().any(pixel => picture.source_at(pixel)?.slot == 0)
+}
+
+test "a stroke doesn't belong to a picture whose slot has been given to another sample" {
+  picture = fed(speckles)
+  stroke =
+    Stroke(picture, Trail.along([at(300, 300)], 30), Recipe { first: 0, last: 0, grain: :small }, 1)
+  expect stroke.belongs_to(picture)
+  expect not stroke.belongs_to(fed(_ => 0)) and not stroke.belongs_to(Picture.blank())
+}
+
+test "a sample that's too thin for any piece is refused" {
+  var picture = fed(speckles)
+  feed(edit picture, Frame.clipped(100, 0, 400, 15), speckles)
+  expect painted(picture, [at(300, 300)], 30, last: 1) fails Hindrance.sample_too_thin
+}

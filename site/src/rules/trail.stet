@@ -19,6 +19,7 @@ pub spec fn Trail.covers(self, pixel: Pixel) -> Bool {
 // How far along the trail a point is, from 0 at the start to 100 at the end. A single dab is all
 // middle.
 pub fn Trail.percent_at(self, point: Point) -> Int {
+  claim 0 <= result <= 100
   claim @dabs.size < 2 or any i, dab in @dabs {
     result == i * 100 / (@dabs.size - 1)
       and every other in @dabs { dab.squared_distance(point) <= other.squared_distance(point) }
