@@ -23,6 +23,10 @@ pub type Difference = Int where 0 <= it <= largest_difference
 // How unlike two colors are.
 pub fn difference(a: Color, b: Color) -> Difference {
   claim (result == 0) == (a == b)
+  claim result
+    == (a / 0x10000 - b / 0x10000).abs()
+      + (a / 0x100 % 0x100 - b / 0x100 % 0x100).abs()
+      + (a % 0x100 - b % 0x100).abs()
 
   (Int(red(a)) - red(b)).abs() + (Int(green(a)) - green(b)).abs() + (Int(blue(a)) - blue(b)).abs()
 }

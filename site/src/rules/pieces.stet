@@ -23,6 +23,11 @@ const gap = 5
 
 // The grain for a stroke: the one that's wanted, or a finer one if a sample is too small for it.
 pub fn grain_for(samples: [Frozen<Sample>], wanted: Grain) -> Grain {
+  claim result.side <= wanted.side
+  claim if every sample in samples { fitting(sample.value, wanted.side).size >= 100 } {
+    result == wanted
+  }
+
   Grain.all.first_where(grain => {
     grain.side <= wanted.side and samples.all(it => fitting(it.value, grain.side).size >= plenty)
   }) else :tiny

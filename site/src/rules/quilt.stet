@@ -98,10 +98,38 @@ spec fn Quilt.is_same_or_from(
 // What a piece has to agree with: the pieces that it overlaps, and any drawing round the stroke.
 // One pixel in eight is enough to judge by, if they're staggered to cross every row and column.
 pub fn Quilt.overlap(self, window: Frame) -> List<Probe> {
+  // A probe is what the quilt now shows at some place in the window.
+  claim every probe in result {
+    Pixel.of(window.corner() + probe.offset) is some(pixel)
+      and window.has(Point.of(pixel))
+      and probe.color == @colors[pixel]
+      and not @is_bare(pixel)
+  }
+
+  // Every eighth pixel of each row is a probe, if a piece or some drawing is there.
+  claim every pixel: Pixel { @is_probed(pixel, window, result) }
+
   var probes = List<Probe>()
   for y in window.top..window.bottom {
+    invariant every done: Pixel {
+      if done < y * width { @is_probed(done, window, probes) }
+    }
+
     for x in window.left + 3 * y % 8..window.right by 8 {
+      invariant every done: Pixel {
+        if done < y * width + min(x, width) { @is_probed(done, window, probes) }
+      }
+
       pixel = y * width + x
+      prove (x - window.left) % 8 == 3 * y % 8
+      prove every done: Pixel {
+        if pixel < done < y * width + min(x + 8, width) {
+          done / width == y
+            and done % width == x + done - pixel
+            and (done % width - window.left) % 8 != 3 * y % 8
+        }
+      }
+
       if @is_bare(pixel) or (not @area.has(pixel) and @colors[pixel] == paper) { continue }
 
       // It matters most that the stroke agrees with itself.
@@ -111,6 +139,13 @@ pub fn Quilt.overlap(self, window: Frame) -> List<Probe> {
   }
 
   probes
+}
+
+spec fn Quilt.is_probed(self, pixel: Pixel, window: Frame, probes: [Probe]) -> Bool {
+  is_there = if @area.has(pixel) { @source_at(pixel) is not none } else { @colors[pixel] != paper }
+  (x, y) = (pixel % width, pixel / width)
+  is_due = window.has(Point { x, y }) and (x - window.left) % 8 == 3 * y % 8
+  not (is_there and is_due) or any probe in probes { window.corner() + probe.offset == pixel }
 }
 
 fn Quilt.role(self, pixel: Pixel, window: Frame) -> Role {

@@ -72,7 +72,14 @@ pub fn Stroke.new(picture: Picture, take trail: Trail, recipe: Recipe, seed: Int
       and result.first.grain
         == pieces.grain_for([result.first.sample, result.last.sample], recipe.grain)
       and result.belongs_to(picture)
-      and every pixel: Pixel { result.quilt.source_at(pixel) is none }
+  }
+
+  // It starts with nothing laid, and matches its pieces against what the picture shows.
+  claim if succeeds {
+    every pixel: Pixel {
+      result.quilt.source_at(pixel) is none
+        and result.quilt.colors[pixel] == picture.color_at(pixel)
+    }
   }
 
   samples = [picture.samples[recipe.first], picture.samples[recipe.last]]
