@@ -6,12 +6,17 @@ import ./easel { Easel }
 import ./files
 import ./keeper
 import ./keys
+import ./rules/picture { Picture }
+import ./rules/stroke { Stroke }
 import ./speech
 import ./stomachs { Stomachs }
 import ./studio
 import ./toolbox { Settings, Toolbox }
 import ./tools
 import ./trace
+
+// Only a stroke puts paint on the picture, so its claims cover all the paint that the page makes.
+claim never uses Picture.paint except [Stroke.advance]
 
 view Page() {
   <div class="studio" aria-busy={not studio.is_open} on.keydown={keys.press(event)}>

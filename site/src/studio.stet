@@ -193,6 +193,9 @@ fn paint(trail: Trail, brush: Brush) -> Trouble? {
     identical(painted, trail) and brush.recipe(picture.held) == recipe
   }
 
+  // The goat has no colors of its own.
+  claim Picture.ink never called
+
   recipe = brush.recipe(@picture.held) else return :hungry
   var stroke = Stroke(@picture, trail, recipe, Random.below(1_000_000_000)) catch hindrance {
     return if hindrance == :no_room { :no_room } else { :sample_too_thin }

@@ -1,6 +1,6 @@
 // A set of the sheet's pixels, of any shape.
 import ./sheet { Frame, Pixel, Point, height, pixel_count, width }
-import ./trail { Radius, Trail }
+import ./trail { Radius, Trail, is_within }
 
 pub type Area { marks: List<u8> }
   claim @marks.size == pixel_count
@@ -26,9 +26,7 @@ pub fn Area.touches(self, frame: Frame) -> Bool {
 }
 
 pub fn Area.under(trail: Trail) -> Area {
-  claim every pixel: Pixel {
-    if result.has(pixel) { trail.covers(pixel) }
-  }
+  claim every pixel: Pixel { result.has(pixel) == trail.covers(pixel) }
 
   var area = Area.empty()
   for dab in trail.dabs { area.add_disc(dab, trail.radius) }
@@ -38,17 +36,36 @@ pub fn Area.under(trail: Trail) -> Area {
 
 fn Area.add_disc(edit self, middle: Point, radius: Radius) {
   claim every pixel: Pixel {
-    if @has(pixel) {
-      (old self).has(pixel) or Point.of(pixel).squared_distance(middle) <= radius * radius
-    }
+    @has(pixel) == ((old self).has(pixel) or is_within(pixel, middle, radius))
   }
 
   frame = Frame.around(middle).grown(radius)
+  prove every pixel: Pixel {
+    if is_within(pixel, middle, radius) { frame.has(Point.of(pixel)) }
+  } by {
+    inside_square(pixel % width - middle.x, pixel / width - middle.y, radius)
+  }
+
   for y in frame.top..frame.bottom {
+    invariant every done: Pixel {
+      @has(done) == ((old self).has(done) or (done < y * width and is_within(done, middle, radius)))
+    }
+
     for x in frame.left..frame.right {
+      invariant every done: Pixel {
+        @has(done)
+          == ((old self).has(done) or (done < y * width + x and is_within(done, middle, radius)))
+      }
+
       point = Point { x, y }
       if point.squared_distance(middle) <= radius * radius { @add(point.pixel()) }
     }
+  }
+}
+
+proof fn inside_square(across: Int, down: Int, radius: Radius) {
+  claim if across * across + down * down <= radius * radius {
+    -radius <= across <= radius and -radius <= down <= radius
   }
 }
 

@@ -3,7 +3,7 @@
 import ./color { Color, blue, green, red, rgb }
 import ./picture { Picture }
 import ./sample { Sample }
-import ./sheet { Frame, Point, whole, width }
+import ./sheet { Frame, Pixel, Point, whole, width }
 import ./tracing { is_on_seam }
 
 pub fn of_picture(picture: Picture, frame: Frame) -> List<u8> {
@@ -43,6 +43,10 @@ fn render(frame: Frame, color_at: fn(Int) -> Color?) -> List<u8> {
 // Draws a bitmap over a frame of the picture. Where it's transparent, paint keeps its source.
 pub fn draw_over(edit picture: Picture, frame: Frame, bytes: [u8]) {
   require bytes.size == 4 * frame.columns() * frame.rows()
+  claim identical(picture.samples, old picture.samples) and picture.held == old picture.held
+  claim every pixel: Pixel {
+    frame.has(Point.of(pixel)) or picture.cells[pixel] == old picture.cells[pixel]
+  }
 
   for i, pixel in frame.pixels() {
     opacity = bytes[4 * i + 3]

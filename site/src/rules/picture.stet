@@ -91,16 +91,30 @@ pub fn Picture.colors(self) -> List<Color> {
 
 // The patches that the goat is holding are fenced off from its brush.
 pub fn Picture.is_fenced(self, pixel: Pixel) -> Bool {
+  claim result == any slot in @held { @samples[slot].has(pixel) }
+
   @held.any(slot => @samples[slot].has(pixel))
 }
 
 pub fn Picture.unfenced(self, take area: Area) -> Area {
   claim every pixel: Pixel {
-    if result.has(pixel) { (old area).has(pixel) }
+    result.has(pixel) == ((old area).has(pixel) and not @is_fenced(pixel))
   }
 
-  for slot in @held {
-    for pixel in @samples[slot].frame.pixels() {
+  for at, slot in @held {
+    invariant every pixel: Pixel {
+      area.has(pixel)
+        == ((old area).has(pixel) and not @held[..at].any(done => @samples[done].has(pixel)))
+    }
+
+    spec before = area
+    pixels = @samples[slot].frame.pixels()
+    for i, pixel in pixels {
+      invariant every other: Pixel {
+        area.has(other)
+          == (before.has(other) and not (pixels[..i].has(other) and @samples[slot].has(other)))
+      }
+
       if @samples[slot].has(pixel) { area.remove(pixel) }
     }
   }
@@ -111,6 +125,8 @@ pub fn Picture.unfenced(self, take area: Area) -> Area {
 // Draws by hand.
 pub fn Picture.ink(edit self, pixel: Pixel, color: Color) {
   claim identical(@samples, old @samples) and @held == old @held
+  claim @source_at(pixel) is none and @color_at(pixel) == color
+  claim every other: Pixel { other == pixel or @cells[other] == old @cells[other] }
 
   @cells[pixel] = color
 }
@@ -137,6 +153,19 @@ pub fn Picture.taste(edit self, area: Area) {
     if source_in(@cells[pixel]) is some(source) {
       identical(@samples[source.slot], (old @samples)[source.slot])
     }
+  }
+
+  // The goat keeps its last taste beside the new one, and no sample that it held is replaced.
+  claim if succeeds {
+    @held.size == min((old @held).size + 1, 2)
+      and (@held.size == 1 or @held[0] == (old @held).last())
+  }
+
+  claim every slot in old @held { identical(@samples[slot], (old @samples)[slot]) }
+
+  // It only refuses blank paper, until it has thousands of samples.
+  claim if fails and @samples.size < 3000 {
+    every pixel: Pixel { not area.has(pixel) or @color_at(pixel) == paper }
   }
 
   // The new sample is just what the area showed.
@@ -168,8 +197,11 @@ fn Picture.free_slot(self) -> Slot? {
       and every cell in @cells { source_in(cell)?.slot != slot }
   }
 
+  claim if @samples.size < slot_count { result is not none }
+
   var is_used = List.filled(@samples.size + 1, false)
   for at, cell in @cells {
+    invariant not is_used[@samples.size]
     invariant every done in @cells[..at] {
       if source_in(done) is some(source) { is_used[source.slot] }
     }
@@ -178,6 +210,8 @@ fn Picture.free_slot(self) -> Slot? {
   }
 
   for slot in 0..min(is_used.size, slot_count) {
+    invariant slot <= @samples.size
+
     if not is_used[slot] and not @held.has(slot) { return slot }
   }
 
@@ -187,6 +221,7 @@ fn Picture.free_slot(self) -> Slot? {
 // Empties one stomach. What was painted from it keeps its source.
 pub fn Picture.spit_out(edit self, slot: Slot) {
   claim @cells == old @cells and identical(@samples, old @samples) and not @held.has(slot)
+  claim @held == (old @held).filter(other => other != slot)
 
   @held.retain(other => other != slot)
 }

@@ -1,7 +1,7 @@
 // What the goat remembers of a patch. Nothing changes a sample once it has been taken.
 import ./area { Area }
 import ./color { Color, paper }
-import ./sheet { Frame, Pixel, pixel_count, width }
+import ./sheet { Frame, Pixel, Point, pixel_count, width }
 
 const untasted = -1
 
@@ -16,6 +16,9 @@ pub type Sample {
   start: Pixel,
   morsels: List<Morsel>,
 }
+  claim every pixel: Pixel {
+    if @has(pixel) { @frame.has(Point.of(pixel)) }
+  }
 
 // Takes the colors of an area, unless that's empty.
 pub fn Sample.of(area: Area, colors: [Color]) -> Sample? {

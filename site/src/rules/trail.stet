@@ -1,5 +1,5 @@
 // Where a round brush, or a goat's mouth, has been.
-import ./sheet { Pixel, Point }
+import ./sheet { Pixel, Point, width }
 
 pub type Radius = Int where 1 <= it <= 200
 
@@ -13,7 +13,13 @@ pub fn Trail.along(path: [Point], radius: Radius) -> Trail {
 fn spacing_for(radius: Radius) -> Int { max(radius / 6, 1) }
 
 pub spec fn Trail.covers(self, pixel: Pixel) -> Bool {
-  any dab in @dabs { Point.of(pixel).squared_distance(dab) <= @radius * @radius }
+  any dab in @dabs { is_within(pixel, dab, @radius) }
+}
+
+// This measures for itself, so that a slip in the code's distances can't hide in a claim too.
+pub spec fn is_within(pixel: Pixel, middle: Point, radius: Radius) -> Bool {
+  (across, down) = (pixel % width - middle.x, pixel / width - middle.y)
+  across * across + down * down <= radius * radius
 }
 
 // How far along the trail a point is, from 0 at the start to 100 at the end. A single dab is all
