@@ -192,3 +192,27 @@ test "a sample that's too thin for any piece is refused" {
   feed(edit picture, Frame.clipped(100, 0, 400, 15), speckles)
   expect painted(picture, [at(300, 300)], 30, last: 1) fails Hindrance.sample_too_thin
 }
+
+test "an edge falls short by three fifths of the radius, or 36 pixels, at most on any side" {
+  set_time_limit(120s)
+  middle = at(400, 300)
+  for (radius, most) in [(25, 15.0), (60, 36.0), (140, 36.0)] {
+    // Eight red stalks reach in just too far for the edge to go round their tips.
+    var picture = fed(_ => 0x008080)
+    pixels = Frame.around(middle).grown(radius).pixels()
+    for pixel in pixels {
+      point = Point.of(pixel)
+      (across, down) = ((point.x - middle.x).abs(), (point.y - middle.y).abs())
+      is_stalk = min(min(across, down), (across - down).abs()) <= radius / 12
+        and point.distance(middle) >= F64(radius) - most - 0.5
+      picture.ink(pixel, if is_stalk { 0xff0000 } else { 0x008080 })
+    }
+
+    after = painted(picture, [middle], radius)
+    for pixel in pixels {
+      if not after.is_painted(pixel) {
+        expect F64(radius) - Point.of(pixel).distance(middle) <= most
+      }
+    }
+  }
+}
