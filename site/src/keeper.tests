@@ -1,4 +1,4 @@
-import test_tabs { becomes_true, css, wait }
+import test_tabs { becomes_true, css, open_tab, wait }
 import ./helpers { await_opening, begin, flowers, is_blank, open_studio, source_of, strip, use }
 
 with test_tabs
@@ -36,4 +36,23 @@ test "the page says so if it can't keep the picture" {
   tab.set_storage_full(true)
   use(tab, "Taste", flowers)
   expect becomes_true(5s, () => tab.has_text(css(".toasts"), "won't keep your picture"))
+}
+
+test "of two tabs, the picture that's kept is all of the one that was changed last" {
+  set_time_limit(120s)
+  first = open_studio()
+  use(first, "Draw", [(100, 400), (200, 400)])
+  wait(1s)
+  second = open_tab("/")
+  await_opening(second)
+  expect not is_blank(second, 120, 400)
+
+  // The second tab changes before the first tab's change has been saved.
+  use(first, "Draw", [(100, 450), (200, 450)])
+  wait(100ms)
+  use(second, "Draw", [(100, 500), (200, 500)])
+  wait(1s)
+  first.reload()
+  await_opening(first)
+  expect [400, 450, 500].map(y => is_blank(first, 120, y)) == [false, true, false]
 }

@@ -1,5 +1,5 @@
 import test_tabs { css, wait }
-import ./helpers { begin, flowers, is_blank, open_studio, settle, source_of, strip, use }
+import ./helpers { begin, color, flowers, is_blank, open_studio, settle, source_of, strip, use }
 
 with test_tabs
 
@@ -65,4 +65,19 @@ test "a new sheet empties the goat, and can be undone" {
   expect tab.attribute("Draw", "aria-pressed") == "true"
   tab.click("Undo")
   expect not is_blank(tab, 100, 100) and tab.count(css(".fence")) == 1
+}
+
+test "Undo goes back 40 steps, and no further" {
+  set_time_limit(120s)
+  tab = open_studio()
+  tab.click("Draw")
+  for i in 0..41 {
+    begin(tab, [(100 + 10 * i, 400)])
+    tab.pointer_up()
+  }
+
+  for _ in 0..40 { tab.click("Undo") }
+  expect tab.is_disabled("Undo")
+    and color(tab, 100, 400) != helpers.paper
+    and is_blank(tab, 110, 400)
 }

@@ -1,5 +1,6 @@
 import ./helpers { at, feed, speckles, square }
 import ./picture { Source }
+import ./sheet { Point }
 import ./trail { Trail }
 
 fn example() -> Picture {
@@ -30,4 +31,29 @@ test "paint from a pixel that was never tasted is refused, and so is a sample th
   bytes = encode(example())
   bytes[bytes.size - 4] = 2
   expect decode(bytes) is none
+}
+
+type Nudge = Int where 0 <= it <= 40
+type Change = taste(Nudge, Nudge) | paint(Nudge) | ink(Nudge, Color) | spit_out
+type Changes = List<Change> where it.size <= 6
+
+test "any picture reads back just as it was" (corner: Point, changes: Changes) {
+  set_time_limit(120s)
+  var picture = Picture.blank()
+  feed(edit picture, Frame.around(corner).grown(30), speckles)
+  for change in changes {
+    match change {
+      :taste(across, down) => {
+        path = [corner, Point.nearest(F64(corner.x + across - 20), F64(corner.y + down - 20))]
+        picture.taste(Area.under(Trail.along(path, 9)))
+      }
+      :paint(pixel) => if picture.held.last() is some(slot) {
+        picture.paint(pixel, Source { slot, pixel: corner.pixel() })
+      }
+      :ink(pixel, color) => picture.ink(pixel, color)
+      :spit_out => if picture.held.first() is some(slot) { picture.spit_out(slot) }
+    }
+  }
+
+  expect decode(encode(picture)) == picture
 }

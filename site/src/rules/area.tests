@@ -33,3 +33,25 @@ test "a closed loop is filled in, and an open one isn't" {
   expect closed.has(at(200, 200).pixel()) and not closed.has(at(320, 200).pixel())
   expect not Area.under(Trail.along(corners[..4], 10)).filled_in().has(at(200, 200).pixel())
 }
+
+// How far a point is from the nearest part of a straight line between two others.
+fn distance_from_line(point: Point, from: Point, to: Point) -> F64 {
+  (across, down) = (F64(to.x - from.x), F64(to.y - from.y))
+  (x, y) = (F64(point.x - from.x), F64(point.y - from.y))
+  share = ((x * across + y * down) / max(across * across + down * down, 1.0)).clamp(0.0, 1.0)
+  (x - share * across).hypot(y - share * down)
+}
+
+test "a trail never strays a pixel from the pointer's path, and passes each of its turns" (
+  path: [Point; 4],
+  radius: Radius,
+) {
+  dabs = Trail.along(path, radius).dabs
+  for dab in dabs {
+    expect [1, 2, 3].any(i => distance_from_line(dab, path[i - 1], path[i]) < 1.0)
+  }
+
+  for turn in path {
+    expect dabs.any(dab => dab.distance(turn) < F64(max(radius / 6, 1) + 1))
+  }
+}
