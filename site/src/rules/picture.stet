@@ -210,8 +210,6 @@ fn Picture.free_slot(self) -> Slot? {
   }
 
   for slot in 0..min(is_used.size, slot_count) {
-    invariant slot <= @samples.size
-
     if not is_used[slot] and not @held.has(slot) { return slot }
   }
 

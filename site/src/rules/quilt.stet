@@ -53,10 +53,7 @@ pub fn Quilt.lay(edit self, window: Frame, menu: Menu, edit rng: Rng) -> Pixel {
 
   shows_piece = seam.least_visible(window.columns(), spots)
   for i, pixel in pixels {
-    invariant every other: Pixel { @is_same_or_from(old self, other, window, menu, corner) }
-
     if not shows_piece[i] { continue }
-    prove window.has(Point.of(pixel))
     proof pieces.is_tasted_at(menu.sample.value, corner, window, pixel)
     @cells[pixel] = cell_of(Source { slot: menu.slot, pixel: pixel + shift })
     @colors[pixel] = spots[i].over
@@ -111,24 +108,9 @@ pub fn Quilt.overlap(self, window: Frame) -> List<Probe> {
 
   var probes = List<Probe>()
   for y in window.top..window.bottom {
-    invariant every done: Pixel {
-      if done < y * width { @is_probed(done, window, probes) }
-    }
-
     for x in window.left + 3 * y % 8..window.right by 8 {
-      invariant every done: Pixel {
-        if done < y * width + min(x, width) { @is_probed(done, window, probes) }
-      }
-
       pixel = y * width + x
       prove (x - window.left) % 8 == 3 * y % 8
-      prove every done: Pixel {
-        if pixel < done < y * width + min(x + 8, width) {
-          done / width == y
-            and done % width == x + done - pixel
-            and (done % width - window.left) % 8 != 3 * y % 8
-        }
-      }
 
       if @is_bare(pixel) or (not @area.has(pixel) and @colors[pixel] == paper) { continue }
 

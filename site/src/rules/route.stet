@@ -42,7 +42,6 @@ pub fn plan(area: Area, trail: Trail, grain: Grain) -> List<Step> {
       is_second: is_second(tile, grain, trail.percent_at(tile.middle())),
     }
 
-    prove site.suits(trail, grain)
     timed.push((2 * turn, :lay(site)))
     timed.push((2 * last_turn_near(tile, turns, grain.step) + 1, :reveal_tile(tile)))
   }

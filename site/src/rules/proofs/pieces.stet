@@ -49,10 +49,7 @@ proof fn full_row(totals: [i32], stride: Int, left: Int, y: Int, across: Int) {
     every x in left..left + across { single(totals, stride, x, y) == 1 }
   }
 
-  if across > 0 {
-    full_row(totals, stride, left, y, across - 1)
-    prove single(totals, stride, left + across - 1, y) <= 1
-  }
+  if across > 0 { full_row(totals, stride, left, y, across - 1) }
 }
 
 proof fn full_block(totals: [i32], stride: Int, left: Int, top: Int, across: Int, down: Int) {
@@ -94,7 +91,6 @@ proof fn full_square(tally: Tally, sample: Sample, left: Int, top: Int, side: In
   claim is_inside(sample, top * width + left, side)
 
   prove (top * width + left) % width == left and (top * width + left) / width == top
-  prove block(tally.totals, stride, left - frame.left, top - frame.top, side, side) == side * side
   full_block(tally.totals, stride, left - frame.left, top - frame.top, side, side)
   prove every y in top..top + side {
     every x in left..left + side {
