@@ -8,8 +8,9 @@ fn painted(
   radius: Radius,
   last: Slot = 0,
   seed: Int = 1,
+  grain: Grain = :small,
 ) -> Picture {
-  recipe = Recipe { first: 0, last, grain: :small }
+  recipe = Recipe { first: 0, last, grain }
   var stroke = Stroke(picture, Trail.along(path, radius), recipe, seed)
   while stroke.steps_left() > 0 { _ = stroke.advance(edit picture) }
   picture
@@ -198,7 +199,8 @@ test "an edge falls short by three fifths of the radius, or 36 pixels, at most o
   middle = at(400, 300)
   for (radius, most) in [(25, 15.0), (60, 36.0), (140, 36.0)] {
     // Eight red stalks reach in just too far for the edge to go round their tips.
-    var picture = fed(_ => 0x008080)
+    var picture = Picture.blank()
+    feed(edit picture, square(0, 0, 120), _ => 0x008080)
     pixels = Frame.around(middle).grown(radius).pixels()
     for pixel in pixels {
       point = Point.of(pixel)
@@ -208,10 +210,13 @@ test "an edge falls short by three fifths of the radius, or 36 pixels, at most o
       picture.ink(pixel, if is_stalk { 0xff0000 } else { 0x008080 })
     }
 
-    after = painted(picture, [middle], radius)
-    for pixel in pixels {
-      if not after.is_painted(pixel) {
-        expect F64(radius) - Point.of(pixel).distance(middle) <= most
+    // With larger pieces, the edge is cut with more of a stalk in view.
+    for grain in [Grain.small, :huge] {
+      after = painted(picture, [middle], radius, grain: grain)
+      for pixel in pixels {
+        if not after.is_painted(pixel) {
+          expect F64(radius) - Point.of(pixel).distance(middle) <= most
+        }
       }
     }
   }
