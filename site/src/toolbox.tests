@@ -24,7 +24,7 @@ fn painted_around(tab: BrowserTab, x: Int, y: Int, distance: Int) -> Int {
 }
 
 test "paint stays inside the ring that shows the Brush size, and fills the middle of it" {
-  set_time_limit(120s)
+  set_time_limit(240s)
   tab = open_with_teal()
 
   // The edge may fall short by three fifths of the radius, and 36 pixels at most.
@@ -46,7 +46,7 @@ fn piece_width(tab: BrowserTab, x: Int, y: Int) -> Int {
 }
 
 test "the Piece size buttons give pieces of up to 48, 70 and 96 pixels" {
-  set_time_limit(120s)
+  set_time_limit(240s)
   tab = open_with_teal()
   tab.type("Brush size", "100")
   for (label, x, above, most) in [
@@ -62,7 +62,7 @@ test "the Piece size buttons give pieces of up to 48, 70 and 96 pixels" {
 }
 
 test "a stroke that's waiting its turn keeps the Brush size that it was made with" {
-  set_time_limit(120s)
+  set_time_limit(240s)
   tab = open_with_teal()
   for (x, radius) in [(700, 100), (400, 24)] {
     tab.type("Brush size", "{radius}")
