@@ -221,3 +221,14 @@ test "an edge falls short by three fifths of the radius, or 36 pixels, at most o
     }
   }
 }
+
+test "a small patch that was circled widely fills a stroke from end to end" {
+  set_time_limit(120s)
+  var picture = Picture.blank()
+  patch = square(100, 100, 50)
+  feed(edit picture, square(0, 0, 250), it => if patch.has(it) { speckles(it) } else { paper })
+  after = painted(picture, [at(100, 400), at(580, 400)], 40)
+  for left in 100..580 by 60 {
+    expect square(left, 370, 60).pixels().any(pixel => after.color_at(pixel) != paper)
+  }
+}
