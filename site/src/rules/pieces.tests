@@ -69,3 +69,40 @@ test "a piece is left out just if it's barer than is usual for its sample" (seed
   usual = squares.map(it => lushness(it, dots)).sorted()[squares.size * 2 / 3]
   expect corners(sample, :tiny) == squares.filter(it => 100 * lushness(it, dots) >= 97 * usual)
 }
+
+// A patch of speckles that's alone on the sheet, and whatever part of the sheet was tasted.
+fn lone_patch(patch: Frame, tasted: Area) -> Sample {
+  var colors = List.filled(pixel_count, paper)
+  for pixel in patch.pixels() { colors[pixel] = speckles(Point.of(pixel)) }
+  Sample.of(tasted, colors) else panic("no area")
+}
+
+type Length = Int where 1 <= it <= 60
+
+test "every piece has some drawing in it, wherever that lies in the taste" (
+  side: Length,
+  offset: Length,
+  wanted: Grain,
+) {
+  set_time_limit(120s)
+  patch = helpers.square(300 + offset, 300, side)
+  sample = lone_patch(patch, Area.under(Trail.along([at(300, 300)], 60)))
+  grain = grain_for([Frozen.of(sample)], wanted)
+  for corner in corners(sample, grain) {
+    piece = square(corner, grain.side)
+    expect piece.left < patch.right and patch.left < piece.right
+    expect piece.top < patch.bottom and patch.top < piece.bottom
+  }
+}
+
+test "a patch has the same pieces, however much spare paper was tasted round it" (
+  side: Length,
+  spare: Length,
+  grain: Grain,
+) {
+  set_time_limit(120s)
+  patch = helpers.square(300, 300, side)
+  near = lone_patch(patch, area_of(patch.grown(grain.side)))
+  far = lone_patch(patch, area_of(patch.grown(grain.side + 2 * spare)))
+  expect not corners(near, grain).is_empty() and corners(far, grain) == corners(near, grain)
+}
