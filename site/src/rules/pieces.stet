@@ -59,7 +59,7 @@ pub proof fn is_tasted_at(sample: Sample, corner: Pixel, window: Frame, pixel: P
 pub fn corners(sample: Sample, grain: Grain) -> List<Pixel> {
   claim every corner in result { is_inside(sample, corner, grain.side) }
 
-  ink = Tally.of(sample.frame, pixel => sample.color_at(pixel) != paper)
+  ink = ink_in(sample)
   lush = Tally.of(sample.frame, pixel => ink.within(Frame.around(Point.of(pixel)).grown(gap)) > 0)
   all = fitting(sample, grain.side)
   amounts = all.map(corner => lush.within(square(corner, grain.side))).sorted()
@@ -67,22 +67,28 @@ pub fn corners(sample: Sample, grain: Grain) -> List<Pixel> {
   thinned(all.filter(corner => lush.within(square(corner, grain.side)) * 100 >= usual * 97))
 }
 
+fn ink_in(sample: Sample) -> Tally {
+  Tally.of(sample.frame, pixel => sample.color_at(pixel) != paper)
+}
+
 fn square(corner: Pixel, side: Int) -> Frame {
   Point { x, y } = Point.of(corner)
   Frame { left: x, top: y, right: x + side, bottom: y + side }
 }
 
-// The squares that lie wholly inside a sample, at every second column and row.
+// The squares that lie wholly inside a sample and have some ink, at every second column and row.
 fn fitting(sample: Sample, side: Int) -> List<Pixel> {
   require side > 0
   claim every corner in result { is_inside(sample, corner, side) }
 
   frame = sample.frame
   tasted = Tally.of(frame, pixel => sample.has(pixel))
+  ink = ink_in(sample)
   var found = List<Pixel>()
   for y in frame.top..=frame.bottom - side by 2 {
     for x in frame.left..=frame.right - side by 2 {
       corner = y * width + x
+      if ink.within(square(corner, side)) == 0 { continue }
       if tasted.within(square(corner, side)) != side * side { continue }
       proof full_square(tasted, sample, x, y, side)
       found.push(corner)

@@ -64,8 +64,10 @@ test "a piece is left out just if it's barer than is usual for its sample" (seed
   for dot in dots { colors[dot.pixel()] = 0 }
   sample = Sample.of(area_of(frame), colors) else panic("no area")
 
-  squares =
-    Frame.clipped(916, 600, 945, 625).pixels().filter(it => it % 2 == 0 and it / width % 2 == 0)
+  squares = Frame.clipped(916, 600, 945, 625).pixels().filter(it => {
+    it % 2 == 0 and it / width % 2 == 0 and dots.any(dot => square(it, 16).has(dot))
+  })
+
   usual = squares.map(it => lushness(it, dots)).sorted()[squares.size * 2 / 3]
   expect corners(sample, :tiny) == squares.filter(it => 100 * lushness(it, dots) >= 97 * usual)
 }
