@@ -61,10 +61,16 @@ pub fn settle(tab: BrowserTab) {
   expect becomes_true(20s, () => tab.count(css(".wash, .nibbled")) == 0)
 }
 
-pub fn use(tab: BrowserTab, tool: Str, path: [(Int, Int)]) {
+// Makes a gesture, and doesn't wait for the goat.
+pub fn ask(tab: BrowserTab, tool: Str, path: [(Int, Int)]) {
   tab.click(tool)
   begin(tab, path)
-  finish(tab)
+  tab.pointer_up()
+}
+
+pub fn use(tab: BrowserTab, tool: Str, path: [(Int, Int)]) {
+  ask(tab, tool, path)
+  settle(tab)
 }
 
 pub fn says(tab: BrowserTab, words: Str) -> Bool { tab.has_text(css(".speech"), words) }

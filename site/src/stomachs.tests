@@ -1,5 +1,5 @@
 import test_tabs { BrowserTab, role }
-import ./helpers { flowers, is_blank, open_studio, says, use }
+import ./helpers { ask, flowers, is_blank, open_studio, says, settle, use }
 
 with test_tabs
 
@@ -45,4 +45,20 @@ test "to lead the goat round a patch is to taste all of it" {
   sample = role(:img, "The first sample")
   box = tab.bounding_box(sample)
   expect tab.color_at(sample, box.width / 2.0, box.height / 2.0).a == 255
+}
+
+test "Spit out spares a newer sample, if the one that was meant has gone by its turn" {
+  set_time_limit(120s)
+  tab = open_studio()
+  use(tab, "Taste", [(120, 100)])
+  use(tab, "Taste", [(120, 100), (120, 112)])
+  tab.click("Second")
+  tab.type("Brush size", "24")
+  ask(tab, "Paint", [(50, 400), (900, 400)])
+  ask(tab, "Taste", [(360, 80), (360, 116)])
+  ask(tab, "Taste", [(600, 70), (600, 130)])
+  expect heights(tab) == ["81", "93"]
+  tab.click("Spit out the first sample")
+  settle(tab)
+  expect heights(tab) == ["117", "141"]
 }
