@@ -1,3 +1,4 @@
+import random
 import test_tabs { BrowserTab, role }
 import ./helpers { ask, flowers, is_blank, open_studio, says, settle, use }
 
@@ -61,4 +62,59 @@ test "Spit out spares a newer sample, if the one that was meant has gone by its 
   tab.click("Spit out the first sample")
   settle(tab)
   expect heights(tab) == ["117", "141"]
+}
+
+type Request = taste | spit_out_first | spit_out_second | new_sheet
+
+// Each number gives a sample of its own height, which this returns.
+fn ask_for_taste(tab: BrowserTab, number: Int) -> Text {
+  ask(tab, "Taste", [(120, 60), (120, 60 + 6 * number)])
+  "{81 + 6 * number}"
+}
+
+fn check_behind_a_stroke(tab: BrowserTab, requests: [Request]) {
+  tab.click("New")
+  tab.click("Sheet with four patches")
+  shown = [ask_for_taste(tab, 0), ask_for_taste(tab, 1)]
+  tab.click("Second")
+  tab.type("Brush size", "24")
+  ask(tab, "Paint", [(50, 400), (900, 400)])
+
+  var expected = shown.list()
+  for i, request in requests {
+    match request {
+      :taste => expected = expected.last_items(1).list() + [ask_for_taste(tab, 2 + i)]
+      :spit_out_first => {
+        tab.click("Spit out the first sample")
+        expected.retain(it => it != shown[0])
+      }
+      :spit_out_second => {
+        tab.click("Spit out the second sample")
+        expected.retain(it => it != shown[1])
+      }
+      :new_sheet => {
+        tab.click("New")
+        tab.click("Sheet with four patches")
+        expected.clear()
+      }
+    }
+  }
+
+  expect heights(tab) == shown
+  settle(tab)
+  expect heights(tab) == expected
+}
+
+// Chromium is too slow for a test with parameters, so this draws a few cases of its own.
+test "whatever is waiting, Spit out takes only the sample that showed when it was pressed" {
+  set_time_limit(300s)
+  tab = open_studio()
+  var rng = random.new(1)
+  kinds = [Request.taste, :taste, :taste, :spit_out_first, :spit_out_second, :new_sheet]
+  for _ in 0..3 {
+    for last in [Request.spit_out_first, :spit_out_second] {
+      ahead = List.filled_by(1 + rng.below(2), _ => kinds[rng.below(kinds.size)])
+      check_behind_a_stroke(tab, ahead + [:taste, last])
+    }
+  }
 }
