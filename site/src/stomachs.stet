@@ -20,7 +20,7 @@ pub view Stomachs() {
             class="icon small"
             aria-label="Spit out the {ordinals[i]} sample"
             data-tip="Spit it out"
-            on.click={studio.request(:spit_out(slot))}
+            on.click={studio.request(:spit_out(slot, studio.meals[i]))}
           >
             <Icon name={icons.x}/>
           </button>

@@ -9,6 +9,7 @@ import ./rules/brush { Brush }
 import ./rules/color { paper }
 import ./rules/photo { Photo }
 import ./rules/picture { Picture, Slot }
+import ./rules/sample { Sample }
 import ./rules/sheet { Frame, Point }
 import ./rules/stroke { Stroke }
 import ./rules/trail { Trail }
@@ -21,7 +22,8 @@ pub type Chore =
   // This is a taste for which the goat walks the trail by itself.
   | graze(Trail)
   | paint(Trail, Brush)
-  | spit_out(Slot)
+  // By its turn, the slot may have been given to another sample.
+  | spit_out(Slot, Frozen<Sample>)
   | add_photo(Photo)
   | blank_sheet
   | sampler_sheet
@@ -110,7 +112,7 @@ fn perform(chore: Chore) -> Trouble? {
     :paint(trail, brush) => return await paint(trail, brush)
     :draw(doodle) => draw(doodle)
     :erase(trail) => erase(trail)
-    :spit_out(slot) => @picture.spit_out(slot)
+    :spit_out(slot, sample) => if @picture.samples.get(slot) == sample { @picture.spit_out(slot) }
     :add_photo(photo) => {
       mark_stale(photo.put_on(edit @picture))
       tools.choose(:taste)
