@@ -1,5 +1,7 @@
 import test_tabs { becomes_true, css, open_tab, wait }
-import ./helpers { await_opening, begin, flowers, is_blank, open_studio, source_of, strip, use }
+import ./helpers {
+  ask, await_opening, begin, color, flowers, is_blank, open_studio, paper, source_of, strip, use,
+}
 
 with test_tabs
 
@@ -55,4 +57,32 @@ test "of two tabs, the picture that's kept is all of the one that was changed la
   first.reload()
   await_opening(first)
   expect [400, 450, 500].map(y => is_blank(first, 120, y)) == [false, true, false]
+}
+
+test "a long run of quick marks is saved as it goes, and a reload asks about the last of them" {
+  set_time_limit(120s)
+  tab = open_studio()
+  for i in 0..10 {
+    wait(200ms)
+    ask(tab, "Draw", [(100 + 10 * i, 400)])
+  }
+
+  tab.reload()
+  await_opening(tab)
+  expect color(tab, 100, 400) != paper and color(tab, 160, 400) != paper
+  expect tab.browser_messages() == ["Leave site?"]
+}
+
+test "a stroke, and a drawing that's waiting behind it, are finished and kept in a hidden tab" {
+  set_time_limit(120s)
+  tab = open_studio()
+  use(tab, "Taste", flowers)
+  ask(tab, "Paint", [(100, 400), (800, 400)])
+  ask(tab, "Draw", [(100, 600), (300, 600)])
+  tab.hide()
+  wait(2s)
+  tab.reload()
+  tab.show()
+  await_opening(tab)
+  expect not is_blank(tab, 750, 400) and not is_blank(tab, 120, 600)
 }
