@@ -1,3 +1,4 @@
+import random
 import test_tabs { becomes_true, css, open_tab, wait }
 import ./helpers {
   ask, await_opening, begin, color, flowers, is_blank, open_studio, paper, source_of, strip, use,
@@ -85,4 +86,35 @@ test "a stroke, and a drawing that's waiting behind it, are finished and kept in
   tab.show()
   await_opening(tab)
   expect not is_blank(tab, 750, 400) and not is_blank(tab, 120, 600)
+}
+
+// Chromium is too slow for a test with parameters, so this draws a few cases of its own.
+test "whenever the page is left, either all the work has been kept or the browser asks first" {
+  set_time_limit(300s)
+  tab = open_studio()
+  use(tab, "Taste", flowers)
+  wait(1s)
+  var rng = random.new(1)
+  for visit in 0..12 {
+    is_full = visit % 4 == 3
+    tab.set_storage_full(is_full)
+    tab.type("Brush size", "24")
+    places = List.filled_by(1 + rng.below(4), i => (50 + 70 * visit, 300 + 70 * i))
+    for place in places {
+      ask(tab, if rng.chance(0.5) { "Draw" } else { "Paint" }, [place])
+    }
+
+    if rng.chance(0.5) { tab.hide() }
+    is_hasty = visit % 3 != 1
+    wait(if is_hasty { Duration.from_ms(rng.below(600)) } else { 3s })
+
+    questions = tab.browser_messages().size
+    tab.reload()
+    tab.show()
+    await_opening(tab)
+    is_kept = places.all(((x, y)) => source_of(tab, x, y) is not none or color(tab, x, y) != paper)
+    was_asked = tab.browser_messages().size > questions
+    expect is_kept or was_asked
+    if not is_hasty and not is_full { expect is_kept and not was_asked }
+  }
 }
