@@ -1,4 +1,5 @@
 // Keeps the picture in the browser, so that it's still there after a reload.
+import router
 import widgets/toasts
 import ./art/sampler
 import ./demo
@@ -12,17 +13,28 @@ const storage_key = "picture"
 var may_save = false
 var has_warned = false
 
+var kept_revision = 0
+
 // This draws nothing, and does its work for as long as it's on the page.
 pub view Keeper() {
   task restore_once { await restore() }
 
   task keep_each_change {
-    run while studio.revision > 0
-    restart on studio.revision
+    var tried_revision = 0
+    loop {
+      await until studio.revision != tried_revision
 
-    // A quick run of changes is saved once.
-    await sleep(400ms)
-    await keep()
+      // Changes that come close together are saved together.
+      await sleep(400ms)
+      tried_revision = studio.revision
+      await keep()
+    }
+  }
+
+  task guard_unsaved_work {
+    run while studio.revision != @kept_revision or not studio.chores.is_empty()
+
+    await router.ask_before_leaving("Your latest changes haven't been kept. Leave anyway?")
   }
 }
 
@@ -52,7 +64,9 @@ fn begin_afresh(may_save: Bool = true) {
 }
 
 fn keep() {
+  revision = studio.revision
   is_saved = @may_save and await save(studio.finished_picture())
+  if is_saved { @kept_revision = revision }
   if not is_saved and not @has_warned {
     toasts.show("This browser won't keep your picture. Download it before you go.", kind: :warning)
   }

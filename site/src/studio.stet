@@ -207,7 +207,7 @@ fn paint(trail: Trail, brush: Brush) -> Trouble? {
   steps = stroke.steps_left()
   steps_a_frame = (steps / 100).clamp(2, 10)
   while stroke.steps_left() > 0 {
-    _ = await Window.next_frame()
+    await pause_for_show()
     for _ in 0..steps_a_frame {
       if stroke.advance(edit @picture) is some(tile) { mark_stale(tile) }
     }
@@ -216,4 +216,10 @@ fn paint(trail: Trail, brush: Brush) -> Trouble? {
   }
 
   none
+}
+
+// A hidden tab has no frames, and may be discarded, so there the goat gets on with its work.
+fn pause_for_show() {
+  if not Window.is_visible() { return }
+  await race(() => { _ = await Window.next_frame() }, () => await Window.wait_for(["visibilitychange"]))
 }
