@@ -118,3 +118,29 @@ test "whenever the page is left, either all the work has been kept or the browse
     if not is_hasty and not is_full { expect is_kept and not was_asked }
   }
 }
+
+test "a mark in a tab that was left open doesn't wipe out what was done since in another" {
+  set_time_limit(120s)
+  forgotten = open_studio()
+  wait(1s)
+  busy = open_tab("/")
+  await_opening(busy)
+  use(busy, "Draw", [(100, 400), (200, 400)])
+  wait(1s)
+  use(forgotten, "Draw", [(500, 500)])
+  wait(1s)
+  busy.reload()
+  await_opening(busy)
+  expect not is_blank(busy, 120, 400)
+}
+
+test "the demonstration doesn't wipe out a picture that can't be read" {
+  set_time_limit(120s)
+  tab = open_studio()
+  wait(1s)
+  tab.store_file("picture", "from a later version".bytes)
+  tab.reload()
+  await_opening(tab)
+  wait(2s)
+  expect tab.stored_file("picture")?.body.size == 20
+}
