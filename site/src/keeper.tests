@@ -1,5 +1,5 @@
 import random
-import test_tabs { becomes_true, css, open_tab, wait }
+import test_tabs { BrowserTab, becomes_true, css, open_tab, wait }
 import ./helpers {
   ask, await_opening, begin, color, flowers, is_blank, open_studio, paper, source_of, strip, use,
 }
@@ -143,4 +143,42 @@ test "the demonstration doesn't wipe out a picture that can't be read" {
   await_opening(tab)
   wait(2s)
   expect tab.stored_file("picture")?.body.size == 20
+}
+
+// Which of the dots at 100, 110, 120 and so on along row 400 a tab shows.
+fn dots(tab: BrowserTab) -> List<Int> {
+  List.filled_by(12, i => i).filter(i => color(tab, 100 + 10 * i, 400) != paper)
+}
+
+test "however two tabs take turns, work that has been kept is lost only if the artist agrees" {
+  set_time_limit(300s)
+  first = open_studio()
+  wait(1s)
+  tabs = [first, open_tab("/")]
+  witness = open_tab("/")
+  var rng = random.new(1), kept = List<Int>()
+  for turn in 0..12 {
+    tab = tabs[rng.below(2)]
+    await_opening(tab)
+    use(tab, "Draw", [(100 + 10 * turn, 400)])
+    wait(1s)
+    shown = dots(tab)
+    would_lose_work = kept.any(dot => not shown.has(dot))
+    expect tab.is_visible("Replace it") == would_lose_work
+    if would_lose_work and turn % 2 == 0 {
+      tab.click("Leave it")
+      use(tab, "Draw", [(500, 500)])
+      wait(1s)
+      expect not tab.is_visible("Replace it") and tab.has_text(css(".toasts"), "Download it")
+      tab.reload()
+    } else {
+      if would_lose_work { tab.click("Replace it") }
+      wait(1s)
+      kept = shown
+    }
+
+    witness.reload()
+    await_opening(witness)
+    expect dots(witness) == kept
+  }
 }
