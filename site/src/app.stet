@@ -1,4 +1,5 @@
 import uploads { DropZone }
+import widgets/dialog
 import widgets/toasts
 import widgets/tooltips
 import ./actions { Actions }
@@ -38,6 +39,7 @@ view Page() {
     </aside>
     <keeper.Keeper/>
     <keys.Help/>
+    <dialog.ConfirmDialog/>
     <toasts.ToastList/>
     <tooltips.Tooltips/>
   </div>

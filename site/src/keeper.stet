@@ -1,19 +1,22 @@
 // Keeps the picture in the browser, so that it's still there after a reload.
+import page
 import router
+import widgets/dialog
 import widgets/toasts
 import ./art/sampler
 import ./demo
+import ./gesture
 import ./rules/archive
 import ./rules/picture { Picture }
 import ./studio
 
 const storage_key = "picture"
 
-// If storage couldn't be read, a picture may be in it all the same, and mustn't be replaced.
-var may_save = false
-var has_warned = false
-
+// Each save's file has a name of its own. This is the one that this tab last opened or saved.
+var own_file: Text? = none
 var kept_revision = 0
+var has_declined = false
+var has_warned = false
 
 // This draws nothing, and does its work for as long as it's on the page.
 pub view Keeper() {
@@ -39,33 +42,25 @@ pub view Keeper() {
 }
 
 fn restore() {
-  match await Storage.get_file(storage_key) {
-    :found(file) => await restore_from(file)
-    :missing => begin_afresh(may_save: true)
-    :failed(_) => begin_afresh(may_save: false)
-  }
-}
-
-fn restore_from(file: File) {
-  bytes = await Files.read_bytes(file) else return begin_afresh(may_save: false)
+  :found(file) = await Storage.get_file(storage_key) else return begin_afresh()
+  bytes = await Files.read_bytes(file) else return begin_afresh()
   if archive.decode(bytes) is some(picture) {
-    @may_save = true
+    @own_file = Files.name(file)
     studio.open(picture)
   } else {
     toasts.show("The picture that was kept here is damaged, so this is a new one.", kind: :warning)
-    begin_afresh(may_save: true)
+    begin_afresh()
   }
 }
 
-fn begin_afresh(may_save: Bool = true) {
-  @may_save = may_save
+fn begin_afresh() {
   studio.open(sampler.picture())
   demo.play()
 }
 
 fn keep() {
   revision = studio.revision
-  is_saved = @may_save and await save(studio.finished_picture())
+  is_saved = not @has_declined and await save(studio.finished_picture())
   if is_saved { @kept_revision = revision }
   if not is_saved and not @has_warned {
     toasts.show("This browser won't keep your picture. Download it before you go.", kind: :warning)
@@ -75,6 +70,31 @@ fn keep() {
 }
 
 fn save(picture: Picture) -> Bool {
-  file = Files.from_bytes(storage_key, "application/octet-stream", archive.encode(picture))
-  await Storage.set_file(storage_key, file)
+  file = Files.from_bytes(page.uuid(), "application/octet-stream", archive.encode(picture))
+  is_saved = await may_replace() and await Storage.set_file(storage_key, file)
+  if is_saved { @own_file = Files.name(file) }
+  is_saved
+}
+
+fn may_replace() -> Bool {
+  match await Storage.get_file(storage_key) {
+    :found(file) => @own_file == Files.name(file) or await ask_to_replace()
+    :missing => true
+    // A picture may be there all the same.
+    :failed(_) => false
+  }
+}
+
+fn ask_to_replace() -> Bool {
+  await until not gesture.is_under_way
+  agrees = await dialog.confirm(
+    "Replace the picture that's kept in this browser?",
+    detail: "It was saved by another tab, or couldn't be opened here. Only one picture can be kept.",
+    accept: "Replace it",
+    decline: "Leave it",
+    is_destructive: true,
+  )
+
+  @has_declined = not agrees
+  agrees
 }

@@ -41,7 +41,7 @@ test "the page says so if it can't keep the picture" {
   expect becomes_true(5s, () => tab.has_text(css(".toasts"), "won't keep your picture"))
 }
 
-test "of two tabs, the picture that's kept is all of the one that was changed last" {
+test "of two tabs, the picture that's kept is all of the one that was chosen" {
   set_time_limit(120s)
   first = open_studio()
   use(first, "Draw", [(100, 400), (200, 400)])
@@ -54,6 +54,8 @@ test "of two tabs, the picture that's kept is all of the one that was changed la
   use(first, "Draw", [(100, 450), (200, 450)])
   wait(100ms)
   use(second, "Draw", [(100, 500), (200, 500)])
+  wait(1s)
+  second.click("Replace it")
   wait(1s)
   first.reload()
   await_opening(first)
@@ -181,4 +183,21 @@ test "however two tabs take turns, work that has been kept is lost only if the a
     await_opening(witness)
     expect dots(witness) == kept
   }
+}
+
+test "the question about replacing a picture waits until the pointer has been lifted" {
+  set_time_limit(120s)
+  tab = open_studio()
+  wait(1s)
+  tab.store_file("picture", "hay".bytes)
+  ask(tab, "Draw", [(100, 400)])
+  begin(tab, [(110, 400)])
+  wait(1s)
+  expect not tab.is_visible("Replace it")
+  tab.pointer_up()
+  tab.click("Replace it")
+  wait(1s)
+  tab.reload()
+  await_opening(tab)
+  expect dots(tab) == [0, 1] and tab.browser_messages().is_empty()
 }
