@@ -28,6 +28,13 @@ pub fn grain_for(samples: [Frozen<Sample>], wanted: Grain) -> Grain {
     result == wanted
   }
 
+  // It's no finer than it has to be.
+  claim every grain: Grain {
+    if result.side < grain.side <= wanted.side {
+      any sample in samples { fitting(sample.value, grain.side).size < 100 }
+    }
+  }
+
   Grain.all.first_where(grain => {
     grain.side <= wanted.side and samples.all(it => fitting(it.value, grain.side).size >= plenty)
   }) else :tiny
