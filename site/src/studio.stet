@@ -221,5 +221,8 @@ fn paint(trail: Trail, brush: Brush) -> Trouble? {
 // A hidden tab has no frames, and may be discarded, so there the goat gets on with its work.
 fn pause_for_show() {
   if not Window.is_visible() { return }
-  await race(() => { _ = await Window.next_frame() }, () => await Window.wait_for(["visibilitychange"]))
+  await race(
+    () => { _ = await Window.next_frame() },
+    () => await Window.wait_for(["visibilitychange"]),
+  )
 }
