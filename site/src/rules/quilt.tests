@@ -99,3 +99,32 @@ test "two pieces are joined along the one winding band in which they agree" (see
     }
   }
 }
+
+// Lays one of two black pieces where 12 columns of black are already laid, and says whether it was
+// the first. Each is white at some places, which are counted along the rows of that overlap.
+fn picks_first(first_whites: [Int], second_whites: [Int], seed: Int) -> Bool {
+  var picture = Picture.blank(), both = Area.empty()
+  for (left, whites) in [(0, first_whites), (40, second_whites)] {
+    for pixel in square(left, 0, 32).pixels() {
+      picture.ink(pixel, 0)
+      both.add(pixel)
+    }
+
+    for place in whites {
+      picture.ink(at(left + place % 12, place / 12).pixel(), 0xffffff)
+    }
+  }
+
+  picture.taste(both)
+  menu = Menu.of(picture, 0, :small) else panic("no piece fits")
+  expect menu.corners == [0, 40]
+
+  var quilt = Quilt(area_of(Frame.clipped(100, 0, 152, 32)), List.filled(pixel_count, paper))
+  var rng = random.new(seed)
+  _ = quilt.lay(square(100, 0, 32), only_piece(square(0, 0, 32), _ => 0), edit rng)
+  quilt.lay(square(120, 0, 32), menu, edit rng) == 0
+}
+
+test "a piece that's wrong in one pixel beats one that's wrong in ten" {
+  expect picks_first([0], [1, 2, 3, 4, 5, 6, 7, 9, 10, 11], 1)
+}
