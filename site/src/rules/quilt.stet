@@ -95,16 +95,19 @@ spec fn Quilt.is_same_or_from(
 // What a piece has to agree with: the pieces that it overlaps, and any drawing round the stroke.
 // One pixel in eight is enough to judge by, if they're staggered to cross every row and column.
 pub fn Quilt.overlap(self, window: Frame) -> List<Probe> {
-  // A probe is what the quilt now shows at some place in the window.
+  // A probe is what the quilt now shows at some place in the window. The stroke's own pixels count
+  // four times.
   claim every probe in result {
     Pixel.of(window.corner() + probe.offset) is some(pixel)
       and window.has(Point.of(pixel))
       and probe.color == @colors[pixel]
-      and not @is_bare(pixel)
+      and @has_something_at(pixel)
+      and probe.weight == if @area.has(pixel) { 4 } else { 1 }
   }
 
-  // Every eighth pixel of each row is a probe, if a piece or some drawing is there.
+  // Every pixel of the window that has a piece or some drawing is a probe, and none is so twice.
   claim every pixel: Pixel { @is_probed(pixel, window, result) }
+  claim every i in 1..result.size { result[i - 1].offset < result[i].offset }
 
   var probes = List<Probe>()
   for y in window.top..window.bottom {
@@ -123,11 +126,13 @@ pub fn Quilt.overlap(self, window: Frame) -> List<Probe> {
   probes
 }
 
+spec fn Quilt.has_something_at(self, pixel: Pixel) -> Bool {
+  if @area.has(pixel) { @source_at(pixel) is not none } else { @colors[pixel] != paper }
+}
+
 spec fn Quilt.is_probed(self, pixel: Pixel, window: Frame, probes: [Probe]) -> Bool {
-  is_there = if @area.has(pixel) { @source_at(pixel) is not none } else { @colors[pixel] != paper }
-  (x, y) = (pixel % width, pixel / width)
-  is_due = window.has(Point { x, y }) and (x - window.left) % 8 == 3 * y % 8
-  not (is_there and is_due) or any probe in probes { window.corner() + probe.offset == pixel }
+  is_due = window.has(Point.of(pixel)) and @has_something_at(pixel)
+  not is_due or any probe in probes { window.corner() + probe.offset == pixel }
 }
 
 fn Quilt.role(self, pixel: Pixel, window: Frame) -> Role {

@@ -128,3 +128,12 @@ fn picks_first(first_whites: [Int], second_whites: [Int], seed: Int) -> Bool {
 test "a piece that's wrong in one pixel beats one that's wrong in ten" {
   expect picks_first([0], [1, 2, 3, 4, 5, 6, 7, 9, 10, 11], 1)
 }
+
+type Place = Int where 0 <= it < 12 * 32
+
+test "one wrong pixel beats ten, wherever in the overlap they lie" (one: Place, seed: Int) {
+  set_time_limit(120s)
+  var rng = random.new(seed), places = List.filled_by(12 * 32, i => i)
+  rng.shuffle(edit places)
+  expect picks_first([one], places[..10], seed)
+}
