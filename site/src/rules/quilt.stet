@@ -93,7 +93,6 @@ spec fn Quilt.is_same_or_from(
 }
 
 // What a piece has to agree with: the pieces that it overlaps, and any drawing round the stroke.
-// One pixel in eight is enough to judge by, if they're staggered to cross every row and column.
 pub fn Quilt.overlap(self, window: Frame) -> List<Probe> {
   // A probe is what the quilt now shows at some place in the window. The stroke's own pixels count
   // four times.
@@ -111,10 +110,8 @@ pub fn Quilt.overlap(self, window: Frame) -> List<Probe> {
 
   var probes = List<Probe>()
   for y in window.top..window.bottom {
-    for x in window.left + 3 * y % 8..window.right by 8 {
+    for x in window.left..window.right {
       pixel = y * width + x
-      prove (x - window.left) % 8 == 3 * y % 8
-
       if @is_bare(pixel) or (not @area.has(pixel) and @colors[pixel] == paper) { continue }
 
       // It matters most that the stroke agrees with itself.

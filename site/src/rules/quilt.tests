@@ -17,14 +17,12 @@ test "the overlap is the pieces already laid and the drawing outside, but not bl
   var rng = random.new(1)
   corner = quilt.lay(square(100, 96, 32), speckled_menu(), edit rng)
   expect quilt.overlap(Frame.clipped(130, 96, 150, 97))
-    == [Probe { offset: 0, color: speckles(Point.of(corner + 30)), weight: 4 }]
+    == [0, 1].map(x => Probe { offset: x, color: speckles(Point.of(corner + 30 + x)), weight: 4 })
 }
 
-test "the overlap takes in every row and column" {
+test "the overlap takes in every pixel" {
   quilt = Quilt(Area.empty(), List.filled(pixel_count, 0))
-  points = quilt.overlap(square(40, 50, 8)).map(probe => Point.of(probe.offset))
-  expect points.map(it => it.x).sorted() == [0, 1, 2, 3, 4, 5, 6, 7]
-  expect points.map(it => it.y) == [0, 1, 2, 3, 4, 5, 6, 7]
+  expect quilt.overlap(square(40, 50, 8)).map(probe => probe.offset) == square(0, 0, 8).pixels()
 }
 
 test "a piece carries on from the picture beside it, and the next carries on from that" {
