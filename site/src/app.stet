@@ -1,3 +1,4 @@
+import site
 import uploads { DropZone }
 import widgets/dialog
 import widgets/toasts
@@ -15,6 +16,8 @@ import ./studio
 import ./toolbox { Settings, Toolbox }
 import ./tools
 import ./trace
+
+const config = site.Config { wasm: ["site/src/rules/scoring"] }
 
 // Only a stroke puts paint on the picture, so its claims cover all the paint that the page makes.
 claim never uses Picture.paint except [Stroke.advance]

@@ -1,13 +1,9 @@
 // Chooses a piece that agrees with what's already on the sheet.
 import random { Rng }
-import ./color { Color, difference }
+import ./color { difference }
 import ./sample { Sample }
+import ./scoring { Probe, allowance }
 import ./sheet { Pixel }
-
-pub type Weight = Int where 1 <= it <= 8
-
-// One pixel of an overlap: how far it is from a piece's corner, and the color that's there now.
-pub data Probe { offset: Pixel, color: Color, weight: Weight }
 
 // The choice is left to chance among this many, so that no two strokes come out the same.
 pub const shortlist_size = 6
@@ -36,12 +32,15 @@ pub fn choose(corners: [Pixel], sample: Sample, overlap: [Probe], edit rng: Rng)
   require not corners.is_empty()
   claim is_among_best(result, corners, sample, overlap)
 
-  scores = scores_of(corners, sample, overlap)
+  swatch = sample.swatch()
+  scores = scoring.scores_of(corners, swatch, overlap)
+  prove every corner in corners {
+    scoring.true_score(swatch, corner, overlap) == mismatch(sample, corner, overlap)
+  }
+
   chosen = shortlisted(scores, edit rng)
   corners[chosen]
 }
-
-fn allowance(best: Int) -> Int { best + best / 10 }
 
 // The position of one of the lowest scores.
 fn shortlisted(scores: [Int], edit rng: Rng) -> Int {
@@ -70,43 +69,4 @@ fn any_up_to(limit: Int, scores: [Int], edit rng: Rng) -> Int {
   }
 
   positions[rng.below(positions.size)]
-}
-
-// A piece's score is its mismatch, or else something less that's still too high to be chosen.
-spec fn is_fair(score: Int, true_score: Int, scores: [Int]) -> Bool {
-  0 <= score <= true_score
-    and (score == true_score or any best in scores { score > best + best / 10 })
-}
-
-fn scores_of(corners: [Pixel], sample: Sample, overlap: [Probe]) -> List<Int> {
-  claim result.size == corners.size
-  claim every i in 0..corners.size {
-    is_fair(result[i], mismatch(sample, corners[i], overlap), result)
-  }
-
-  var scores = List<Int>(), limit = Int.max_value()
-  for corner in corners {
-    // Counting only ever stops at a tenth over some earlier score, which rules a piece out.
-    invariant limit == Int.max_value() or any best in scores { limit == best + best / 10 }
-
-    score = score_up_to(limit, sample, corner, overlap)
-    limit = min(limit, allowance(score))
-    scores.push(score)
-  }
-
-  scores
-}
-
-// The mismatch, except that it stops counting once that's over `limit`.
-fn score_up_to(limit: Int, sample: Sample, corner: Pixel, overlap: [Probe]) -> Int {
-  claim 0 <= result <= mismatch(sample, corner, overlap)
-  claim result > limit or result == mismatch(sample, corner, overlap)
-
-  var score = 0
-  for probe in overlap {
-    score += probe.weight * difference(sample.color_at(corner + probe.offset), probe.color)
-    if score > limit { break }
-  }
-
-  score
 }

@@ -1,4 +1,5 @@
 import random
+import ./color { Color }
 import ./helpers { area_of }
 import ./sheet { Frame, pixel_count }
 
@@ -27,3 +28,16 @@ test "only the best six are chosen, however close the rest are" {
 }
 
 test "pieces that tie all get a turn" { expect choices([7; 9]) == [0, 1, 2, 3, 4, 5, 6, 7, 8] }
+
+test "a row of the overlap may have gaps and changes of weight" {
+  colors = List.filled_by(pixel_count, pixel => Color(pixel % 256))
+  sample = Sample.of(area_of(Frame.clipped(0, 4, 40, 5)), colors) else panic("no area")
+  overlap = [(0, 4), (1, 4), (2, 1), (4, 1), (5, 1)].map(((offset, weight)) => Probe {
+    offset,
+    color: 0,
+    weight,
+  })
+
+  // Row 4 starts at pixel 3840, whose blue is 0, and the blue goes up by one for each pixel.
+  expect scoring.scores_of([3850, 3840], sample.swatch(), overlap) == [125, 15]
+}

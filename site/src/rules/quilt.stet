@@ -2,10 +2,11 @@
 import random { Rng }
 import ./area { Area }
 import ./color { Color, paper }
-import ./matching { Probe }
+import ./matching
 import ./menu { Menu }
 import ./picture { Cell, Source, cell_of, source_in }
 import ./pieces
+import ./scoring { Probe }
 import ./seam { Role, Spot }
 import ./sheet { Frame, Pixel, Point, height, pixel_count, width }
 

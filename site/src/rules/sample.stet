@@ -67,3 +67,14 @@ pub fn Sample.color_at(self, pixel: Int) -> Color {
 pub fn Sample.is_blank(self) -> Bool {
   @morsels.all(morsel => morsel == untasted or morsel == paper)
 }
+
+// A sample's rows as plain data, which can be passed to Wasm.
+pub data Swatch { start: Pixel, colors: List<Color> }
+
+pub spec fn Swatch.color_at(self, pixel: Int) -> Color { @colors.get(pixel - @start) else paper }
+
+pub fn Sample.swatch(self) -> Swatch {
+  claim every pixel: Int { result.color_at(pixel) == @color_at(pixel) }
+
+  Swatch { start: @start, colors: List.filled_by(@morsels.size, i => @color_at(@start + i)) }
+}
