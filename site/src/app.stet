@@ -19,6 +19,8 @@ import ./trace
 
 const config = site.Config { wasm: ["site/src/rules/scoring"] }
 
+with keeper.Shelf = keeper.BrowserShelf {}
+
 // Only a stroke puts paint on the picture, so its claims cover all the paint that the page makes.
 claim never uses Picture.paint except [Stroke.advance]
 

@@ -12,6 +12,23 @@ import ./studio
 
 const storage_key = "picture"
 
+// Reads the picture that's kept. A test can't make the browser's own reads fail, but it can these.
+pub port Shelf {
+  look() within forever -> found(File) | missing | failed(Text)
+}
+
+pub data BrowserShelf {}
+
+pub BrowserShelf is Shelf {
+  fn look(self) -> Shelf.look {
+    match await Storage.get_file(storage_key) {
+      :found(file) => :found(file)
+      :missing => :missing
+      :failed(reason) => :failed(reason)
+    }
+  }
+}
+
 // Each save's file has a name of its own. This is the one that this tab last opened or saved.
 var own_file: Text? = none
 var kept_revision = 0
@@ -42,7 +59,7 @@ pub view Keeper() {
 }
 
 fn restore() {
-  :found(file) = await Storage.get_file(storage_key) else return begin_afresh()
+  :found(file) = await Shelf.look() else return begin_afresh()
   bytes = await Files.read_bytes(file) else return begin_afresh()
   if archive.decode(bytes) is some(picture) {
     @own_file = Files.name(file)
@@ -77,11 +94,12 @@ fn save(picture: Picture) -> Bool {
 }
 
 fn may_replace() -> Bool {
-  match await Storage.get_file(storage_key) {
+  match await Shelf.look() {
     :found(file) => @own_file == Files.name(file) or await ask_to_replace()
     :missing => true
     // A picture may be there all the same.
     :failed(_) => false
+    :timed_out | :canceled | :malformed => false
   }
 }
 

@@ -201,3 +201,48 @@ test "the question about replacing a picture waits until the pointer has been li
   await_opening(tab)
   expect dots(tab) == [0, 1] and tab.browser_messages().is_empty()
 }
+
+// It finds nothing for some reads, and then every read fails.
+type FailingShelf { good_reads: Int }
+
+FailingShelf is Shelf {
+  fn look(edit self) -> Shelf.look {
+    @good_reads -= 1
+    if @good_reads >= 0 { :missing } else { :failed("The disk is busy.") }
+  }
+}
+
+// Keeps a picture as another tab would, and returns its bytes.
+fn keep_a_dot(tab: BrowserTab) -> List<u8> {
+  var picture = Picture.blank()
+  picture.ink(1000, 0)
+  bytes = archive.encode(picture)
+  tab.store_file("picture", bytes)
+  bytes
+}
+
+fn expect_a_line_is_not_kept(tab: BrowserTab, kept: [u8]) {
+  use(tab, "Draw", [(100, 580), (300, 580)])
+  wait(1s)
+  expect not is_blank(tab, 120, 580)
+  is_as_it_was = tab.stored_file("picture") is some(file) and file.body == kept
+  expect is_as_it_was and tab.has_text(css(".toasts"), "won't keep your picture")
+}
+
+test "a tab that can't read storage leaves what's kept there, and says so"
+    with Shelf = FailingShelf { good_reads: 0 } {
+  set_time_limit(120s)
+  tab = open_tab("/")
+  kept = keep_a_dot(tab)
+  tab.reload()
+  await_opening(tab)
+  expect_a_line_is_not_kept(tab, kept)
+}
+
+test "so does a tab that could read storage when it opened"
+    with Shelf = FailingShelf { good_reads: 1 } {
+  set_time_limit(120s)
+  tab = open_tab("/")
+  await_opening(tab)
+  expect_a_line_is_not_kept(tab, keep_a_dot(tab))
+}
