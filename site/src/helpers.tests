@@ -1,5 +1,6 @@
 // What a person does with the page, for its tests. Places are in the sheet's own pixels.
 import test_tabs { BrowserTab, TestColor, becomes_true, css, open_tab }
+import ./keeper { Shelf }
 
 pub const paper = TestColor { r: 255, g: 250, b: 239, a: 255 }
 
@@ -102,4 +103,11 @@ pub fn teal_square(side: Int) -> List<u8> {
 
   for _ in 0..side * side { bytes.put_le32(0xff008080) }
   bytes
+}
+
+// Storage that has nothing in it, and keeps the page waiting until it's ready.
+pub data SlowShelf { is_ready: Bool = false }
+
+pub SlowShelf is Shelf {
+  fn look(self) -> Shelf.look { if @is_ready { :missing } else { :timed_out } }
 }

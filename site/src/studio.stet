@@ -106,6 +106,9 @@ action work() {
 }
 
 fn perform(chore: Chore) -> Trouble? {
+  // Only the artist chooses.
+  claim tools.choose never called
+
   match chore {
     :taste(trail) => return taste(trail)
     :graze(trail) => return await graze(trail)
