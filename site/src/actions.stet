@@ -40,7 +40,7 @@ pub view Actions() {
     class="ghost"
     aria-label="Add a photo"
     accept="image/*"
-    on.files={for file in value { files.add_photo(file) }}
+    on.files={for file in value { studio.request(:add_photo(file)) }}
   >
     <Icon name={icons.image_plus}/>
     <span class="wide-only">"Add a photo"</span>

@@ -5,7 +5,6 @@ import widgets/toasts
 import widgets/tooltips
 import ./actions { Actions }
 import ./easel { Easel }
-import ./files
 import ./keeper
 import ./keys
 import ./rules/picture { Picture }
@@ -31,7 +30,7 @@ view Page() {
       <Actions/>
     </header>
     <main>
-      <DropZone on.files={for file in value { files.add_photo(file) }}>
+      <DropZone on.files={for file in value { studio.request(:add_photo(file)) }}>
         <Easel/>
       </DropZone>
       <div class="pasture"><p class="speech" role="status">{speech.line}</p></div>

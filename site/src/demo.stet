@@ -8,10 +8,12 @@ import ./studio
 import ./tools
 
 pub fn play() {
-  studio.request(:graze(zigzag(62)))
-  studio.request(:graze(zigzag(298)))
+  // It counts as asked for when the page loaded, before anything could be chosen.
+  none_yet = tools.Choices {}
+  studio.request_as_of(none_yet, :graze(zigzag(62)))
+  studio.request_as_of(none_yet, :graze(zigzag(298)))
   brush = Brush {}
-  studio.request(:paint(Trail.along(wave(), brush.radius), brush))
+  studio.request_as_of(none_yet, :paint(Trail.along(wave(), brush.radius), brush))
 }
 
 // Back and forth over one of the sampler's patches.

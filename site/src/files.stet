@@ -6,12 +6,10 @@ import ./rules/photo { Photo }
 import ./rules/sheet
 import ./studio
 
-pub action add_photo(file: File) {
-  queue if running
-
+pub fn read_photo(file: File) -> Photo? {
   image = await window.create_image_bitmap(file) catch _ {
     toasts.show("The goat can't make out that file. Try a PNG or a JPEG.", kind: :error)
-    return
+    return none
   }
 
   (columns, rows) = photo.fitted(image.width, image.height)
@@ -20,7 +18,7 @@ pub action add_photo(file: File) {
   pen.draw_image(image, 0, 0, columns, rows)
   image.close()
   bytes = pen.get_image_data(0, 0, columns, rows).data.list()
-  studio.request(:add_photo(Photo { columns, rows, bytes }))
+  Photo { columns, rows, bytes }
 }
 
 pub action download() {

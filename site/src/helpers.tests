@@ -109,5 +109,7 @@ pub fn teal_square(side: Int) -> List<u8> {
 pub data SlowShelf { is_ready: Bool = false }
 
 pub SlowShelf is Shelf {
-  fn look(self) -> Shelf.look { if @is_ready { :missing } else { :timed_out } }
+  fn look(self) -> Shelf.look {
+    if @is_ready { :missing } else { :timed_out }
+  }
 }

@@ -1,19 +1,20 @@
 // The picture, and the work that's waiting to be done on it. A stroke takes a moment to paint, so
 // every change joins one queue, and they're made in the order that they were asked for.
+import browser
 import extra/undo { History }
 import ./art/canvas
 import ./art/doodle { Doodle }
 import ./art/sampler
+import ./files
 import ./rules/area { Area }
 import ./rules/brush { Brush }
 import ./rules/color { paper }
-import ./rules/photo { Photo }
 import ./rules/picture { Picture, Slot }
 import ./rules/sample { Sample }
 import ./rules/sheet { Frame, Point }
 import ./rules/stroke { Stroke }
 import ./rules/trail { Trail }
-import ./tools { Tool }
+import ./tools { Choices, Tool }
 
 pub type Chore =
   | draw(Doodle)
@@ -24,9 +25,12 @@ pub type Chore =
   | paint(Trail, Brush)
   // By its turn, the slot may have been given to another sample.
   | spit_out(Slot, Frozen<Sample>)
-  | add_photo(Photo)
+  | add_photo(File)
   | blank_sheet
   | sampler_sheet
+
+// A chore, and what the artist had chosen by the time that it was asked for.
+data Request { chore: Chore, choices: Choices }
 
 // Why the last chore came to nothing.
 pub type Trouble = hungry | only_paper | too_many_samples | sample_too_thin | no_room
@@ -52,7 +56,8 @@ pub live can_redo = @history.can_redo() and @chores.is_empty()
 pub live meals = @picture.held.map(slot => @picture.samples[slot])
 
 // The first of these is under way.
-pub var chores = List<Chore>()
+var requests = List<Request>()
+pub live chores = @requests.map(it => it.chore)
 pub var trouble: Trouble? = none
 
 // The part of its trail that the goat has still to walk, while it's at work.
@@ -64,7 +69,7 @@ pub live workplace: Point? = @ahead?.dabs.first()
 pub var stale: Frame? = sheet.whole
 
 pub fn open(take opened: Picture) {
-  start_over(opened, if opened.held.is_empty() { :taste } else { :paint })
+  start_over(opened, if opened.held.is_empty() { :taste } else { :paint }, Choices {})
   @is_open = true
 }
 
@@ -82,8 +87,10 @@ task forget_trouble {
   @trouble = none
 }
 
-pub fn request(take chore: Chore) {
-  @chores.push(chore)
+pub fn request(take chore: Chore) { request_as_of(tools.choices, chore) }
+
+pub fn request_as_of(choices: Choices, take chore: Chore) {
+  @requests.push(Request { chore, choices })
   work()
 }
 
@@ -91,37 +98,37 @@ action work() {
   skip if running
 
   await until @is_open
-  while @chores.first() is some(chore) {
+  while @requests.first() is some(next) {
     @before = @picture
     @trouble = none
-    @trouble = await perform(copy chore)
+    @trouble = await perform(copy next.chore, next.choices)
     if @before.take() is some(earlier) and earlier != @picture {
       @history.record(earlier)
       @revision += 1
     }
 
     @ahead = none
-    @chores.remove(0)
+    @requests.remove(0)
   }
 }
 
-fn perform(chore: Chore) -> Trouble? {
+fn perform(chore: Chore, choices: Choices) -> Trouble? {
   // Only the artist chooses.
   claim tools.choose never called
 
   match chore {
-    :taste(trail) => return taste(trail)
-    :graze(trail) => return await graze(trail)
+    :taste(trail) => return taste(trail, choices)
+    :graze(trail) => return await graze(trail, choices)
     :paint(trail, brush) => return await paint(trail, brush)
     :draw(doodle) => draw(doodle)
     :erase(trail) => erase(trail)
     :spit_out(slot, sample) => if @picture.samples.get(slot) == sample { @picture.spit_out(slot) }
-    :add_photo(photo) => {
+    :add_photo(file) => if await files.read_photo(file) is some(photo) {
       mark_stale(photo.put_on(edit @picture))
-      tools.choose(:taste)
+      tools.suggest(:taste, choices)
     }
-    :blank_sheet => start_over(Picture.blank(), :draw)
-    :sampler_sheet => start_over(sampler.picture(), :taste)
+    :blank_sheet => start_over(Picture.blank(), :draw, choices)
+    :sampler_sheet => start_over(sampler.picture(), :taste, choices)
   }
 
   none
@@ -131,12 +138,12 @@ fn perform(chore: Chore) -> Trouble? {
 pub fn undo() {
   if not @can_undo { return }
   if @chores.size > 1 {
-    @chores.pop()
+    @requests.pop()
     return
   }
 
   work.stop()
-  if @chores.pop() is none { @history.undo(edit @picture) }
+  if @requests.pop() is none { @history.undo(edit @picture) }
   if @before.take() is some(earlier) { @picture = earlier }
   show_afresh()
 }
@@ -152,10 +159,10 @@ fn show_afresh() {
   mark_stale(sheet.whole)
 }
 
-fn start_over(take fresh: Picture, tool: Tool) {
+fn start_over(take fresh: Picture, tool: Tool, choices: Choices) {
   @picture = fresh
   mark_stale(sheet.whole)
-  tools.choose(tool)
+  tools.suggest(tool, choices)
 }
 
 fn draw(doodle: Doodle) {
@@ -173,23 +180,23 @@ fn erase(trail: Trail) {
   mark_stale(frame)
 }
 
-fn taste(trail: Trail) -> Trouble? {
+fn taste(trail: Trail, choices: Choices) -> Trouble? {
   @picture.taste(Area.under(trail).filled_in()) catch refusal {
     return if refusal == :only_paper { :only_paper } else { :too_many_samples }
   }
 
-  tools.take_up_brush()
+  tools.take_up_brush(choices)
   none
 }
 
-fn graze(trail: Trail) -> Trouble? {
+fn graze(trail: Trail, choices: Choices) -> Trouble? {
   steps = 60
   for left in reverse 0..steps {
     @ahead = trail.last_part(left, steps)
     await sleep(20ms)
   }
 
-  taste(trail)
+  taste(trail, choices)
 }
 
 fn paint(trail: Trail, brush: Brush) -> Trouble? {

@@ -38,10 +38,7 @@ view BrushSettings(brush: Brush) {
     if studio.meals.size > 1 {
       <div class="segmented" role="group" aria-label="Paint with">
         for flavor in Flavor.all {
-          <button
-            aria-pressed={brush.flavor == flavor}
-            on.click={tools.set_brush(Brush { ..brush, flavor })}
-          >
+          <button aria-pressed={brush.flavor == flavor} on.click={tools.choose_flavor(flavor)}>
             {flavor.label}
           </button>
         }
