@@ -1,5 +1,7 @@
 import test_tabs { css, wait }
-import ./helpers { begin, color, flowers, is_blank, open_studio, settle, source_of, strip, use }
+import ./helpers {
+  ask, begin, color, flowers, is_blank, open_studio, settle, source_of, strip, use,
+}
 
 with test_tabs
 
@@ -80,4 +82,43 @@ test "Undo goes back 40 steps, and no further" {
   expect tab.is_disabled("Undo")
     and color(tab, 100, 400) != helpers.paper
     and is_blank(tab, 110, 400)
+}
+
+const stroke_path = [(100, 400), (800, 400)]
+const line_path = [(100, 580), (300, 580)]
+
+test "Redo brings back a line that was waiting, while the goat is busy or afterward" {
+  set_time_limit(120s)
+  is_at_once = each(true, false)
+  tab = open_studio()
+  use(tab, "Taste", flowers)
+  ask(tab, "Paint", stroke_path)
+  ask(tab, "Draw", line_path)
+  tab.click("Undo")
+  expect tab.count(css(".wash")) == 1
+  if not is_at_once { settle(tab) }
+  expect not tab.is_disabled("Redo")
+  tab.click("Redo")
+  expect is_blank(tab, 120, 580) == is_at_once
+  settle(tab)
+  expect [(100, 400), (750, 400), (120, 580)].all(((x, y)) => not is_blank(tab, x, y))
+}
+
+test "Redo paints a half-painted stroke again at its own size, and not an older line" {
+  set_time_limit(120s)
+  tab = open_studio()
+  use(tab, "Taste", flowers)
+  use(tab, "Draw", line_path)
+  tab.click("Undo")
+  ask(tab, "Paint", stroke_path)
+  wait(600ms)
+  expect not is_blank(tab, 100, 400) and is_blank(tab, 750, 400)
+  tab.click("Undo")
+  tab.type("Brush size", "24")
+  tab.click("Redo")
+  settle(tab)
+
+  // A brush of 64 paints all that's within 28 pixels of its trail.
+  expect [(100, 374), (450, 426), (790, 374)].all(((x, y)) => source_of(tab, x, y) is not none)
+  expect is_blank(tab, 120, 580) and tab.is_disabled("Redo")
 }
