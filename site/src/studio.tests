@@ -1,4 +1,5 @@
-import test_tabs { css, wait }
+import random
+import test_tabs { BrowserTab, TestColor, css, wait }
 import ./helpers {
   ask, begin, color, flowers, is_blank, open_studio, settle, source_of, strip, use,
 }
@@ -121,4 +122,96 @@ test "Redo paints a half-painted stroke again at its own size, and not an older 
   // A brush of 64 paints all that's within 28 pixels of its trail.
   expect [(100, 374), (450, 426), (790, 374)].all(((x, y)) => source_of(tab, x, y) is not none)
   expect is_blank(tab, 120, 580) and tab.is_disabled("Redo")
+}
+
+type Move = draw | paint | undo | redo | pause | finish
+
+// Each mark has a place of its own.
+fn place_of(mark: Int) -> (Int, Int) { (70 + 100 * (mark % 9), 290 + 90 * (mark / 9)) }
+
+fn look_at(tab: BrowserTab, mark: Int) -> List<TestColor> {
+  (x, y) = place_of(mark)
+  List.filled_by(4, i => color(tab, x + 3 * i, y))
+}
+
+// Chromium is too slow for a test with parameters, so this draws a long run of its own. The model
+// doesn't know whether a mark is finished, half done or waiting.
+test "however far the work has got, Undo takes back the last of it and Redo brings that back" {
+  set_time_limit(400s)
+  tab = open_studio()
+  use(tab, "Taste", helpers.pebbles)
+  tab.type("Brush size", "30")
+
+  var rng = random.new(1), marks = 0, asked = List<Int>(), undone = List<Int>()
+  var finished_looks = Map<Int, List<TestColor>>()
+  moves = [
+    Move.draw,
+    :paint,
+    :paint,
+    :undo,
+    :undo,
+    :undo,
+    :undo,
+    :redo,
+    :redo,
+    :redo,
+    :pause,
+    :finish,
+  ]
+  while marks < 24 {
+    move = moves[rng.below(moves.size)]
+    match move {
+      :draw | :paint => {
+        (x, y) = place_of(marks)
+        ask(tab, if move == :draw { "Draw" } else { "Paint" }, [(x, y), (x + 20, y)])
+        asked.push(marks)
+        undone.clear()
+        marks += 1
+      }
+      :undo => if asked.pop() is some(mark) {
+        tab.click("Undo")
+        undone.push(mark)
+      }
+      :redo => if undone.pop() is some(mark) {
+        tab.click("Redo")
+        asked.push(mark)
+      }
+      :pause => wait(Duration.from_ms(rng.below(300)))
+      :finish => {
+        settle(tab)
+        for mark in 0..marks {
+          look = look_at(tab, mark)
+          expect look.any(it => it != helpers.paper) == asked.has(mark)
+          if asked.has(mark) { expect look == finished_looks.get_or_insert(mark, look) }
+        }
+      }
+    }
+
+    expect tab.is_disabled("Redo") == undone.is_empty()
+  }
+}
+
+test "asking for work empties Redo at once, even if it comes to nothing" {
+  set_time_limit(120s)
+  tab = open_studio()
+  use(tab, "Draw", line_path)
+  tab.click("Undo")
+  use(tab, "Taste", [(500, 500)])
+  expect helpers.says(tab, "only paper") and tab.is_disabled("Redo")
+}
+
+test "a photo that's undone while it waits comes back, and leaves a later choice of tool alone" {
+  set_time_limit(120s)
+  tab = open_studio()
+  use(tab, "Taste", flowers)
+  ask(tab, "Paint", [(500, 400), (800, 400)])
+  tab.add_file("teal.bmp", "image/bmp", helpers.teal_square(100))
+  tab.drop_files(css(".sheet"), ["teal.bmp"])
+  tab.click("Trace")
+  tab.click("Undo")
+  settle(tab)
+  expect is_blank(tab, 30, 600)
+  tab.click("Redo")
+  expect test_tabs.becomes_true(5s, () => not is_blank(tab, 30, 600))
+  expect tab.attribute("Trace", "aria-pressed") == "true"
 }
