@@ -7,7 +7,7 @@ test "on a first visit the goat tastes two patches and blends them, and doesn't 
   set_time_limit(120s)
   tab = open_tab("/")
   await_opening(tab)
-  expect says(tab, "Watch")
+  expect says(tab, "Watch") and tab.is_disabled("Redo")
   settle(tab)
   expect source_of(tab, 80, 335).map(it => it.0 < 240) == true
   expect source_of(tab, 880, 335).map(it => it.0 < 240) == false

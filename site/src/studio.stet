@@ -46,11 +46,18 @@ pub var revision = 0
 // Each step costs 2.5 MB.
 var history = History<Picture>.new(max_steps: 40)
 
+// What Redo would bring back, last first. Finished work is in the history. It's only undone when
+// nothing is waiting, so it's always the first to come back, and to the picture that it was made
+// on.
+type Undone = finished | unfinished(Request)
+
+var taken_back = List<Undone>()
+
 // The picture as it was when the chore that's under way began.
 var before: Picture? = none
 
 pub live can_undo = @is_open and (@history.can_undo() or not @chores.is_empty())
-pub live can_redo = @history.can_redo() and @chores.is_empty()
+pub live can_redo = not @taken_back.is_empty()
 
 // The samples that the goat is holding, oldest first.
 pub live meals = @picture.held.map(slot => @picture.samples[slot])
@@ -90,7 +97,12 @@ task forget_trouble {
 pub fn request(take chore: Chore) { request_as_of(tools.choices, chore) }
 
 pub fn request_as_of(choices: Choices, take chore: Chore) {
-  @requests.push(Request { chore, choices })
+  @taken_back.clear()
+  enqueue(Request { chore, choices })
+}
+
+fn enqueue(take next: Request) {
+  @requests.push(next)
   work()
 }
 
@@ -137,19 +149,28 @@ fn perform(chore: Chore, choices: Choices) -> Trouble? {
 // Takes back the last thing that was asked for, even if it's still waiting or half done.
 pub fn undo() {
   if not @can_undo { return }
-  if @chores.size > 1 {
-    @requests.pop()
-    return
+  if @requests.pop() is some(latest) {
+    @taken_back.push(:unfinished(latest))
+    if not @requests.is_empty() { return }
+    work.stop()
+    if @before.take() is some(earlier) { @picture = earlier }
+  } else {
+    @taken_back.push(:finished)
+    @history.undo(edit @picture)
   }
 
-  work.stop()
-  if @requests.pop() is none { @history.undo(edit @picture) }
-  if @before.take() is some(earlier) { @picture = earlier }
   show_afresh()
 }
 
 pub fn redo() {
-  if @can_redo and @history.redo(edit @picture) { show_afresh() }
+  latest = @taken_back.pop() else return
+  match latest {
+    :unfinished(again) => enqueue(again)
+    :finished => {
+      @history.redo(edit @picture)
+      show_afresh()
+    }
+  }
 }
 
 fn show_afresh() {

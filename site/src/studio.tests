@@ -9,9 +9,8 @@ with test_tabs
 test "Undo takes back a stroke and then the taste, and Redo brings back the very same paint" {
   set_time_limit(120s)
   tab = open_studio()
-  expect tab.is_disabled("Undo") and tab.is_disabled("Redo")
   use(tab, "Taste", [(500, 500)])
-  expect tab.is_disabled("Undo")
+  expect tab.is_disabled("Undo") and tab.is_disabled("Redo")
   use(tab, "Taste", flowers)
   use(tab, "Paint", [(300, 400)])
   (colors, source) = (strip(tab, 270, 400), source_of(tab, 300, 400))
@@ -54,9 +53,9 @@ test "Undo stops a stroke that's half painted, and clears it all away" {
   tab.click("Undo")
   wait(2s)
   expect is_blank(tab, 70, 400) and is_blank(tab, 670, 400)
-  expect tab.count(css(".fence")) == 1 and tab.is_disabled("Redo")
+  expect tab.count(css(".fence")) == 1 and tab.is_enabled("Redo")
   use(tab, "Paint", [(700, 400)])
-  expect not is_blank(tab, 670, 400)
+  expect not is_blank(tab, 670, 400) and tab.is_disabled("Redo")
 }
 
 test "a new sheet empties the goat, and can be undone" {
