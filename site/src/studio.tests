@@ -125,12 +125,35 @@ test "Redo paints a half-painted stroke again at its own size, and not an older 
 
 type Move = draw | paint | undo | redo | pause | finish
 
-// Each mark has a place of its own.
-fn place_of(mark: Int) -> (Int, Int) { (70 + 100 * (mark % 9), 290 + 90 * (mark / 9)) }
+// Each round has a row, for a long stroke and two small marks.
+fn path_of(mark: Int) -> List<(Int, Int)> {
+  (from, to) = [(30, 760), (820, 840), (900, 920)][mark % 3]
+  y = 250 + 56 * (mark / 3)
+  [(from, y), (to, y)]
+}
 
 fn look_at(tab: BrowserTab, mark: Int) -> List<TestColor> {
-  (x, y) = place_of(mark)
+  (x, y) = path_of(mark)[0]
   List.filled_by(4, i => color(tab, x + 3 * i, y))
+}
+
+// Some work behind a stroke, then some Undos and Redos, with the goat getting on between them.
+fn draw_round(edit rng: random.Rng) -> List<Move> {
+  var moves: List<Move> = [:paint]
+  for _ in 0..2 {
+    moves.push(if rng.chance(0.5) { :draw } else { :paint })
+  }
+
+  for button in [Move.undo, :redo] {
+    for _ in 0..1 + rng.below(4) {
+      moves.push(button)
+      if rng.chance(0.3) {
+        moves.push(if rng.chance(0.5) { :pause } else { :finish })
+      }
+    }
+  }
+
+  moves + [:finish]
 }
 
 // Chromium is too slow for a test with parameters, so this draws a long run of its own. The model
@@ -139,30 +162,15 @@ test "however far the work has got, Undo takes back the last of it and Redo brin
   set_time_limit(400s)
   tab = open_studio()
   use(tab, "Taste", helpers.pebbles)
-  tab.type("Brush size", "30")
+  tab.type("Brush size", "24")
+  tab.click("Small")
 
   var rng = random.new(1), marks = 0, asked = List<Int>(), undone = List<Int>()
   var finished_looks = Map<Int, List<TestColor>>()
-  moves = [
-    Move.draw,
-    :paint,
-    :paint,
-    :undo,
-    :undo,
-    :undo,
-    :undo,
-    :redo,
-    :redo,
-    :redo,
-    :pause,
-    :finish,
-  ]
-  while marks < 24 {
-    move = moves[rng.below(moves.size)]
+  for move in List.filled_by(7, i => i).flat_map(_ => draw_round(edit rng)) {
     match move {
       :draw | :paint => {
-        (x, y) = place_of(marks)
-        ask(tab, if move == :draw { "Draw" } else { "Paint" }, [(x, y), (x + 20, y)])
+        ask(tab, if move == :draw { "Draw" } else { "Paint" }, path_of(marks))
         asked.push(marks)
         undone.clear()
         marks += 1
