@@ -1,10 +1,29 @@
 // The buttons along the top, which act on the whole sheet.
 import icons { Icon }
 import uploads { FileButton }
+import widgets/dialog
 import widgets/menus { Menu, MenuItem }
 import ./files
 import ./keys
-import ./studio
+import ./studio { Chore }
+
+action ask_for_sheet(chore: Chore) {
+  skip if running
+
+  // Until then, the sheet is blank whatever has been kept.
+  await until studio.is_open
+  if studio.has_nothing_to_lose() or await agrees_to_lose_picture() { studio.request(chore) }
+}
+
+fn agrees_to_lose_picture() -> Bool {
+  await dialog.confirm(
+    "Start a new sheet?",
+    detail: "Only one picture is kept. If you want this one, you can download it first.",
+    accept: "Start a new sheet",
+    decline: "Keep this one",
+    is_destructive: true,
+  )
+}
 
 pub view Actions() {
   <button class="ghost icon" aria-label="Help" data-tip="Help" on.click={keys.show_help()}>
@@ -33,8 +52,8 @@ pub view Actions() {
       <Icon name={icons.file_plus}/>
       <span class="wide-only">"New"</span>
     }
-    <MenuItem on.click={studio.request(:blank_sheet)}>"Blank sheet"</MenuItem>
-    <MenuItem on.click={studio.request(:sampler_sheet)}>"Sheet with four patches"</MenuItem>
+    <MenuItem on.click={ask_for_sheet(:blank_sheet)}>"Blank sheet"</MenuItem>
+    <MenuItem on.click={ask_for_sheet(:sampler_sheet)}>"Sheet with four patches"</MenuItem>
   </Menu>
   <FileButton
     class="ghost"

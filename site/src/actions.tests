@@ -109,3 +109,19 @@ test "New waits to see what there is to lose, if the picture hasn't opened"
   await_opening(tab)
   expect tab.is_visible("Keep this one")
 }
+
+test "New's question and the one about another tab's picture each get their own answer" {
+  set_time_limit(120s)
+  tab = open_studio()
+  wait(1s)
+  tab.store_file("picture", "hay".bytes)
+  use(tab, "Draw", [(100, 580), (300, 580)])
+  expect choose_new(tab, "Blank sheet")
+  wait(1s)
+  tab.click("Keep this one")
+  tab.click("Replace it")
+  wait(1s)
+  tab.reload()
+  await_opening(tab)
+  expect not is_blank(tab, 120, 580)
+}

@@ -1,5 +1,7 @@
 import test_tabs { TestColor, becomes_true, css }
-import ./helpers { begin, color, flowers, is_blank, open_studio, paper, teal_square, use }
+import ./helpers {
+  begin, color, flowers, is_blank, open_studio, paper, start_over, teal_square, use,
+}
 
 with test_tabs
 
@@ -35,8 +37,7 @@ test "Download waits for the stroke that's under way, and gives a PNG of the who
   expect png.name == "goat-painting.png" and png.body.be32(16) == 960 and png.body.be32(20) == 640
 
   // It's read back as a photo, at 5/16 of its size, in the top left corner of a blank sheet.
-  tab.click("New")
-  tab.click("Blank sheet")
+  start_over(tab, "Blank sheet")
   tab.add_file(png.name, "image/png", png.body)
   tab.drop_files(css(".sheet"), [png.name])
   expect becomes_true(5s, () => not is_blank(tab, 80, 203))

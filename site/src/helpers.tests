@@ -113,3 +113,10 @@ pub SlowShelf is Shelf {
     if @is_ready { :missing } else { :timed_out }
   }
 }
+
+// Chooses a new sheet, and agrees if the page asks.
+pub fn start_over(tab: BrowserTab, sheet: Str) {
+  tab.click("New")
+  tab.click(sheet)
+  if tab.is_visible("Start a new sheet") { tab.click("Start a new sheet") }
+}

@@ -1,6 +1,6 @@
 import random
 import test_tabs { BrowserTab, role }
-import ./helpers { ask, flowers, is_blank, open_studio, says, settle, use }
+import ./helpers { ask, flowers, is_blank, open_studio, says, settle, start_over, use }
 
 with test_tabs
 
@@ -73,8 +73,7 @@ fn ask_for_taste(tab: BrowserTab, number: Int) -> Text {
 }
 
 fn check_behind_a_stroke(tab: BrowserTab, requests: [Request]) {
-  tab.click("New")
-  tab.click("Sheet with four patches")
+  start_over(tab, "Sheet with four patches")
   shown = [ask_for_taste(tab, 0), ask_for_taste(tab, 1)]
   tab.click("Second")
   tab.type("Brush size", "24")
@@ -93,8 +92,7 @@ fn check_behind_a_stroke(tab: BrowserTab, requests: [Request]) {
         expected.retain(it => it != shown[1])
       }
       :new_sheet => {
-        tab.click("New")
-        tab.click("Sheet with four patches")
+        start_over(tab, "Sheet with four patches")
         expected.clear()
       }
     }

@@ -83,6 +83,12 @@ pub fn open(take opened: Picture) {
 // The picture without any stroke that's half painted.
 pub fn finished_picture() -> Picture { @before else @picture }
 
+pub fn has_nothing_to_lose() -> Bool {
+  if not @requests.is_empty() { return false }
+  colors = @picture.colors()
+  colors.all(color => color == paper) or colors == sampler.picture().colors()
+}
+
 pub fn take_stale() -> Frame? { @stale.take() }
 
 fn mark_stale(frame: Frame) { @stale = frame.joined(@stale else frame) }

@@ -1,7 +1,8 @@
 import random
 import test_tabs { BrowserTab, css, open_tab }
 import ./helpers {
-  ask, await_opening, flowers, open_studio, pebbles, settle, shelves, teal_square, use, SlowShelf,
+  ask, await_opening, flowers, open_studio, pebbles, settle, shelves, start_over, teal_square, use,
+  SlowShelf,
 }
 import ./keeper { Shelf }
 
@@ -61,8 +62,7 @@ type Move = choose(Text) | choose_flavor(Text) | taste | photo | new_sheet
 
 // The model does all the work at once, so that whatever comes last has its way.
 fn check_behind_a_stroke(tab: BrowserTab, moves: [Move]) {
-  tab.click("New")
-  tab.click("Sheet with four patches")
+  start_over(tab, "Sheet with four patches")
   for _ in 0..2 { use(tab, "Taste", [(120, 100)]) }
   tab.click("Second")
   tab.type("Brush size", "24")
@@ -89,8 +89,7 @@ fn check_behind_a_stroke(tab: BrowserTab, moves: [Move]) {
         wanted = "Taste"
       }
       :new_sheet => {
-        tab.click("New")
-        tab.click("Sheet with four patches")
+        start_over(tab, "Sheet with four patches")
         (wanted, meals) = ("Taste", 0)
       }
     }
