@@ -104,11 +104,7 @@ simd fn total_difference(over: [Color], under: [Color]) -> Int {
   claim result == differences(over, under, over.size)
 
   var total: i32 = 0
-  for i in 0..over.size {
-    invariant total == differences(over, under, i)
-
-    total += i32(difference(over[i], under[i]))
-  }
+  for i in 0..over.size { total += i32(difference(over[i], under[i])) }
 
   total
 }
