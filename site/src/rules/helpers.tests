@@ -27,3 +27,14 @@ pub fn speckles(point: Point) -> Color {
   hash = u32(point.pixel()) *% 2654435761
   Color(((hash ^ (hash >> 15)) *% 2246822519) >> 8)
 }
+
+pub fn ink(edit picture: Picture, frame: Frame, color: Color) {
+  for pixel in frame.pixels() { picture.ink(pixel, color) }
+}
+
+// Draws a black outline just outside a frame.
+pub fn draw_box(edit picture: Picture, inside: Frame, thickness: Int) {
+  for pixel in inside.grown(thickness).pixels() {
+    if not inside.has(Point.of(pixel)) { picture.ink(pixel, 0) }
+  }
+}
