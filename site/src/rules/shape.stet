@@ -2,6 +2,7 @@
 import ./area { Area }
 import ./color { difference, paper }
 import ./picture { Picture }
+import ./rooms
 import ./sheet { Pixel, pixel_count }
 
 // Scanned paper is never quite the sheet's color.
@@ -25,7 +26,7 @@ fn between_lines(picture: Picture) -> Area {
   picture.unfenced(open)
 }
 
-// The shape that a pixel is in, unless it's on a line.
+// The shape that a pixel is in, unless it's on a line. Its room only tells it where to stop short.
 pub fn around(picture: Picture, start: Pixel) -> Area? {
   claim (result is none) == is_line(picture, start)
   claim if result is some(shape) {
@@ -34,9 +35,10 @@ pub fn around(picture: Picture, start: Pixel) -> Area? {
 
   open = between_lines(picture)
   if not open.has(start) { return none }
+  room_at = rooms.numbered(open)
   var shape = Area.empty(), waiting: List<Pixel> = [start]
   while waiting.pop() is some(pixel) {
-    if shape.has(pixel) or not open.has(pixel) { continue }
+    if shape.has(pixel) or not open.has(pixel) or room_at[pixel] != room_at[start] { continue }
     shape.add(pixel)
     sheet.push_neighbors(edit waiting, pixel)
   }
