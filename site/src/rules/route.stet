@@ -1,16 +1,16 @@
 // The order in which a stroke is painted, from its start to its end.
 import ./area { Area }
+import ./course { Course }
 import ./pieces { Grain }
 import ./sheet { Frame, Point, height, width }
-import ./trail { Trail }
 
 // A stroke is divided into tiles. Each one's piece goes in a window that overlaps its neighbors.
 pub data Site { tile: Frame, window: Frame, is_second: Bool }
 
 // A window is the size of a piece. A tile in the first 15% of a stroke is given the first sample,
 // and one in the last 15% is given the second.
-pub spec fn Site.suits(self, trail: Trail, grain: Grain) -> Bool {
-  percent = trail.percent_at(@tile.middle())
+pub spec fn Site.suits(self, course: Course, grain: Grain) -> Bool {
+  percent = course.percent_at(@tile.middle())
   @window.columns() == grain.side
     and @window.rows() == grain.side
     and @window.has(@tile.middle())
@@ -22,24 +22,24 @@ pub spec fn Site.suits(self, trail: Trail, grain: Grain) -> Bool {
 pub type Step = lay(Site) | reveal_tile(Frame)
 
 // The middle of the stroke runs ahead of its sides, so that each piece has plenty to overlap.
-pub fn plan(area: Area, trail: Trail, grain: Grain) -> List<Step> {
+pub fn plan(area: Area, course: Course, grain: Grain) -> List<Step> {
   claim every step in result {
-    if step is :lay(site) { site.suits(trail, grain) }
+    if step is :lay(site) { site.suits(course, grain) }
   }
 
-  tiles = tiles_over(area, grain.step).sorted_by(tile => trail.distance_to(tile.middle()))
+  tiles = tiles_over(area, grain.step).sorted_by(tile => course.distance_to(tile.middle()))
   turns =
     Map.of(List.filled_by(tiles.size, i => i), turn => ((tiles[turn].left, tiles[turn].top), turn))
   var timed = List<(Int, Step)>()
   for turn, tile in tiles {
     invariant every (_, step) in timed {
-      if step is :lay(site) { site.suits(trail, grain) }
+      if step is :lay(site) { site.suits(course, grain) }
     }
 
     site = Site {
       tile,
       window: window_for(tile, grain),
-      is_second: is_second(tile, grain, trail.percent_at(tile.middle())),
+      is_second: is_second(tile, grain, course.percent_at(tile.middle())),
     }
 
     timed.push((2 * turn, :lay(site)))

@@ -1,6 +1,7 @@
 // Fills one stroke of the goat's brush, a step at a time.
 import random { Rng }
 import ./area { Area }
+import ./course { Course }
 import ./depth { Depths }
 import ./menu { Menu }
 import ./picture { Picture, Slot, Source }
@@ -16,6 +17,7 @@ pub data Recipe { first: Slot, last: Slot, grain: Grain }
 
 pub type Stroke {
   pub readonly trail: Trail,
+  course: Course,
   first: Menu,
   last: Menu,
   quilt: Quilt,
@@ -32,13 +34,13 @@ pub type Stroke {
   }
   claim @first.grain == @last.grain
   claim every step in @steps {
-    if step is :lay(site) { site.suits(@trail, @first.grain) }
+    if step is :lay(site) { site.suits(@course, @first.grain) }
   }
   // Every pixel that has been laid was tasted, and is from the right sample for its place.
   claim every pixel: Pixel {
     if @quilt.source_at(pixel) is some(source) {
-      (is_from(source, @first) and is_near_part(pixel, @trail, @first.grain, 0, 84))
-        or (is_from(source, @last) and is_near_part(pixel, @trail, @first.grain, 16, 100))
+      (is_from(source, @first) and is_near_part(pixel, @course, @first.grain, 0, 84))
+        or (is_from(source, @last) and is_near_part(pixel, @course, @first.grain, 16, 100))
     }
   }
 
@@ -47,12 +49,12 @@ spec fn is_from(source: Source, menu: Menu) -> Bool {
 }
 
 // Whether a pixel is less than a piece's side, across and down, from some point that's between
-// `least` and `most` percent of the way along a trail.
-spec fn is_near_part(pixel: Pixel, trail: Trail, grain: Grain, least: Int, most: Int) -> Bool {
+// `least` and `most` percent of the way along a course.
+spec fn is_near_part(pixel: Pixel, course: Course, grain: Grain, least: Int, most: Int) -> Bool {
   any point: Point {
     (point.x - pixel % width).abs() < grain.side
       and (point.y - pixel / width).abs() < grain.side
-      and least <= trail.percent_at(point) <= most
+      and least <= course.percent_at(point) <= most
   }
 }
 
@@ -91,14 +93,16 @@ pub fn Stroke.new(picture: Picture, take trail: Trail, recipe: Recipe, seed: Int
     fail Hindrance.no_room
   }
 
+  course = Course.along(trail)
   first = menu_for(picture, recipe.first, grain)
   Stroke {
     last: if recipe.last == recipe.first { first } else { menu_for(picture, recipe.last, grain) },
     first,
     depths,
-    steps: route.plan(area, trail, grain),
+    steps: route.plan(area, course, grain),
     quilt: Quilt(area, picture.colors()),
     trail,
+    course,
     settled: Area.empty(),
     painted: Area.empty(),
     steps_taken: 0,
@@ -153,7 +157,10 @@ pub fn Stroke.advance(edit self, edit picture: Picture) -> Frame? {
   }
 
   claim identical(picture.samples, old picture.samples) and picture.held == old picture.held
-  claim identical((@trail, @first, @last, @steps), old (@trail, @first, @last, @steps))
+  claim identical(
+    (@trail, @course, @first, @last, @steps),
+    old (@trail, @course, @first, @last, @steps),
+  )
 
   step = try @steps.get(@steps_taken)
   @steps_taken += 1
@@ -170,7 +177,7 @@ pub fn Stroke.advance(edit self, edit picture: Picture) -> Frame? {
 }
 
 fn Stroke.lay(edit self, site: Site) {
-  proved require site.suits(@trail, @first.grain)
+  proved require site.suits(@course, @first.grain)
 
   if not site.tile.pixels().any(pixel => @quilt.is_bare(pixel)) { return }
   menu = if site.is_second { @last } else { @first }
