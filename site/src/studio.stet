@@ -6,6 +6,7 @@ import ./art/canvas
 import ./art/doodle { Doodle }
 import ./art/sampler
 import ./files
+import ./rules/aim { Aim }
 import ./rules/area { Area }
 import ./rules/brush { Brush }
 import ./rules/color { paper }
@@ -229,14 +230,19 @@ fn graze(trail: Trail, choices: Choices) -> Trouble? {
 fn paint(trail: Trail, brush: Brush) -> Trouble? {
   // The stroke is the one that was asked for.
   claim before Stroke.new(picture, painted, recipe, _) {
-    identical(painted, trail) and brush.recipe(picture.held) == recipe
+    identical(painted, Aim.anywhere(trail)) and brush.recipe(picture.held) == recipe
   }
 
   // The goat has no colors of its own.
   claim Picture.ink never called
 
   recipe = brush.recipe(@picture.held) else return :hungry
-  var stroke = Stroke(@picture, trail, recipe, Random.below(1_000_000_000)) catch hindrance {
+  var stroke = Stroke(
+    @picture,
+    :anywhere(trail),
+    recipe,
+    Random.below(1_000_000_000),
+  ) catch hindrance {
     return if hindrance == :no_room { :no_room } else { :sample_too_thin }
   }
 

@@ -128,8 +128,12 @@ fn Plan.reach(edit self, pixel: Pixel, room: i32, level: Int) {
 }
 
 fn Plan.meet(edit self, first: i32, second: i32, level: Int) {
-  (lesser, greater) =
-    if @greatest_widths[first] < @greatest_widths[second] { (first, second) } else { (second, first) }
+  (lesser, greater) = if @greatest_widths[first] < @greatest_widths[second] {
+    (first, second)
+  } else {
+    (second, first)
+  }
+
   is_gap = level <= widest_gap and @greatest_widths[lesser] >= level + least_widening
   if not is_gap { @owners[lesser] = greater }
 }

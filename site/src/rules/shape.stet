@@ -45,3 +45,14 @@ pub fn around(picture: Picture, start: Pixel) -> Area? {
 
   shape
 }
+
+// What a fill paints: all of its shape if it starts on paint, and otherwise only the paper there.
+pub fn to_fill(picture: Picture, start: Pixel) -> Area? {
+  var area = try around(picture, start)
+  if picture.is_painted(start) { return area }
+  for pixel in 0..pixel_count {
+    if picture.is_painted(pixel) { area.remove(pixel) }
+  }
+
+  area
+}

@@ -1,5 +1,6 @@
-// Fills one stroke of the goat's brush, a step at a time.
+// Paints one stroke of the goat's brush, or one fill, a step at a time.
 import random { Rng }
+import ./aim { Aim }
 import ./area { Area }
 import ./course { Course }
 import ./depth { Depths }
@@ -10,18 +11,22 @@ import ./quilt { Quilt }
 import ./route { Site, Step }
 import ./seam { Role, Spot }
 import ./sheet { Frame, Pixel, Point, width }
-import ./trail { Radius, Trail }
+import ./trail { Radius }
 
 // A stroke starts with one sample and ends with another, or with the same one.
 pub data Recipe { first: Slot, last: Slot, grain: Grain }
 
+// How far inside the brush each pixel is, and how deep the seam round the stroke may go.
+data Edge { depths: Depths, rim: Int }
+
 pub type Stroke {
-  pub readonly trail: Trail,
-  course: Course,
+  pub readonly aim: Aim,
+  pub readonly course: Course,
   first: Menu,
   last: Menu,
   quilt: Quilt,
-  depths: Depths,
+  // A fill has none, since it goes right up to the lines.
+  edge: Edge?,
   // The pixels whose fate has been decided, and those of them that were painted.
   settled: Area,
   painted: Area,
@@ -30,7 +35,7 @@ pub type Stroke {
   rng: Rng,
 }
   claim every pixel: Pixel {
-    if @quilt.area.has(pixel) { @trail.covers(pixel) }
+    if @quilt.area.has(pixel) and @aim.trail() is some(trail) { trail.covers(pixel) }
   }
   claim @first.grain == @last.grain
   claim every step in @steps {
@@ -64,11 +69,11 @@ pub fn Stroke.belongs_to(self, picture: Picture) -> Bool {
     and picture.samples.get(@last.slot) == @last.sample
 }
 
-pub type Hindrance = sample_too_thin | no_room
+pub type Hindrance = sample_too_thin | no_room | on_a_line
 
-pub fn Stroke.new(picture: Picture, take trail: Trail, recipe: Recipe, seed: Int) -> Stroke {
+pub fn Stroke.new(picture: Picture, take aim: Aim, recipe: Recipe, seed: Int) -> Stroke {
   claim if succeeds {
-    identical(result.trail, old trail)
+    identical(result.aim, old aim)
       and result.first.slot == recipe.first
       and result.last.slot == recipe.last
       and result.first.grain
@@ -86,27 +91,37 @@ pub fn Stroke.new(picture: Picture, take trail: Trail, recipe: Recipe, seed: Int
 
   samples = [picture.samples[recipe.first], picture.samples[recipe.last]]
   grain = pieces.grain_for(samples, recipe.grain)
-  area = picture.unfenced(Area.under(trail))
+  area = aim.area_in(picture) else {
+    fail if picture.is_fenced(aim.start().pixel()) { Hindrance.no_room } else { :on_a_line }
+  }
+
   frame = area.bounds() else fail Hindrance.no_room
-  depths = Depths.of(area, frame)
-  if not frame.pixels().any(pixel => depths.at(pixel) > rim(trail.radius)) {
+  edge = edge_of(aim, area, frame)
+  if edge is some(it) and not frame.pixels().any(pixel => it.depths.at(pixel) > it.rim) {
     fail Hindrance.no_room
   }
 
-  course = Course.along(trail)
+  course = aim.course_in(frame)
   first = menu_for(picture, recipe.first, grain)
   Stroke {
     last: if recipe.last == recipe.first { first } else { menu_for(picture, recipe.last, grain) },
     first,
-    depths,
+    edge,
     steps: route.plan(area, course, grain),
     quilt: Quilt(area, picture.colors()),
-    trail,
+    aim,
     course,
     settled: Area.empty(),
     painted: Area.empty(),
     steps_taken: 0,
     rng: random.new(seed),
+  }
+}
+
+fn edge_of(aim: Aim, area: Area, frame: Frame) -> Edge? {
+  match aim {
+    :anywhere(trail) => Edge { depths: Depths.of(area, frame), rim: rim(trail.radius) }
+    :fill(_, _) => none
   }
 }
 
@@ -123,7 +138,8 @@ pub fn Stroke.advance(edit self, edit picture: Picture) -> Frame? {
   // Nothing outside the brushed area changes, and nor does a patch that the goat is holding.
   claim every pixel: Pixel {
     picture.cells[pixel] == old picture.cells[pixel]
-      or (@trail.covers(pixel) and not (old picture).is_fenced(pixel))
+      or (not (old picture).is_fenced(pixel)
+        and if @aim.trail() is some(trail) { trail.covers(pixel) })
   }
 
   // Whatever changes is given the source that it has in the quilt.
@@ -158,8 +174,8 @@ pub fn Stroke.advance(edit self, edit picture: Picture) -> Frame? {
 
   claim identical(picture.samples, old picture.samples) and picture.held == old picture.held
   claim identical(
-    (@trail, @course, @first, @last, @steps),
-    old (@trail, @course, @first, @last, @steps),
+    (@aim, @course, @first, @last, @steps),
+    old (@aim, @course, @first, @last, @steps),
   )
 
   step = try @steps.get(@steps_taken)
@@ -190,16 +206,12 @@ fn Stroke.reveal_tile(edit self, tile: Frame, edit picture: Picture) {
 
   window = tile.grown(min(tile.columns(), tile.rows()) * 3 / 4)
   pixels = window.pixels()
-  spots = pixels.map(pixel => {
-    Spot {
-      role: @role(pixel),
-      under: @quilt.backdrop[pixel],
-      over: @quilt.colors[pixel],
-      toll: 6 + @depths.at(pixel) / 3,
-    }
-  })
+  shows_quilt = if @edge is some(edge) {
+    seam.least_visible(window.columns(), pixels.map(pixel => @spot(pixel, edge)))
+  } else {
+    List.filled(pixels.size, true)
+  }
 
-  shows_quilt = seam.least_visible(window.columns(), spots)
   for i, pixel in pixels {
     if not tile.has(Point.of(pixel)) or not @quilt.area.has(pixel) { continue }
     @settled.add(pixel)
@@ -209,13 +221,22 @@ fn Stroke.reveal_tile(edit self, tile: Frame, edit picture: Picture) {
   }
 }
 
-fn Stroke.role(self, pixel: Pixel) -> Role {
+fn Stroke.spot(self, pixel: Pixel, edge: Edge) -> Spot {
+  Spot {
+    role: @role(pixel, edge),
+    under: @quilt.backdrop[pixel],
+    over: @quilt.colors[pixel],
+    toll: 6 + edge.depths.at(pixel) / 3,
+  }
+}
+
+fn Stroke.role(self, pixel: Pixel, edge: Edge) -> Role {
   if not @quilt.area.has(pixel) { return :beyond }
   if @settled.has(pixel) {
     return if @painted.has(pixel) { :cover } else { :keep }
   }
 
-  if @depths.at(pixel) > rim(@trail.radius) { :cover } else { :either }
+  if edge.depths.at(pixel) > edge.rim { :cover } else { :either }
 }
 
 // The stroke's edge may fall anywhere within this distance of the brush's, so that it can go round

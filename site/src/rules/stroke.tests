@@ -1,6 +1,7 @@
 import ./color { Color, paper }
 import ./helpers { at, feed, speckles, square }
 import ./sheet { pixel_count, whole }
+import ./trail { Trail }
 
 fn painted(
   take picture: Picture,
@@ -11,7 +12,7 @@ fn painted(
   grain: Grain = :small,
 ) -> Picture {
   recipe = Recipe { first: 0, last, grain }
-  var stroke = Stroke(picture, Trail.along(path, radius), recipe, seed)
+  var stroke = Stroke(picture, :anywhere(Trail.along(path, radius)), recipe, seed)
   while stroke.steps_left() > 0 { _ = stroke.advance(edit picture) }
   picture
 }
@@ -110,9 +111,10 @@ test "any stroke fills its middle, and stays inside the brush" (
   before = picture
 
   path = [start] + moves.map(((x, y)) => Point.nearest(F64(start.x + x), F64(start.y + y)))
+  trail = Trail.along(path, radius)
   var stroke = Stroke(
     picture,
-    Trail.along(path, radius),
+    :anywhere(trail),
     Recipe { first: 0, last: 0, grain },
     1,
   ) catch hindrance {
@@ -125,10 +127,10 @@ test "any stroke fills its middle, and stays inside the brush" (
     if picture.cells[pixel] == before.cells[pixel] { continue }
     point = Point.of(pixel)
     expect point.distance(mouth) > 40.0
-    expect stroke.trail.dabs.any(dab => dab.distance(point) <= F64(radius))
+    expect trail.dabs.any(dab => dab.distance(point) <= F64(radius))
   }
 
-  for dab in stroke.trail.dabs {
+  for dab in trail.dabs {
     if dab.distance(mouth) > 44.0 + F64(rim(radius)) { expect picture.is_painted(dab.pixel()) }
   }
 }
@@ -174,7 +176,7 @@ test "a stroke uses only the samples that it's asked to, though another would ma
   feed(edit picture, square(100, 0, 72), speckles)
   for pixel in Frame.clipped(200, 200, 600, 400).pixels() { picture.ink(pixel, 0x008080) }
   trail = Trail.along([at(300, 300), at(500, 300)], 30)
-  var stroke = Stroke(picture, trail, Recipe { first: 1, last: 1, grain: :small }, 1)
+  var stroke = Stroke(picture, :anywhere(trail), Recipe { first: 1, last: 1, grain: :small }, 1)
   while stroke.steps_left() > 0 { _ = stroke.advance(edit picture) }
   expect share_from(picture, 1, Frame.clipped(300, 290, 500, 310)) == 100
   expect not whole.pixels().any(pixel => picture.source_at(pixel)?.slot == 0)
@@ -182,8 +184,8 @@ test "a stroke uses only the samples that it's asked to, though another would ma
 
 test "a stroke doesn't belong to a picture whose slot has been given to another sample" {
   picture = fed(speckles)
-  stroke =
-    Stroke(picture, Trail.along([at(300, 300)], 30), Recipe { first: 0, last: 0, grain: :small }, 1)
+  trail = Trail.along([at(300, 300)], 30)
+  stroke = Stroke(picture, :anywhere(trail), Recipe { first: 0, last: 0, grain: :small }, 1)
   expect stroke.belongs_to(picture)
   expect not stroke.belongs_to(fed(_ => 0)) and not stroke.belongs_to(Picture.blank())
 }

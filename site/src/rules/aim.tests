@@ -1,0 +1,114 @@
+import ./color { paper }
+import ./helpers { at, draw_box, feed, ink, speckles, square }
+import ./picture { Slot, Source }
+import ./pieces { Grain }
+import ./sheet { pixel_count, whole }
+import ./stroke { Hindrance, Recipe, Stroke }
+
+fn painted(
+  take picture: Picture,
+  aim: Aim,
+  first: Slot = 0,
+  last: Slot = 0,
+  grain: Grain = :small,
+) -> Picture {
+  var stroke = Stroke(picture, aim, Recipe { first, last, grain }, 1)
+  while stroke.steps_left() > 0 { _ = stroke.advance(edit picture) }
+  picture
+}
+
+fn click(x: Int, y: Int) -> Aim { :fill(at(x, y), at(x, y)) }
+
+const wall = Frame.clipped(302, 402, 598, 598)
+const window = Frame.clipped(342, 442, 398, 498)
+
+// A wall with a window in it, and two samples.
+fn house() -> Picture {
+  var picture = Picture.blank()
+  for left in [0, 100] { feed(edit picture, square(left, 0, 60), speckles) }
+  for inside in [wall, window] { draw_box(edit picture, inside, 4) }
+  picture
+}
+
+fn is_wall(point: Point) -> Bool { wall.has(point) and not window.grown(4).has(point) }
+
+// The pixels that `is_due` picks are all from one sample, and no other has changed.
+fn expect_only(before: Picture, after: Picture, slot: Slot, is_due: fn(Point) -> Bool) {
+  for pixel in 0..pixel_count {
+    if is_due(Point.of(pixel)) {
+      expect after.source_at(pixel)?.slot == slot
+    } else {
+      expect after.cells[pixel] == before.cells[pixel]
+    }
+  }
+}
+
+test "a fill paints every pixel of its shape, and no other" {
+  before = house()
+  expect_only(before, painted(before, click(500, 550)), 0, is_wall)
+}
+
+test "a fill on paper keeps the paint that's there, and one on paint paints it all afresh" {
+  set_time_limit(120s)
+  before = painted(house(), :anywhere(Trail.along([at(500, 500)], 40)))
+  on_paper = painted(before, click(310, 590), first: 1, last: 1)
+  expect_only(before, on_paper, 1, it => is_wall(it) and not before.is_painted(it.pixel()))
+  expect_only(before, painted(before, click(500, 500), first: 1, last: 1), 1, is_wall)
+}
+
+test "a fill that starts on a line or in a held patch is refused" {
+  var picture = house()
+  feed(edit picture, square(700, 0, 60), it => if it.x < 730 { speckles(it) } else { paper })
+  expect painted(picture, click(450, 600)) fails Hindrance.on_a_line
+  expect painted(picture, click(750, 30)) fails Hindrance.no_room
+}
+
+type Side = Int where 1 <= it <= 90
+
+test "any box is filled to its last pixel, wherever it is and whatever the pieces" (
+  corner: Point,
+  columns: Side,
+  rows: Side,
+  grain: Grain,
+  to: Point,
+) {
+  set_time_limit(240s)
+  var before = Picture.blank()
+  feed(edit before, square(if corner.x < 400 { 800 } else { 0 }, 0, 116), speckles)
+  inside = Frame.clipped(corner.x, corner.y, corner.x + columns, corner.y + rows)
+  draw_box(edit before, inside, 1)
+  expect_only(before, painted(before, :fill(corner, to), grain: grain), 0, it => inside.has(it))
+}
+
+fn share_of_second(picture: Picture, frame: Frame) -> Int {
+  pixels = frame.pixels()
+  pixels.count(pixel => picture.source_at(pixel)?.slot == 1) * 1000 / pixels.size
+}
+
+test "a blend changes gradually along the drag, though that ends outside the shape" {
+  set_time_limit(120s)
+  picture = painted(house(), :fill(at(500, 590), at(500, 380)), last: 1)
+  shares =
+    [574, 520, 470, 420].map(y => share_of_second(picture, Frame.clipped(402, y, 598, y + 24)))
+  expect shares[0] == 0 and 0 < shares[1] < shares[2] < shares[3]
+}
+
+test "with a drag of under 24 pixels, a blend runs from the left of what's painted to its right" {
+  frame = Frame.clipped(100, 200, 301, 400)
+  expect Aim.fill(at(250, 300), at(234, 283)).course_in(frame)
+    == :straight(at(100, 300), at(300, 300))
+  expect Aim.fill(at(250, 300), at(226, 300)).course_in(frame)
+    == :straight(at(250, 300), at(226, 300))
+}
+
+test "paint that's kept doesn't count toward the left of a blend" {
+  set_time_limit(120s)
+  var before = house()
+  for pixel in Frame.clipped(302, 402, 450, 598).pixels() {
+    if is_wall(Point.of(pixel)) { before.paint(pixel, Source { slot: 0, pixel: 0 }) }
+  }
+
+  after = painted(before, click(500, 550), last: 1)
+  expect share_of_second(after, Frame.clipped(450, 402, 456, 598)) == 0
+  expect share_of_second(after, Frame.clipped(592, 402, 598, 598)) == 1000
+}
