@@ -8,12 +8,13 @@ import ./trail { Trail }
 
 pub type Aim =
   | anywhere(Trail)
+  | inside_lines(Trail)
   // This has where the pointer was pressed, and where it was let go.
   | fill(from: Point, to: Point)
 
 pub fn Aim.start(self) -> Point {
   match self {
-    :anywhere(trail) => trail.dabs[0]
+    :anywhere(trail) | :inside_lines(trail) => trail.dabs[0]
     :fill(from, _) => from
   }
 }
@@ -21,7 +22,7 @@ pub fn Aim.start(self) -> Point {
 // A fill has no brush.
 pub fn Aim.trail(self) -> read Trail? {
   match self {
-    :anywhere(trail) => trail
+    :anywhere(trail) | :inside_lines(trail) => trail
     :fill(_, _) => none
   }
 }
@@ -30,6 +31,7 @@ pub fn Aim.trail(self) -> read Trail? {
 pub fn Aim.area_in(self, picture: Picture) -> Area? {
   match self {
     :anywhere(trail) => picture.unfenced(Area.under(trail))
+    :inside_lines(trail) => Area.under(trail).within(try shape.around(picture, @start().pixel()))
     :fill(from, _) => shape.to_fill(picture, from.pixel())
   }
 }
@@ -44,7 +46,7 @@ pub fn is_drag(from: Point, to: Point) -> Bool {
 // `frame` is the smallest that holds what's to be painted.
 pub fn Aim.course_in(self, frame: Frame) -> Course {
   match self {
-    :anywhere(trail) => :along(trail)
+    :anywhere(trail) | :inside_lines(trail) => :along(trail)
     :fill(from, to) if is_drag(from, to) => :straight(from, to)
     :fill(_, _) => {
       y = frame.middle().y

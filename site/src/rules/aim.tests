@@ -2,8 +2,9 @@ import ./color { paper }
 import ./helpers { at, draw_box, feed, ink, speckles, square }
 import ./picture { Slot, Source }
 import ./pieces { Grain }
-import ./sheet { pixel_count, whole }
-import ./stroke { Hindrance, Recipe, Stroke }
+import ./sheet { pixel_count }
+import ./stroke { Hindrance, Recipe, Stroke, rim }
+import ./trail { Radius }
 
 fn painted(
   take picture: Picture,
@@ -111,4 +112,54 @@ test "paint that's kept doesn't count toward the left of a blend" {
   after = painted(before, click(500, 550), last: 1)
   expect share_of_second(after, Frame.clipped(450, 402, 456, 598)) == 0
   expect share_of_second(after, Frame.clipped(592, 402, 598, 598)) == 1000
+}
+
+fn inside_lines(path: [Point], radius: Radius) -> Aim { :inside_lines(Trail.along(path, radius)) }
+
+type BrushSize = Int where 24 <= it <= 80
+type Nudge = Int where -110 <= it <= 110
+
+test "a stroke that stays inside paints up to the lines, and only in the shape where it began" (
+  start: (Nudge, Nudge),
+  end: (Nudge, Nudge),
+  radius: BrushSize,
+) {
+  set_time_limit(240s)
+  before = house()
+  path = [start, end].map(((x, y)) => at(380 + x, 500 + y))
+  aim = inside_lines(path, radius)
+  if before.color_at(path[0].pixel()) != paper {
+    expect painted(before, aim) fails Hindrance.on_a_line
+    return
+  }
+
+  after = painted(before, aim)
+  dabs = Trail.along(path, radius).dabs
+  near = Frame.around(path[0]).joined(Frame.around(path[1])).grown(radius)
+  for pixel in 0..pixel_count {
+    point = Point.of(pixel)
+    may_change = near.has(point)
+      and before.color_at(pixel) == paper
+      and [wall, window].all(box => box.has(point) == box.has(path[0]))
+      and dabs.any(dab => dab.distance(point) <= F64(radius))
+    if not may_change {
+      expect after.cells[pixel] == before.cells[pixel]
+    } else if dabs.any(dab => dab.distance(point) < F64(radius - rim(radius))) {
+      expect after.is_painted(pixel)
+    }
+  }
+}
+
+test "a stroke that stays inside covers older paint, and goes right up to a held patch" {
+  set_time_limit(120s)
+  before = painted(house(), :anywhere(Trail.along([at(130, 110)], 40)))
+  after = painted(before, inside_lines([at(130, 110), at(130, 40)], 50), first: 1, last: 1)
+  expect share_of_second(after, Frame.clipped(115, 60, 145, 120)) == 1000
+  expect square(100, 0, 60).pixels().all(pixel => after.cells[pixel] == before.cells[pixel])
+}
+
+test "in the open, a stroke comes out the same whether or not it stays inside" {
+  path = [at(700, 200), at(800, 260)]
+  expect painted(house(), inside_lines(path, 40)).cells
+    == painted(house(), :anywhere(Trail.along(path, 40))).cells
 }

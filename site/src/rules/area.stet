@@ -25,6 +25,14 @@ pub fn Area.touches(self, frame: Frame) -> Bool {
   false
 }
 
+pub fn Area.within(self, other: Area) -> Area {
+  claim every pixel: Pixel { result.has(pixel) == (@has(pixel) and other.has(pixel)) }
+
+  Area {
+    marks: List.filled_by(pixel_count, pixel => if other.has(pixel) { @marks[pixel] } else { 0 }),
+  }
+}
+
 pub fn Area.under(trail: Trail) -> Area {
   claim every pixel: Pixel { result.has(pixel) == trail.covers(pixel) }
 

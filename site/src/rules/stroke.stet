@@ -121,6 +121,11 @@ pub fn Stroke.new(picture: Picture, take aim: Aim, recipe: Recipe, seed: Int) ->
 fn edge_of(aim: Aim, area: Area, frame: Frame) -> Edge? {
   match aim {
     :anywhere(trail) => Edge { depths: Depths.of(area, frame), rim: rim(trail.radius) }
+    // Neither a line nor a fence makes it any shallower, so it's painted right up to them.
+    :inside_lines(trail) => Edge {
+      depths: Depths.of(Area.under(trail), sheet.whole),
+      rim: rim(trail.radius),
+    }
     :fill(_, _) => none
   }
 }
@@ -231,7 +236,11 @@ fn Stroke.spot(self, pixel: Pixel, edge: Edge) -> Spot {
 }
 
 fn Stroke.role(self, pixel: Pixel, edge: Edge) -> Role {
-  if not @quilt.area.has(pixel) { return :beyond }
+  if not @quilt.area.has(pixel) {
+    // Where the brush passed over a line, there's no seam to hide.
+    return if edge.depths.at(pixel) > 0 { :absent } else { :beyond }
+  }
+
   if @settled.has(pixel) {
     return if @painted.has(pixel) { :cover } else { :keep }
   }
