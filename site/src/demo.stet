@@ -13,7 +13,7 @@ pub fn play() {
   studio.request_as_of(none_yet, :graze(zigzag(62)))
   studio.request_as_of(none_yet, :graze(zigzag(298)))
   brush = Brush {}
-  studio.request_as_of(none_yet, :paint(Trail.along(wave(), brush.radius), brush))
+  studio.request_as_of(none_yet, :paint(:anywhere(Trail.along(wave(), brush.radius)), brush))
 }
 
 // Back and forth over one of the sampler's patches.

@@ -11,6 +11,7 @@ import ./rules/trail { Trail }
 import ./studio { Chore }
 import ./tools
 import ./trace
+import ./wash { ShapeWashes }
 
 pub view Easel() {
   <div
@@ -38,6 +39,7 @@ pub view Easel() {
     ></canvas>
     <Doodles/>
     <trace.Overlay/>
+    <ShapeWashes/>
     <svg class="on-sheet" viewBox="0 0 {width} {height}" aria-hidden="true">
       <Fences/>
       for i, chore in studio.chores key i {
@@ -78,7 +80,7 @@ fn reach() -> Int {
     }
     :taste => tools.mouth_radius
     :paint => tools.brush.radius
-    :trace => least_reach
+    :fill | :trace => least_reach
   }
 }
 
@@ -125,7 +127,7 @@ view Preview(chore: Chore, ahead: Trail? = none) {
       eaten = Trail { ..trail, dabs: trail.dabs[..=trail.dabs.size - rest.dabs.size].list() }
       <path class="nibbled" d={outline(eaten)} stroke-width={2 * trail.radius}/>
     }
-    :paint(trail, _) => <path
+    :paint(:anywhere(trail), _) => <path
       class="wash"
       d={outline(ahead else trail)}
       stroke-width={2 * trail.radius}

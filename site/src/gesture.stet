@@ -25,13 +25,24 @@ pub live chore = if @current is some(gesture) { chore_of(gesture) } else { none 
 fn chore_of(gesture: Gesture) -> Chore? {
   // A stroke has the brush's settings, and is as wide as the brush.
   claim if gesture.tool == :paint {
-    result is some(:paint(trail, brush)) and brush == gesture.brush and trail.radius == brush.radius
+    result is some(:paint(:anywhere(trail), brush))
+      and brush == gesture.brush
+      and trail.radius == brush.radius
+  }
+
+  // A fill has them too, and runs from where the pointer was pressed to where it is.
+  claim if gesture.tool == :fill {
+    result is some(:paint(:fill(from, to), brush))
+      and brush == gesture.brush
+      and gesture.path.first() == from
+      and gesture.path.last() == to
   }
 
   match gesture.tool {
     :draw => drawing(gesture)
     :taste => :taste(Trail.along(gesture.path, tools.mouth_radius))
-    :paint => :paint(Trail.along(gesture.path, gesture.brush.radius), gesture.brush)
+    :paint => :paint(:anywhere(Trail.along(gesture.path, gesture.brush.radius)), gesture.brush)
+    :fill => :paint(:fill(gesture.path[0], gesture.path[gesture.path.size - 1]), gesture.brush)
     :trace => none
   }
 }

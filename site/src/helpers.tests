@@ -1,6 +1,8 @@
 // What a person does with the page, for its tests. Places are in the sheet's own pixels.
-import test_tabs { BrowserTab, TestColor, becomes_true, css, open_tab }
+import test_tabs { BrowserTab, TestColor, becomes_true, css, open_tab, wait }
 import ./keeper { Shelf }
+import ./rules/archive
+import ./rules/picture { Picture }
 
 pub const paper = TestColor { r: 255, g: 250, b: 239, a: 255 }
 
@@ -9,8 +11,8 @@ pub const flowers = [(62, 62), (190, 62), (190, 106), (62, 106), (62, 150), (190
 pub const pebbles = [(298, 62), (426, 62), (426, 106), (298, 106), (298, 150), (426, 150)]
 pub const shelves = [(534, 66), (662, 66), (662, 106), (534, 106), (534, 146), (662, 146)]
 
-pub fn open_studio() -> BrowserTab {
-  tab = open_tab("/")
+pub fn open_studio(browser: Str = "tab") -> BrowserTab {
+  tab = open_tab("/", browser: browser)
   await_opening(tab)
 
   // This takes back the demonstration's three chores before the first is done.
@@ -119,4 +121,58 @@ pub fn start_over(tab: BrowserTab, sheet: Str) {
   tab.click("New")
   tab.click(sheet)
   if tab.is_visible("Start a new sheet") { tab.click("Start a new sheet") }
+}
+
+// Draws each line by itself.
+pub fn draw_lines(tab: BrowserTab, lines: [(Int, Int, Int, Int)]) {
+  for (from_x, from_y, to_x, to_y) in lines { use(tab, "Draw", [(from_x, from_y), (to_x, to_y)]) }
+}
+
+pub fn draw_box(tab: BrowserTab, left: Int, top: Int, right: Int, bottom: Int) {
+  draw_lines(tab, [
+    (left, top, right, top),
+    (right, top, right, bottom),
+    (right, bottom, left, bottom),
+    (left, bottom, left, top),
+  ])
+}
+
+// A wall with a window and a roof. Its floor is drawn between each pair of columns.
+pub fn draw_house(tab: BrowserTab, floor: [(Int, Int)] = [(300, 600)]) {
+  draw_lines(tab, [(300, 600, 300, 400), (300, 400, 600, 400), (600, 400, 600, 600)])
+  draw_lines(tab, floor.map(((from, to)) => (from, 600, to, 600)))
+  draw_box(tab, 340, 440, 400, 500)
+  draw_lines(tab, [(300, 400, 450, 300), (600, 400, 450, 300)])
+}
+
+// The picture as the page has saved it, which has the source of every pixel.
+pub fn kept_picture(tab: BrowserTab) -> Picture {
+  settle(tab)
+  wait(1s)
+  file = tab.stored_file("picture") else panic("nothing has been saved")
+  archive.decode(file.body) else panic("what was saved is damaged")
+}
+
+// Which of the sampler's patches a pixel's paint comes from.
+pub type Patch = flowers | pebbles | shelves | village
+
+pub fn patch_at(picture: Picture, x: Int, y: Int) -> Patch? {
+  source = try picture.source_at(y * 960 + x)
+  Patch.all[source.pixel % 960 / 240]
+}
+
+// How many pixels of the sheet there are for which `is_wrong` is true.
+pub fn count_wrong(is_wrong: fn(Int, Int) -> Bool) -> Int {
+  var count = 0
+  for y in 0..640 {
+    for x in 0..960 {
+      if is_wrong(x, y) { count += 1 }
+    }
+  }
+
+  count
+}
+
+pub fn is_same(before: Picture, after: Picture, x: Int, y: Int) -> Bool {
+  before.cells[y * 960 + x] == after.cells[y * 960 + x]
 }

@@ -12,6 +12,7 @@ const commands: List<Command<Shortcut>> = [
   Command { id: :choose(:draw), label: "Draw", keys: "d" },
   Command { id: :choose(:taste), label: "Taste", keys: "t" },
   Command { id: :choose(:paint), label: "Paint", keys: "p" },
+  Command { id: :choose(:fill), label: "Fill", keys: "f" },
   Command { id: :choose(:trace), label: "Trace", keys: "r" },
   Command { id: :undo, label: "Undo", keys: "mod+z" },
   Command { id: :redo, label: "Redo", keys: "mod+shift+z" },

@@ -10,6 +10,7 @@ table complaint(trouble: Trouble) -> Str {
   :too_many_samples => "I can't remember any more samples. Start a new sheet."
   :sample_too_thin  => "That sample is too thin to cut up. Let me taste a wider one."
   :no_room          => "I never paint over a patch that I'm digesting. Try beside it."
+  :on_a_line        => "That's a line, and I leave lines alone. Press inside a shape."
 }
 
 fn advice() -> Str {
@@ -20,13 +21,19 @@ fn advice() -> Str {
   match tools.tool {
     :draw => "Draw me a patch about twice my size, and keep it busy. Then choose Taste."
     :taste => tasting_advice(studio.meals.size)
-    :paint if studio.meals.is_empty() => complaint(:hungry)
-    :paint if studio.meals.size > 1 and tools.brush.flavor == :both =>
+    :paint | :fill if studio.meals.is_empty() => complaint(:hungry)
+    :paint if is_blending() =>
       "Make a long stroke, and I'll blend my two samples. Or choose Taste to feed me more."
     :paint => "Mmm. Drag anywhere, and I'll paint more of that with my beard."
+    :fill if is_blending() =>
+      "Press inside a shape, and I'll fill it. Drag to aim the change from one sample to the other."
+    :fill =>
+      "Press inside a shape, and I'll fill it up to the lines. Press on paint to redo it all."
     :trace => "The pink lines are my seams. Point at any paint, and I'll show you where I got it."
   }
 }
+
+fn is_blending() -> Bool { studio.meals.size > 1 and tools.brush.flavor == :both }
 
 table tasting_advice(meals: Int) -> Str {
   0    => "Lead me over a patch, or all the way round it, and I'll have a nibble."

@@ -23,7 +23,7 @@ pub type Chore =
   | taste(Trail)
   // This is a taste for which the goat walks the trail by itself.
   | graze(Trail)
-  | paint(Trail, Brush)
+  | paint(Aim, Brush)
   // By its turn, the slot may have been given to another sample.
   | spit_out(Slot, Frozen<Sample>)
   | add_photo(File)
@@ -34,7 +34,7 @@ pub type Chore =
 data Request { chore: Chore, choices: Choices }
 
 // Why the last chore came to nothing.
-pub type Trouble = hungry | only_paper | too_many_samples | sample_too_thin | no_room
+pub type Trouble = hungry | only_paper | too_many_samples | sample_too_thin | no_room | on_a_line
 
 pub var picture = Picture.blank()
 
@@ -66,12 +66,16 @@ pub live meals = @picture.held.map(slot => @picture.samples[slot])
 // The first of these is under way.
 var requests = List<Request>()
 pub live chores = @requests.map(it => it.chore)
+pub var chores_done = 0
 pub var trouble: Trouble? = none
 
 // The part of its trail that the goat has still to walk, while it's at work.
 pub var ahead: Trail? = none
 pub live is_grazing = @chores.first() is some(:graze(_))
 pub live workplace: Point? = @ahead?.dabs.first()
+
+// The tiles that it has painted so far.
+pub var done_tiles = List<Frame>()
 
 // The part of the picture that has changed since it was last shown.
 pub var stale: Frame? = sheet.whole
@@ -127,7 +131,9 @@ action work() {
     }
 
     @ahead = none
+    @done_tiles.clear()
     @requests.remove(0)
+    @chores_done += 1
   }
 }
 
@@ -138,7 +144,7 @@ fn perform(chore: Chore, choices: Choices) -> Trouble? {
   match chore {
     :taste(trail) => return taste(trail, choices)
     :graze(trail) => return await graze(trail, choices)
-    :paint(trail, brush) => return await paint(trail, brush)
+    :paint(aim, brush) => return await paint(aim, brush)
     :draw(doodle) => draw(doodle)
     :erase(trail) => erase(trail)
     :spit_out(slot, sample) => if @picture.samples.get(slot) == sample { @picture.spit_out(slot) }
@@ -182,6 +188,7 @@ pub fn redo() {
 
 fn show_afresh() {
   @ahead = none
+  @done_tiles.clear()
   @trouble = none
   @revision += 1
   mark_stale(sheet.whole)
@@ -227,35 +234,37 @@ fn graze(trail: Trail, choices: Choices) -> Trouble? {
   taste(trail, choices)
 }
 
-fn paint(trail: Trail, brush: Brush) -> Trouble? {
+fn paint(aim: Aim, brush: Brush) -> Trouble? {
   // The stroke is the one that was asked for.
   claim before Stroke.new(picture, painted, recipe, _) {
-    identical(painted, Aim.anywhere(trail)) and brush.recipe(picture.held) == recipe
+    identical(painted, aim) and brush.recipe(picture.held) == recipe
   }
 
   // The goat has no colors of its own.
   claim Picture.ink never called
 
   recipe = brush.recipe(@picture.held) else return :hungry
-  var stroke = Stroke(
-    @picture,
-    :anywhere(trail),
-    recipe,
-    Random.below(1_000_000_000),
-  ) catch hindrance {
-    return if hindrance == :no_room { :no_room } else { :sample_too_thin }
+  var stroke = Stroke(@picture, aim, recipe, Random.below(1_000_000_000)) catch hindrance {
+    return match hindrance {
+      :sample_too_thin => :sample_too_thin
+      :no_room => :no_room
+      :on_a_line => :on_a_line
+    }
   }
 
   // A long stroke goes faster, so that it doesn't keep the artist waiting.
   steps = stroke.steps_left()
   steps_a_frame = (steps / 100).clamp(2, 10)
+  walk = stroke.course.walk()
   while stroke.steps_left() > 0 {
     await pause_for_show()
     for _ in 0..steps_a_frame {
-      if stroke.advance(edit @picture) is some(tile) { mark_stale(tile) }
+      tile = stroke.advance(edit @picture) else continue
+      mark_stale(tile)
+      @done_tiles.push(tile)
     }
 
-    @ahead = trail.last_part(stroke.steps_left(), steps)
+    @ahead = walk.last_part(stroke.steps_left(), steps)
   }
 
   none

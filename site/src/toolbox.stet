@@ -22,13 +22,14 @@ fn icon_of(tool: Tool) -> icons.Drawing {
     :draw => icons.pencil
     :taste => icons.carrot
     :paint => icons.paintbrush
+    :fill => icons.paint_bucket
     :trace => icons.search
   }
 }
 
 pub view Settings() {
   if tools.tool == :draw { <KitSettings kit={tools.kit}/> }
-  if tools.tool == :paint { <BrushSettings brush={tools.brush}/> }
+  if tools.tool is :paint | :fill { <BrushSettings brush={tools.brush}/> }
 }
 
 const grains = [(Grain.medium, "Small"), (Grain.large, "Medium"), (Grain.huge, "Large")]
@@ -44,16 +45,7 @@ view BrushSettings(brush: Brush) {
         }
       </div>
     }
-    <label>
-      "Brush size"
-      <input
-        type="range"
-        min="24"
-        max="140"
-        value={brush.radius}
-        on.input={tools.set_brush(Brush { ..brush, radius: value })}
-      />
-    </label>
+    if tools.tool == :paint { <StrokeSettings brush={brush}/> }
     <span id="grain">"Piece size"</span>
     <div class="segmented" role="group" aria-labelledby="grain">
       for (grain, label) in grains key grain {
@@ -66,4 +58,18 @@ view BrushSettings(brush: Brush) {
       }
     </div>
   </section>
+}
+
+// These don't apply to a fill.
+view StrokeSettings(brush: Brush) {
+  <label>
+    "Brush size"
+    <input
+      type="range"
+      min="24"
+      max="140"
+      value={brush.radius}
+      on.input={tools.set_brush(Brush { ..brush, radius: value })}
+    />
+  </label>
 }

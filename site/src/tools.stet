@@ -7,6 +7,7 @@ pub table Tool | label: Str {
   draw         | "Draw"
   taste        | "Taste"
   paint        | "Paint"
+  fill         | "Fill"
   trace        | "Trace"
 }
 

@@ -1,5 +1,6 @@
 // Moves pixels between the picture and the browser's canvases.
 import browser
+import ../rules/area { Area }
 import ../rules/bitmap
 import ../rules/picture { Picture }
 import ../rules/sample { Sample }
@@ -33,6 +34,11 @@ pub fn show(pen: Pen, picture: Picture, frame: Frame) {
 
 pub fn show_seams(pen: Pen, picture: Picture) {
   pen.put_image_data(image(bitmap.of_seams(picture), whole), 0, 0)
+}
+
+pub fn show_wash(pen: Pen, area: Area) {
+  frame = area.bounds() else return
+  pen.put_image_data(image(bitmap.of_wash(area, frame), frame), frame.left, frame.top)
 }
 
 // Makes a canvas just the size of a sample, and shows that.

@@ -1,5 +1,6 @@
 // Converts between the picture and a canvas's pixels, which are bytes of red, green, blue and
 // opacity.
+import ./area { Area }
 import ./color { Color, blue, green, red, rgb }
 import ./picture { Picture }
 import ./sample { Sample }
@@ -20,6 +21,13 @@ const seam_color: Color = 0xe6007e
 // The picture's seams, and nothing else.
 pub fn of_seams(picture: Picture) -> List<u8> {
   render(whole, pixel => if is_on_seam(picture, Point.of(pixel)) { seam_color } else { none })
+}
+
+// This is the color of a stroke's wash in easel.css.
+const wash_color: Color = 0x6f9f5a
+
+pub fn of_wash(area: Area, frame: Frame) -> List<u8> {
+  render(frame, pixel => if area.has(pixel) { wash_color } else { none })
 }
 
 fn render(frame: Frame, color_at: fn(Int) -> Color?) -> List<u8> {

@@ -34,3 +34,11 @@ pub fn Course.distance_to(self, point: Point) -> Int {
     :straight(from, _) => from.distance(point).to_int_clamped(0, 9999)
   }
 }
+
+// Where the goat walks meanwhile.
+pub fn Course.walk(self) -> Trail {
+  match self {
+    :along(trail) => trail
+    :straight(from, to) => Trail.along([from, to], 1)
+  }
+}

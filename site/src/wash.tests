@@ -1,0 +1,125 @@
+// Fill, through the page. The numbered cases are those of the ticket that asked for it.
+import test_tabs { BrowserTab, css, wait }
+import ./helpers {
+  ask, await_opening, begin, count_wrong, draw_house, draw_lines, finish, is_same, kept_picture,
+  on_screen, open_studio, patch_at, pebbles, says, shelves, source_of, use,
+}
+import ./rules/color { difference, paper }
+import ./rules/picture { Picture }
+
+with test_tabs
+
+fn is_paper(picture: Picture, x: Int, y: Int) -> Bool {
+  not picture.is_painted(y * 960 + x) and difference(picture.color_at(y * 960 + x), paper) <= 60
+}
+
+// `house` is the picture before anything was painted.
+fn is_wall(house: Picture, x: Int, y: Int) -> Bool {
+  300 < x < 600
+    and 400 < y < 600
+    and not (340 <= x <= 400 and 440 <= y <= 500)
+    and is_paper(house, x, y)
+}
+
+fn is_washed(tab: BrowserTab, x: Int, y: Int) -> Bool {
+  (across, down) = on_screen(tab, x, y)
+  tab.color_at(css("canvas.wash"), across, down).a > 0
+}
+
+test "cases 1 and 2: the wall is filled, undone, redone, kept, and painted afresh, and then the roof" {
+  set_time_limit(240s)
+  tab = open_studio()
+  draw_house(tab)
+  use(tab, "Taste", pebbles)
+  house = kept_picture(tab)
+  use(tab, "Fill", [(500, 550)])
+  filled = kept_picture(tab)
+  expect count_wrong((x, y) => {
+    if is_wall(house, x, y) {
+      patch_at(filled, x, y) != :pebbles
+    } else {
+      not is_same(house, filled, x, y)
+    }
+  }) == 0
+
+  for (x, y) in [(303, 403), (596, 596)] {
+    expect source_of(tab, x, y) is some((across, _)) and 258 <= across <= 466
+  }
+
+  tab.click("Undo")
+  expect kept_picture(tab).cells == house.cells
+  tab.click("Redo")
+  expect kept_picture(tab).cells == filled.cells
+  source = source_of(tab, 303, 403)
+  tab.reload()
+  await_opening(tab)
+  expect source_of(tab, 303, 403) == source
+
+  use(tab, "Taste", shelves)
+  tab.click("Second")
+  use(tab, "Fill", [(500, 550)])
+  again = kept_picture(tab)
+  expect count_wrong((x, y) => {
+    if is_wall(house, x, y) {
+      patch_at(again, x, y) != :shelves
+    } else {
+      not is_same(filled, again, x, y)
+    }
+  }) == 0
+
+  use(tab, "Fill", [(450, 360)])
+  roofed = kept_picture(tab)
+  expect [(312, 396), (587, 396), (450, 304)].all(((x, y)) => patch_at(roofed, x, y) == :shelves)
+  expect count_wrong((x, y) => {
+    is_roof = y < 400 and 2 * (x - 450).abs() < 3 * (y - 300) and is_paper(house, x, y)
+    if is_roof { patch_at(roofed, x, y) != :shelves } else { not is_same(again, roofed, x, y) }
+  }) == 0
+
+  expect helpers.color(tab, 370, 470) == helpers.paper
+}
+
+test "case 3: a gap of 6 in the floor holds the fill in, and one of 20 lets it round the house" {
+  set_time_limit(240s)
+  for (left, right) in [(445, 455), (438, 462)] {
+    tab = open_studio(browser: "{left}")
+    draw_house(tab, floor: [(300, left), (right, 600)])
+    use(tab, "Taste", pebbles)
+    house = kept_picture(tab)
+    use(tab, "Fill", [(500, 550)])
+    filled = kept_picture(tab)
+    expect count_wrong(
+      (x, y) => y < 598 and is_wall(house, x, y) and patch_at(filled, x, y) is none
+    ) == 0
+    expect is_paper(filled, 450, 360) and is_paper(filled, 370, 470)
+    if left == 445 {
+      expect count_wrong((x, y) => y > 607 and not is_same(house, filled, x, y)) == 0
+    }
+
+    expect (patch_at(filled, 100, 500) == :pebbles) == (left == 438)
+    tab.close()
+  }
+}
+
+test "case 8: the goat says why it won't fill, the wash shows the shape, and Escape drops it" {
+  set_time_limit(240s)
+  tab = open_studio()
+  draw_house(tab)
+  house = kept_picture(tab)
+  use(tab, "Fill", [(500, 550)])
+  expect says(tab, "empty stomach")
+  use(tab, "Taste", pebbles)
+  use(tab, "Fill", [(450, 600)])
+  expect says(tab, "That's a line")
+  use(tab, "Fill", [(362, 106)])
+  expect says(tab, "never paint over a patch")
+
+  begin(tab, [(500, 550)])
+  expect [(500, 550), (303, 403), (596, 596)].all(((x, y)) => is_washed(tab, x, y))
+  expect not [(370, 470), (450, 360), (600, 550), (100, 500)].any(((x, y)) => is_washed(tab, x, y))
+  tab.press("escape")
+  expect tab.count(css(".wash")) == 0
+  finish(tab)
+  expect kept_picture(tab).cells == house.cells and tab.count(css(".fence")) == 1
+  tab.click("Undo")
+  expect kept_picture(tab).cells == house.cells and tab.count(css(".fence")) == 0
+}
