@@ -25,9 +25,10 @@ pub live chore = if @current is some(gesture) { chore_of(gesture) } else { none 
 fn chore_of(gesture: Gesture) -> Chore? {
   // A stroke has the brush's settings, and is as wide as the brush.
   claim if gesture.tool == :paint {
-    result is some(:paint(:anywhere(trail), brush))
+    result is some(:paint(aim, brush))
       and brush == gesture.brush
-      and trail.radius == brush.radius
+      and aim.trail()?.radius == brush.radius
+      and (aim is :inside_lines(_)) == brush.stays_inside
   }
 
   // A fill has them too, and runs from where the pointer was pressed to where it is.
@@ -41,7 +42,13 @@ fn chore_of(gesture: Gesture) -> Chore? {
   match gesture.tool {
     :draw => drawing(gesture)
     :taste => :taste(Trail.along(gesture.path, tools.mouth_radius))
-    :paint => :paint(:anywhere(Trail.along(gesture.path, gesture.brush.radius)), gesture.brush)
+    :paint => {
+      trail = Trail.along(gesture.path, gesture.brush.radius)
+      :paint(
+        if gesture.brush.stays_inside { :inside_lines(trail) } else { :anywhere(trail) },
+        gesture.brush,
+      )
+    }
     :fill => :paint(:fill(gesture.path[0], gesture.path[gesture.path.size - 1]), gesture.brush)
     :trace => none
   }

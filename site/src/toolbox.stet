@@ -72,4 +72,13 @@ view StrokeSettings(brush: Brush) {
       on.input={tools.set_brush(Brush { ..brush, radius: value })}
     />
   </label>
+  <label>
+    <input
+      type="checkbox"
+      role="switch"
+      checked={brush.stays_inside}
+      on.change={tools.set_brush(Brush { ..brush, stays_inside: checked })}
+    />
+    "Stay inside the lines"
+  </label>
 }

@@ -1,10 +1,11 @@
 // The green wash of work that keeps to a shape. It goes by the last finished picture.
 import browser
-import ./art/canvas
+import ./art/canvas { Wash }
 import ./gesture
 import ./rules/aim { Aim }
 import ./rules/shape
-import ./rules/sheet { Frame, height, width }
+import ./rules/sheet { height, width }
+import ./rules/trail { Trail }
 import ./studio { Chore }
 
 pub view ShapeWashes() {
@@ -14,11 +15,11 @@ pub view ShapeWashes() {
     <ShapeWash
       aim={aim}
       revision={if i == 0 { studio.revision } else { none }}
-      done_tiles={if i == 0 { studio.done_tiles } else { [] }}
+      is_under_way={i == 0}
     />
   }
   if gesture.chore is some(chore) and shaped_aim(chore) is some(aim) {
-    <ShapeWash aim={aim} revision={studio.revision} done_tiles={[]}/>
+    <ShapeWash aim={aim} revision={studio.revision}/>
   }
 }
 
@@ -26,24 +27,39 @@ fn shaped_aim(chore: Chore) -> Aim? {
   if chore is :paint(aim, _) and aim is not :anywhere(_) { aim } else { none }
 }
 
-view ShapeWash(aim: Aim, revision: Int?, done_tiles: List<Frame>) {
+view ShapeWash(aim: Aim, revision: Int?, is_under_way: Bool = false) {
   var pen: canvas.Pen? = none
-  live start = aim.start()
+  var wash: Wash? = none
+  var washes_found = 0
+  live start = aim.start().pixel()
+  live is_fill = aim is :fill(_, _)
+
+  // It shrinks to what the goat has still to do.
+  live trail: Trail? = if is_under_way and not @is_fill and studio.ahead is some(rest) {
+    rest
+  } else {
+    aim.trail()
+  }
+
+  live done_tiles = if is_under_way and @is_fill { studio.done_tiles } else { [] }
+
+  task find_shape {
+    restart on @start, @is_fill, revision
+
+    picture = studio.finished_picture()
+    found = if @is_fill { shape.to_fill(picture, @start) } else { shape.around(picture, @start) }
+    @wash = if found is some(area) { Wash.of(area) } else { none }
+    @washes_found += 1
+  }
 
   task keep_drawn {
-    restart on @start, revision, @pen is none
+    restart on @washes_found, @trail, @done_tiles, @pen is none
 
     it = @pen else return
     it.clear_rect(0, 0, width, height)
-    area = shape.to_fill(studio.finished_picture(), @start.pixel()) else return
-    canvas.show_wash(it, area)
-  }
-
-  task clear_done_tiles {
-    restart on done_tiles
-
-    it = @pen else return
-    for tile in done_tiles {
+    if @wash is some(whole) { whole.show(it) }
+    if @trail is some(brushed) { canvas.keep_under(it, brushed) }
+    for tile in @done_tiles {
       it.clear_rect(tile.left, tile.top, tile.columns(), tile.rows())
     }
   }

@@ -1,4 +1,5 @@
-// Fill, through the page. The numbered cases are those of the ticket that asked for it.
+// Fill and Stay inside the lines, through the page. The numbered cases are those of the ticket that
+// asked for it.
 import test_tabs { BrowserTab, css, wait }
 import ./helpers {
   ask, await_opening, begin, count_wrong, draw_house, draw_lines, finish, is_same, kept_picture,
@@ -122,4 +123,47 @@ test "case 8: the goat says why it won't fill, the wash shows the shape, and Esc
   expect kept_picture(tab).cells == house.cells and tab.count(css(".fence")) == 1
   tab.click("Undo")
   expect kept_picture(tab).cells == house.cells and tab.count(css(".fence")) == 0
+}
+
+test "case 6: a stroke stops at the wall while it stays inside the lines, and crosses it otherwise" {
+  set_time_limit(240s)
+  tab = open_studio()
+  draw_house(tab)
+  use(tab, "Taste", pebbles)
+  house = kept_picture(tab)
+  expect not tab.is_checked("Stay inside the lines")
+  tab.click("Stay inside the lines")
+  begin(tab, [(500, 550)])
+  expect is_washed(tab, 550, 550) and not is_washed(tab, 597, 550)
+  helpers.point(tab, 800, 550)
+  expect [(440, 550), (597, 550), (500, 597)].all(((x, y)) => is_washed(tab, x, y))
+  expect not [(420, 550), (598, 550), (700, 550), (500, 605)].any(((x, y)) => is_washed(tab, x, y))
+  finish(tab)
+  inside = kept_picture(tab)
+  expect [(597, 550), (597, 525), (500, 550)].all(((x, y)) => patch_at(inside, x, y) == :pebbles)
+  expect count_wrong((x, y) => {
+    (x < 436 or not is_wall(house, x, y)) and not is_same(house, inside, x, y)
+  }) == 0
+
+  tab.click("Undo")
+  tab.click("Stay inside the lines")
+  use(tab, "Paint", [(500, 550), (800, 550)])
+  expect source_of(tab, 600, 550) is not none and source_of(tab, 700, 550) is not none
+}
+
+test "a waiting stroke stays inside if it was asked to, and one that starts on a line is refused" {
+  set_time_limit(240s)
+  tab = open_studio()
+  draw_lines(tab, [(600, 0, 600, 639)])
+  use(tab, "Taste", pebbles)
+  ask(tab, "Paint", [(100, 500), (100, 300), (500, 300)])
+  tab.click("Stay inside the lines")
+  ask(tab, "Paint", [(560, 550), (700, 550)])
+  ask(tab, "Paint", [(600, 450), (700, 450)])
+  tab.click("Stay inside the lines")
+  expect tab.count(css(".wash")) == 3
+  picture = kept_picture(tab)
+  expect says(tab, "That's a line")
+  expect patch_at(picture, 500, 300) == :pebbles and patch_at(picture, 597, 550) == :pebbles
+  expect count_wrong((x, y) => x > 597 and patch_at(picture, x, y) is not none) == 0
 }

@@ -5,6 +5,7 @@ import ../rules/bitmap
 import ../rules/picture { Picture }
 import ../rules/sample { Sample }
 import ../rules/sheet { Frame, height, whole, width }
+import ../rules/trail { Trail }
 
 pub type Pen = CanvasRenderingContext2D
 
@@ -36,9 +37,28 @@ pub fn show_seams(pen: Pen, picture: Picture) {
   pen.put_image_data(image(bitmap.of_seams(picture), whole), 0, 0)
 }
 
-pub fn show_wash(pen: Pen, area: Area) {
-  frame = area.bounds() else return
-  pen.put_image_data(image(bitmap.of_wash(area, frame), frame), frame.left, frame.top)
+// An area in green, which is quick to show again.
+pub type Wash { pixels: ImageData, frame: Frame }
+
+pub fn Wash.of(area: Area) -> Wash? {
+  frame = try area.bounds()
+  Wash { pixels: image(bitmap.of_wash(area, frame), frame), frame }
+}
+
+pub fn Wash.show(self, pen: Pen) { pen.put_image_data(@pixels, @frame.left, @frame.top) }
+
+// Clears all of a canvas but what's under a trail.
+pub fn keep_under(pen: Pen, trail: Trail) {
+  pen.global_composite_operation = :destination_in
+  pen.line_width = 2 * trail.radius
+  pen.line_cap = :round
+  pen.line_join = :round
+  pen.begin_path()
+
+  // The browser draws nothing for a line of no length.
+  pen.move_to(F64(trail.dabs[0].x) + 0.01, trail.dabs[0].y)
+  for dab in trail.dabs { pen.line_to(dab.x, dab.y) }
+  pen.stroke()
 }
 
 // Makes a canvas just the size of a sample, and shows that.

@@ -11,7 +11,12 @@ pub table Flavor | label: Str {
   second         | "Second"
 }
 
-pub data Brush { radius: Radius = 64, flavor: Flavor = :both, grain: Grain = :large }
+pub data Brush {
+  radius: Radius = 64,
+  flavor: Flavor = :both,
+  grain: Grain = :large,
+  stays_inside: Bool = false,
+}
 
 // `held` is the goat's samples, oldest first. This is none if it has nothing to paint with.
 pub fn Brush.recipe(self, held: [Slot]) -> Recipe? {
