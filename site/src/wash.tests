@@ -1,9 +1,10 @@
 // Fill and Stay inside the lines, through the page. The numbered cases are those of the ticket that
 // asked for it.
-import test_tabs { BrowserTab, css, wait }
+import test_tabs { BrowserTab, becomes_true, css, wait }
 import ./helpers {
-  ask, await_opening, begin, count_wrong, draw_house, draw_lines, finish, is_same, kept_picture,
-  on_screen, open_studio, patch_at, pebbles, says, shelves, source_of, use,
+  ask, await_opening, begin, count_wrong, draw_box, draw_house, draw_lines, flowers, finish,
+  is_same, kept_picture, on_screen, open_studio, patch_at, pebbles, says, shelves, source_of, use,
+  Patch,
 }
 import ./rules/color { difference, paper }
 import ./rules/picture { Picture }
@@ -101,6 +102,54 @@ test "case 3: a gap of 6 in the floor holds the fill in, and one of 20 lets it r
   }
 }
 
+test "case 7: a fill waits its turn, and keeps to a line that was waiting before it" {
+  set_time_limit(300s)
+  tab = open_studio()
+  draw_house(tab)
+  use(tab, "Taste", pebbles)
+  ask(tab, "Paint", [(750, 300), (750, 550), (880, 550), (880, 300)])
+  ask(tab, "Draw", [(450, 400), (450, 600)])
+  ask(tab, "Fill", [(500, 550)])
+  expect tab.count(css(".wash")) == 2
+
+  // Once the line is there, the wash goes by it too.
+  expect becomes_true(20s, () => tab.count(css("path.wash")) == 0)
+  expect not is_washed(tab, 446, 550) and is_washed(tab, 590, 590)
+  picture = kept_picture(tab)
+  expect patch_at(picture, 453, 550) == :pebbles and helpers.color(tab, 446, 550) == helpers.paper
+
+  // The line is whole, and just as it was drawn before the fill.
+  tab.click("Undo")
+  drawn = kept_picture(tab)
+  expect count_wrong((x, y) => {
+    448 <= x < 452
+      and 400 <= y < 600
+      and (is_paper(drawn, x, y) or not is_same(drawn, picture, x, y))
+  }) == 0
+}
+
+test "a fill's wash shrinks as it goes, Undo stops it, and Redo fills with the sample it had" {
+  set_time_limit(300s)
+  tab = open_studio()
+  draw_box(tab, 100, 400, 800, 500)
+  use(tab, "Taste", flowers)
+  use(tab, "Taste", pebbles)
+  before = kept_picture(tab)
+  tab.click("First")
+  ask(tab, "Fill", [(400, 450)])
+  wait(500ms)
+  expect not is_washed(tab, 110, 450) and is_washed(tab, 790, 450)
+  tab.click("Undo")
+  expect kept_picture(tab).cells == before.cells
+  tab.click("Second")
+  tab.click("Redo")
+  expect is_washed(tab, 110, 450)
+  after = kept_picture(tab)
+  expect count_wrong((x, y) => {
+    102 <= x < 798 and 402 <= y < 498 and patch_at(after, x, y) != :flowers
+  }) == 0
+}
+
 test "case 8: the goat says why it won't fill, the wash shows the shape, and Escape drops it" {
   set_time_limit(240s)
   tab = open_studio()
@@ -123,6 +172,59 @@ test "case 8: the goat says why it won't fill, the wash shows the shape, and Esc
   expect kept_picture(tab).cells == house.cells and tab.count(css(".fence")) == 1
   tab.click("Undo")
   expect kept_picture(tab).cells == house.cells and tab.count(css(".fence")) == 0
+}
+
+test "case 4: a background goes round the house, the held patches and the paint that's there" {
+  set_time_limit(300s)
+  tab = open_studio()
+  draw_house(tab)
+  use(tab, "Taste", flowers)
+  use(tab, "Paint", [(720, 450), (880, 450)])
+  use(tab, "Taste", pebbles)
+  tab.click("Second")
+  before = kept_picture(tab)
+  use(tab, "Fill", [(100, 500)])
+  after = kept_picture(tab)
+  expect [(0, 0), (959, 0), (0, 639), (959, 639)].all(((x, y)) => patch_at(after, x, y) == :pebbles)
+  expect count_wrong((x, y) => {
+    is_house = 300 <= x <= 600 and y <= 600 and 2 * (x - 450).abs() <= 3 * (y - 300)
+    if is_house or before.is_fenced(y * 960 + x) or not is_paper(before, x, y) {
+      not is_same(before, after, x, y)
+    } else {
+      // Some paper is shut in among the flowers, the shelves and the village.
+      y > 200 and patch_at(after, x, y) != :pebbles
+    }
+  }) == 0
+}
+
+test "case 5: a drag aims a fill's blend, and with a click it runs from left to right" {
+  set_time_limit(300s)
+  tab = open_studio()
+  draw_box(tab, 40, 260, 920, 620)
+  use(tab, "Taste", flowers)
+  use(tab, "Taste", pebbles)
+  use(tab, "Fill", [(700, 440), (500, 300), (260, 440)])
+  dragged = kept_picture(tab)
+  expect patches_between(dragged, 721, 918) == [:flowers]
+  expect patches_between(dragged, 42, 240) == [:pebbles]
+  expect patches_between(dragged, 400, 560).size == 2
+
+  tab.click("Undo")
+  use(tab, "Fill", [(700, 440)])
+  clicked = kept_picture(tab)
+  expect patches_between(clicked, 42, 100) == [:flowers]
+  expect patches_between(clicked, 861, 918) == [:pebbles]
+}
+
+fn patches_between(picture: Picture, left: Int, right: Int) -> List<Patch> {
+  var found = List<Patch>()
+  for y in 262..618 {
+    for x in left..right {
+      found.push_unique(patch_at(picture, x, y) else panic("it has a hole"))
+    }
+  }
+
+  found
 }
 
 test "case 6: a stroke stops at the wall while it stays inside the lines, and crosses it otherwise" {
