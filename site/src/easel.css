@@ -54,3 +54,9 @@ svg {
   stroke: #6f9f5a;
   opacity: 0.28;
 }
+
+.aim {
+  stroke: #3f7d4e;
+  stroke-width: 3;
+  stroke-dasharray: 2 8;
+}

@@ -5,6 +5,7 @@ import ./art/doodle { Doodle }
 import ./gesture
 import ./goat { Goat }
 import ./keys
+import ./rules/aim
 import ./rules/sheet { Point, height, width }
 import ./rules/tracing
 import ./rules/trail { Trail }
@@ -132,6 +133,8 @@ view Preview(chore: Chore, ahead: Trail? = none) {
       d={outline(ahead else trail)}
       stroke-width={2 * trail.radius}
     />
+    :paint(:fill(from, to), brush) if aim.is_drag(from, to) and studio.blends(brush) =>
+      <line class="aim" x1={from.x} y1={from.y} x2={to.x} y2={to.y}/>
     else => {}
   }
 }

@@ -69,7 +69,8 @@ pub view Help() {
   if @shows_help {
     <dialog.Dialog aria-label="Help" on.close={@shows_help = false}>
       <div class="stack">
-        <h2>"How the goat paints"</h2>
+        // The focus would otherwise go to Close, and scroll past the start on a small screen.
+        <h2 tabindex="-1" autofocus>"How the goat paints"</h2>
         <p>
           "It cuts a sample into small squares. Along your stroke it lays one that agrees with "
           "what's there already, and joins the two where the seam will show least. It makes up "
@@ -79,6 +80,12 @@ pub view Help() {
           "A gold line fences off each patch that it's holding, and it won't paint there. If it "
           "slices up your shapes, taste a bigger patch or choose larger pieces."
         </p>
+        <p>
+          "Fill paints the shape that you press in, right up to your lines, and a small gap in them "
+          "won't let it out. Press on paper to keep the paint that's there, or on paint to redo it "
+          "all. With Blend, drag from where you want the first sample to where you want the second."
+        </p>
+        <p>"With Stay inside the lines on, Paint keeps each stroke to the shape where it began."</p>
         <shortcuts.Sheet commands={commands}/>
         <p class="muted">
           "While the sheet has the focus, the arrow keys move the pointer, finely with Shift. "

@@ -45,8 +45,13 @@ test "the mouse takes over from a stroke that the keyboard left unfinished" {
 
 test "the help opens and closes" {
   tab = open_studio()
+  tab.resize(360, 640)
   tab.click("Help")
-  expect tab.has_text(role(:dialog), "Drop the stroke")
+  expect tab.bounding_box(css("dialog h2")).y > 0.0
+  for words in ["Drop the stroke", "Fill paints the shape", "With Stay inside the lines on"] {
+    expect tab.has_text(role(:dialog), words)
+  }
+
   tab.press("escape")
   expect tab.count(role(:dialog)) == 0
 }

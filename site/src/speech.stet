@@ -22,18 +22,18 @@ fn advice() -> Str {
     :draw => "Draw me a patch about twice my size, and keep it busy. Then choose Taste."
     :taste => tasting_advice(studio.meals.size)
     :paint | :fill if studio.meals.is_empty() => complaint(:hungry)
-    :paint if is_blending() =>
+    :paint if tools.brush.stays_inside =>
+      "Start a stroke inside a shape, and I'll stay inside its lines wherever you drag."
+    :paint if studio.blends(tools.brush) =>
       "Make a long stroke, and I'll blend my two samples. Or choose Taste to feed me more."
     :paint => "Mmm. Drag anywhere, and I'll paint more of that with my beard."
-    :fill if is_blending() =>
+    :fill if studio.blends(tools.brush) =>
       "Press inside a shape, and I'll fill it. Drag to aim the change from one sample to the other."
     :fill =>
       "Press inside a shape, and I'll fill it up to the lines. Press on paint to redo it all."
     :trace => "The pink lines are my seams. Point at any paint, and I'll show you where I got it."
   }
 }
-
-fn is_blending() -> Bool { studio.meals.size > 1 and tools.brush.flavor == :both }
 
 table tasting_advice(meals: Int) -> Str {
   0    => "Lead me over a patch, or all the way round it, and I'll have a nibble."

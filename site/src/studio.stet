@@ -94,6 +94,8 @@ pub fn has_nothing_to_lose() -> Bool {
   colors.all(color => color == paper) or colors == sampler.picture().colors()
 }
 
+pub fn blends(brush: Brush) -> Bool { @meals.size > 1 and brush.flavor == :both }
+
 pub fn take_stale() -> Frame? { @stale.take() }
 
 fn mark_stale(frame: Frame) { @stale = frame.joined(@stale else frame) }

@@ -1,5 +1,7 @@
 import test_tabs { BrowserTab, becomes_true, css }
-import ./helpers { color, open_studio, paper, point, source_of, teal_square, use }
+import ./helpers {
+  color, flowers, open_studio, paper, pebbles, point, says, source_of, teal_square, use,
+}
 
 with test_tabs
 
@@ -74,4 +76,38 @@ test "a stroke that's waiting its turn keeps the Brush size that it was made wit
   expect tab.count(css(".wash")) == 2
   helpers.settle(tab)
   expect painted_around(tab, 400, 400, 9) == 4 and painted_around(tab, 400, 400, 25) == 0
+}
+
+test "F takes up Fill, which shares Paint's samples and Piece size, and the goat explains each" {
+  set_time_limit(120s)
+  tab = open_studio()
+  use(tab, "Taste", flowers)
+  use(tab, "Taste", pebbles)
+  tab.click("Large")
+  tab.click("Stay inside the lines")
+  expect says(tab, "stay inside its lines") and tab.is_visible("Brush size")
+  tab.press("f")
+  expect ["Fill", "Blend", "Large"].all(name => tab.attribute(name, "aria-pressed") == "true")
+  expect not tab.is_visible("Brush size") and not tab.is_visible("Stay inside the lines")
+  expect says(tab, "Drag to aim")
+  helpers.begin(tab, [(300, 400), (323, 400)])
+  expect tab.count(css(".aim")) == 0
+  point(tab, 324, 400)
+  expect tab.attribute(css(".aim"), "x2") == "324"
+  tab.press("escape")
+  tab.pointer_up()
+
+  tab.click("Second")
+  tab.click("Small")
+  expect says(tab, "fill it up to the lines")
+  tab.click("Paint")
+  expect ["Second", "Small"].all(name => tab.attribute(name, "aria-pressed") == "true")
+}
+
+test "the five tools fit in one row on a phone, and are big enough for a finger" {
+  tab = open_studio()
+  tab.resize(320, 640)
+  boxes = tab.bounding_boxes(css(".tools button"))
+  expect boxes.size == 5 and not tab.overflows_horizontally(css("html"))
+  expect boxes.all(box => box.y == boxes[0].y and box.width >= 44.0 and box.x + box.width <= 320.0)
 }
