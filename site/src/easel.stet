@@ -133,8 +133,13 @@ view Preview(chore: Chore, ahead: Trail? = none) {
       d={outline(ahead else trail)}
       stroke-width={2 * trail.radius}
     />
-    :paint(:fill(from, to), brush) if aim.is_drag(from, to) and studio.blends(brush) =>
-      <line class="aim" x1={from.x} y1={from.y} x2={to.x} y2={to.y}/>
+    :paint(:fill(from, to), brush) if aim.is_drag(from, to) and studio.blends(brush) => <line
+      class="aim"
+      x1={from.x}
+      y1={from.y}
+      x2={to.x}
+      y2={to.y}
+    />
     else => {}
   }
 }

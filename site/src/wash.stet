@@ -24,7 +24,7 @@ pub view ShapeWashes() {
 }
 
 fn shaped_aim(chore: Chore) -> Aim? {
-  if chore is :paint(aim, _) and aim is not :anywhere(_) { aim } else { none }
+  if chore is :paint(aim, _) and aim.keeps_to_shape() { aim } else { none }
 }
 
 view ShapeWash(aim: Aim, revision: Int?, is_under_way: Bool = false) {

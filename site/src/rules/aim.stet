@@ -27,8 +27,25 @@ pub fn Aim.trail(self) -> read Trail? {
   }
 }
 
+pub fn Aim.keeps_to_shape(self) -> Bool { self is not :anywhere(_) }
+
+pub spec fn Aim.asks_for(self, pixel: Pixel, picture: Picture) -> Bool {
+  start = @start().pixel()
+  is_in_shape = shape.around(picture, start) is some(area) and area.has(pixel)
+  match self {
+    :anywhere(trail) => trail.covers(pixel) and not picture.is_fenced(pixel)
+    :inside_lines(trail) => trail.covers(pixel) and is_in_shape
+    :fill(_, _) => is_in_shape and (picture.is_painted(start) or not picture.is_painted(pixel))
+  }
+}
+
 // All that may be painted. This is none if it needs a shape, and starts on a line.
 pub fn Aim.area_in(self, picture: Picture) -> Area? {
+  claim (result is none) == (@keeps_to_shape() and shape.is_line(picture, @start().pixel()))
+  claim if result is some(area) {
+    every pixel: Pixel { area.has(pixel) == @asks_for(pixel, picture) }
+  }
+
   match self {
     :anywhere(trail) => picture.unfenced(Area.under(trail))
     :inside_lines(trail) => Area.under(trail).within(try shape.around(picture, @start().pixel()))
@@ -45,6 +62,18 @@ pub fn is_drag(from: Point, to: Point) -> Bool {
 
 // `frame` is the smallest that holds what's to be painted.
 pub fn Aim.course_in(self, frame: Frame) -> Course {
+  claim if @trail() is some(trail) { result == :along(trail) }
+  claim if self is :fill(from, to) {
+    if (from.x - to.x).pow(2) + (from.y - to.y).pow(2) >= 24 * 24 {
+      result == :straight(from, to)
+    } else {
+      result is :straight(left, right)
+        and left.y == right.y
+        and left.x == frame.left
+        and right.x == frame.right - 1
+    }
+  }
+
   match self {
     :anywhere(trail) | :inside_lines(trail) => :along(trail)
     :fill(from, to) if is_drag(from, to) => :straight(from, to)

@@ -18,8 +18,14 @@ pub fn Area.add(edit self, pixel: Pixel) { @marks[pixel] = 1 }
 pub fn Area.remove(edit self, pixel: Pixel) { @marks[pixel] = 0 }
 
 pub fn Area.touches(self, frame: Frame) -> Bool {
+  claim every pixel: Pixel {
+    if @has(pixel) and frame.has(Point.of(pixel)) { result }
+  }
+
   for y in frame.top..frame.bottom {
-    if @marks[y * width + frame.left..y * width + frame.right].has(1) { return true }
+    if @marks[y * width + frame.left..y * width + frame.right].any(mark => mark != 0) {
+      return true
+    }
   }
 
   false

@@ -2,7 +2,7 @@
 import ./area { Area }
 import ./course { Course }
 import ./pieces { Grain }
-import ./sheet { Frame, Point, height, width }
+import ./sheet { Frame, Pixel, Point, height, width }
 
 // A stroke is divided into tiles. Each one's piece goes in a window that overlaps its neighbors.
 pub data Site { tile: Frame, window: Frame, is_second: Bool }
@@ -21,10 +21,20 @@ pub spec fn Site.suits(self, course: Course, grain: Grain) -> Bool {
 // A tile is revealed once the pieces on and beside it have all been laid.
 pub type Step = lay(Site) | reveal_tile(Frame)
 
+pub spec fn Step.reveals(self, pixel: Pixel) -> Bool {
+  self is :reveal_tile(tile) and tile.has(Point.of(pixel))
+}
+
 // The middle of the stroke runs ahead of its sides, so that each piece has plenty to overlap.
 pub fn plan(area: Area, course: Course, grain: Grain) -> List<Step> {
   claim every step in result {
     if step is :lay(site) { site.suits(course, grain) }
+  }
+
+  claim every pixel: Pixel {
+    if area.has(pixel) {
+      any step in result { step.reveals(pixel) }
+    }
   }
 
   tiles = tiles_over(area, grain.step).sorted_by(tile => course.distance_to(tile.middle()))
@@ -34,6 +44,10 @@ pub fn plan(area: Area, course: Course, grain: Grain) -> List<Step> {
   for turn, tile in tiles {
     invariant every (_, step) in timed {
       if step is :lay(site) { site.suits(course, grain) }
+    }
+
+    invariant every done in tiles[..turn] {
+      any (_, step) in timed { step == :reveal_tile(done) }
     }
 
     site = Site {
@@ -52,10 +66,28 @@ pub fn plan(area: Area, course: Course, grain: Grain) -> List<Step> {
 fn tiles_over(area: Area, step: Int) -> List<Frame> {
   require step > 0
   claim every tile in result { 0 < tile.columns() <= step and 0 < tile.rows() <= step }
+  claim every pixel: Pixel {
+    if area.has(pixel) {
+      any tile in result { tile.has(Point.of(pixel)) }
+    }
+  }
 
   var tiles = List<Frame>()
   for top in 0..height by step {
+    invariant every pixel: Pixel {
+      if area.has(pixel) and pixel / width < top {
+        any tile in tiles { tile.has(Point.of(pixel)) }
+      }
+    }
+
     for left in 0..width by step {
+      invariant every pixel: Pixel {
+        if area.has(pixel)
+            and (pixel / width < top or (pixel / width < top + step and pixel % width < left)) {
+          any tile in tiles { tile.has(Point.of(pixel)) }
+        }
+      }
+
       tile = Frame.clipped(left, top, left + step, top + step)
       if area.touches(tile) { tiles.push(tile) }
     }

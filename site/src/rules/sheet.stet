@@ -8,6 +8,10 @@ pub const pixel_count = width * height
 // direction, adds the same number to each of its pixels.
 pub type Pixel = Int where 0 <= it < pixel_count
 
+pub spec fn are_neighbors(a: Pixel, b: Pixel) -> Bool {
+  (a % width - b % width).abs() + (a / width - b / width).abs() == 1
+}
+
 // Adds the pixels that share a side with this one.
 pub fn push_neighbors(edit pixels: List<Pixel>, pixel: Pixel) {
   if pixel % width > 0 { pixels.push(pixel - 1) }

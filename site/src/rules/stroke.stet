@@ -10,6 +10,7 @@ import ./pieces { Grain }
 import ./quilt { Quilt }
 import ./route { Site, Step }
 import ./seam { Role, Spot }
+import ./shape
 import ./sheet { Frame, Pixel, Point, width }
 import ./trail { Radius }
 
@@ -38,6 +39,7 @@ pub type Stroke {
     if @quilt.area.has(pixel) and @aim.trail() is some(trail) { trail.covers(pixel) }
   }
   claim @first.grain == @last.grain
+  claim (@edge is none) == (@aim is :fill(_, _))
   claim every step in @steps {
     if step is :lay(site) { site.suits(@course, @first.grain) }
   }
@@ -69,6 +71,31 @@ pub fn Stroke.belongs_to(self, picture: Picture) -> Bool {
     and picture.samples.get(@last.slot) == @last.sample
 }
 
+// Whether each pixel of a fill has either been painted from its samples, or is still to come.
+pub spec fn Stroke.is_on_track(self, picture: Picture) -> Bool {
+  @aim is not :fill(_, _) or every pixel: Pixel {
+    if @quilt.area.has(pixel) {
+      not picture.is_fenced(pixel)
+        and (@shows_at(pixel, picture)
+          or any i in @steps_taken..@steps.size { @steps[i].reveals(pixel) })
+    }
+  }
+}
+
+spec fn Stroke.shows_at(self, pixel: Pixel, picture: Picture) -> Bool {
+  @painted.has(pixel)
+    and picture.source_at(pixel) is some(source)
+    and (is_from(source, @first) or is_from(source, @last))
+}
+
+// A fill begins on track, and each step keeps it so. This says what that comes to at the end.
+pub proof fn leaves_nothing_bare(stroke: Stroke, picture: Picture) {
+  require stroke.aim is :fill(_, _) and stroke.is_on_track(picture) and stroke.steps_left() == 0
+  claim every pixel: Pixel {
+    if stroke.quilt.area.has(pixel) { stroke.shows_at(pixel, picture) }
+  }
+}
+
 pub type Hindrance = sample_too_thin | no_room | on_a_line
 
 pub fn Stroke.new(picture: Picture, take aim: Aim, recipe: Recipe, seed: Int) -> Stroke {
@@ -79,6 +106,22 @@ pub fn Stroke.new(picture: Picture, take aim: Aim, recipe: Recipe, seed: Int) ->
       and result.first.grain
         == pieces.grain_for([result.first.sample, result.last.sample], recipe.grain)
       and result.belongs_to(picture)
+  }
+
+  // Its area is just what was asked for, and has no line in it if it keeps to a shape.
+  claim if succeeds {
+    every pixel: Pixel {
+      result.quilt.area.has(pixel) == result.aim.asks_for(pixel, picture)
+        and not (result.aim.keeps_to_shape()
+          and result.quilt.area.has(pixel)
+          and shape.is_line(picture, pixel))
+    }
+  }
+
+  claim if succeeds {
+    result.is_on_track(picture)
+      and result.quilt.area.bounds() is some(frame)
+      and result.course == result.aim.course_in(frame)
   }
 
   // It starts with nothing laid, and matches its pieces against what the picture shows.
@@ -147,6 +190,14 @@ pub fn Stroke.advance(edit self, edit picture: Picture) -> Frame? {
         and if @aim.trail() is some(trail) { trail.covers(pixel) })
   }
 
+  // Only the area that it began with changes, and a fill misses none of that.
+  claim identical(@quilt.area, old @quilt.area)
+  claim every pixel: Pixel {
+    picture.cells[pixel] == old picture.cells[pixel] or @quilt.area.has(pixel)
+  }
+
+  claim if (old self).is_on_track(old picture) { @is_on_track(picture) }
+
   // Whatever changes is given the source that it has in the quilt.
   claim every pixel: Pixel {
     picture.cells[pixel] == old picture.cells[pixel]
@@ -208,6 +259,18 @@ fn Stroke.lay(edit self, site: Site) {
 // Copies a tile of the quilt to the picture, as far as the least visible seam between the two.
 fn Stroke.reveal_tile(edit self, tile: Frame, edit picture: Picture) {
   proved require @belongs_to(picture)
+  claim every pixel: Pixel {
+    if (old self).shows_at(pixel, old picture) { @shows_at(pixel, picture) }
+  }
+
+  claim every pixel: Pixel {
+    if @edge is none
+        and @quilt.area.has(pixel)
+        and tile.has(Point.of(pixel))
+        and not (old picture).is_fenced(pixel) {
+      @shows_at(pixel, picture)
+    }
+  }
 
   window = tile.grown(min(tile.columns(), tile.rows()) * 3 / 4)
   pixels = window.pixels()
@@ -218,6 +281,17 @@ fn Stroke.reveal_tile(edit self, tile: Frame, edit picture: Picture) {
   }
 
   for i, pixel in pixels {
+    invariant every done: Pixel {
+      if (old self).shows_at(done, old picture)
+          or (@edge is none
+            and pixels[..i].has(done)
+            and @quilt.area.has(done)
+            and tile.has(Point.of(done))
+            and not (old picture).is_fenced(done)) {
+        @shows_at(done, picture)
+      }
+    }
+
     if not tile.has(Point.of(pixel)) or not @quilt.area.has(pixel) { continue }
     @settled.add(pixel)
     if not shows_quilt[i] { continue }
