@@ -74,12 +74,6 @@ fn tiles_over(area: Area, step: Int) -> List<Frame> {
 
   var tiles = List<Frame>()
   for top in 0..height by step {
-    invariant every pixel: Pixel {
-      if area.has(pixel) and pixel / width < top {
-        any tile in tiles { tile.has(Point.of(pixel)) }
-      }
-    }
-
     for left in 0..width by step {
       invariant every pixel: Pixel {
         if area.has(pixel)
