@@ -1,6 +1,6 @@
 import math { tau }
 import ./color { Color }
-import ./helpers { at, draw_box, feed, ink, square }
+import ./helpers { at, draw_box, feed, ink, speckles, square }
 import ./picture { Source }
 import ./sheet { Frame, Point, whole }
 
@@ -201,5 +201,21 @@ test "a narrow channel is one shape all the way round a bend, and so is a dead e
     start = figure.pixels().first_where(pixel => picture.color_at(pixel) != 0) else panic("no ring")
     shape = around(picture, start) else panic("that's on a line")
     expect reachable(picture, Point.of(start)).count(pixel => not shape.has(pixel)) == 0
+  }
+}
+
+test "on a sheet that's all specks, shapes keep off them, and are the same wherever they're pressed" {
+  set_time_limit(120s)
+  var picture = Picture.blank()
+  rarity = i32(each(3, 12, 60))
+  for pixel in 0..pixel_count {
+    if speckles(Point.of(pixel)) % rarity == 0 { picture.ink(pixel, 0) }
+  }
+
+  for pixel in square(480, 320, 3).pixels() {
+    shape = around(picture, pixel) else continue
+    pixels = pixels_of(shape)
+    expect pixels.all(it => picture.color_at(it) == paper)
+    expect around(picture, pixels[0]) == shape
   }
 }
