@@ -108,6 +108,10 @@ pub fn Stroke.new(picture: Picture, take aim: Aim, recipe: Recipe, seed: Int) ->
       and result.belongs_to(picture)
   }
 
+  claim if (old aim).keeps_to_shape() and shape.is_line(picture, (old aim).start().pixel()) {
+    fails
+  }
+
   // Its area is just what was asked for, and has no line in it if it keeps to a shape.
   claim if succeeds {
     every pixel: Pixel {
