@@ -14,6 +14,14 @@ fn example() -> Picture {
 
 test "a picture reads back just as it was" { expect decode(encode(example())) == example() }
 
+test "a flipped picture reads back with its colors, sources and fences, and can be flipped back" {
+  flipped = example().flipped()
+  opened = decode(encode(flipped)) else panic("it was refused")
+  expect opened.colors() == flipped.colors() and opened.cells == flipped.cells
+  expect [at(9, 620), at(950, 620)].map(point => opened.is_fenced(point.pixel())) == [true, false]
+  expect encode(opened.flipped()) == encode(example())
+}
+
 test "bytes that are cut short are refused" {
   bytes = encode(example())
   for size in [0, 3, 4, 4 * pixel_count, bytes.size - 40, bytes.size - 1] {

@@ -2,7 +2,7 @@
 import ./area { Area }
 import ./color { Color, paper }
 import ./sample { Sample }
-import ./sheet { Pixel, pixel_count }
+import ./sheet { Pixel, opposite, pixel_count }
 
 // This is how many samples the goat's brush can draw on at once.
 pub const stomachs = 2
@@ -222,4 +222,33 @@ pub fn Picture.spit_out(edit self, slot: Slot) {
   claim @held == (old @held).filter(other => other != slot)
 
   @held.retain(other => other != slot)
+}
+
+// Mirrors the picture from left to right. The samples turn with it, so that their fences and the
+// paint's sources stay with the patches.
+pub fn Picture.flipped(self) -> Picture {
+  if @is_symmetric() { return self }
+  Picture {
+    cells: List.filled_by(pixel_count, pixel => flipped_cell(@cells[opposite(pixel)])),
+    samples: @samples.map(sample => Frozen.of(sample.flipped())),
+    held: @held,
+  }
+}
+
+fn flipped_cell(cell: Cell) -> Cell {
+  source = source_in(cell) else return cell
+  cell_of(Source { ..source, pixel: opposite(source.pixel) })
+}
+
+// Whether a flip would move no color, source or fence. A sample that's no longer used doesn't
+// count.
+fn Picture.is_symmetric(self) -> Bool {
+  for pixel, cell in @cells {
+    if @cells[opposite(pixel)] != flipped_cell(cell)
+        or @color_at(opposite(pixel)) != @color_at(pixel) {
+      return false
+    }
+  }
+
+  @held.all(slot => @samples[slot].is_symmetric())
 }

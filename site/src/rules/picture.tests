@@ -43,3 +43,43 @@ test "a third taste pushes out the first, whose slot is used again unless paint 
   expect picture.held == [0, 3]
   expect picture.color_at(5000) == speckles(at(30, 0))
 }
+
+test "a flip takes paint, its source and the fence to the other side" {
+  var picture = Picture.blank()
+  feed(edit picture, square(0, 620, 20), speckles)
+  picture.paint(at(959, 0).pixel(), Source { slot: 0, pixel: at(3, 639).pixel() })
+  flipped = picture.flipped()
+  expect flipped.source_at(0) == Source { slot: 0, pixel: at(956, 639).pixel() }
+  expect flipped.color_at(0) == speckles(at(3, 639)) and flipped.color_at(959) == paper
+  expect flipped.samples[0].frame == square(940, 620, 20)
+  expect [0, 939, 940, 959].map(x => flipped.is_fenced(at(x, 630).pixel()))
+    == [false, false, true, true]
+  expect flipped.flipped() == picture
+}
+
+test "a flip changes a picture that looks the same both ways only if a fence or a source moves" {
+  expect Picture.blank().flipped() == Picture.blank()
+
+  var picture = Picture.blank()
+  feed(edit picture, square(470, 0, 20), _ => 0)
+  expect picture.flipped() == picture
+
+  picture.taste(area_of(square(470, 0, 10)))
+  expect picture.flipped().samples[1].frame == square(480, 0, 10)
+  picture.spit_out(1)
+  expect picture.flipped() == picture
+
+  source = Source { slot: 0, pixel: 470 }
+  for x in [0, 959] { picture.paint(x, source) }
+  expect picture.flipped().source_at(0) == Source { slot: 0, pixel: 489 }
+}
+
+test "paint whose sources mirror each other is still flipped if their colors differ" {
+  var picture = Picture.blank()
+  feed(edit picture, square(470, 0, 20), speckles)
+  helpers.ink(edit picture, square(470, 0, 20), paper)
+  picture.spit_out(0)
+  picture.paint(0, Source { slot: 0, pixel: 470 })
+  picture.paint(959, Source { slot: 0, pixel: 489 })
+  expect picture.flipped().color_at(0) == speckles(at(489, 0))
+}

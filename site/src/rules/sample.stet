@@ -1,7 +1,7 @@
-// What the goat remembers of a patch. Nothing changes a sample once it has been taken.
+// What the goat remembers of a patch. Once a sample has been taken, it can only be flipped.
 import ./area { Area }
 import ./color { Color, paper }
-import ./sheet { Frame, Pixel, Point, pixel_count, width }
+import ./sheet { Frame, Pixel, Point, opposite, pixel_count, width }
 
 const untasted = -1
 
@@ -14,8 +14,12 @@ pub type Sample {
   // One color to stand for it.
   pub readonly tint: Color,
   start: Pixel,
-  morsels: List<Morsel>,
+  // A flipped sample shares these, and reads each row backward. Otherwise Undo would have to keep a
+  // copy of every sample for each flip.
+  morsels: Frozen<List<Morsel>>,
+  is_flipped: Bool = false,
 }
+  claim @start % width == 0 and @morsels.size % width == 0 and @start + @morsels.size <= pixel_count
   claim every pixel: Pixel {
     if @has(pixel) { @frame.has(Point.of(pixel)) }
   }
@@ -37,7 +41,7 @@ pub fn Sample.of(area: Area, colors: [Color]) -> Sample? {
     morsels.push(if area.has(pixel) { colors[pixel] } else { untasted })
   }
 
-  Sample { frame, tint: commonest_ink(morsels), start, morsels }
+  Sample { frame, tint: commonest_ink(morsels), start, morsels: Frozen.of(morsels) }
 }
 
 // Every seventh pixel is enough to tell.
@@ -53,7 +57,8 @@ fn commonest_ink(morsels: [Morsel]) -> Color {
 }
 
 fn Sample.morsel_at(self, pixel: Int) -> Morsel {
-  if @start <= pixel < @start + @morsels.size { @morsels[pixel - @start] } else { untasted }
+  if not (@start <= pixel < @start + @morsels.size) { return untasted }
+  @morsels[(if @is_flipped { opposite(pixel) } else { pixel }) - @start]
 }
 
 pub fn Sample.has(self, pixel: Int) -> Bool { @morsel_at(pixel) != untasted }
@@ -66,6 +71,19 @@ pub fn Sample.color_at(self, pixel: Int) -> Color {
 
 pub fn Sample.is_blank(self) -> Bool {
   @morsels.all(morsel => morsel == untasted or morsel == paper)
+}
+
+pub fn Sample.flipped(self) -> Sample {
+  claim every pixel: Pixel {
+    result.has(pixel) == @has(opposite(pixel))
+      and result.color_at(pixel) == @color_at(opposite(pixel))
+  }
+
+  Sample { ..self, frame: @frame.flipped(), is_flipped: not @is_flipped }
+}
+
+pub fn Sample.is_symmetric(self) -> Bool {
+  @frame.pixels().all(pixel => @morsel_at(pixel) == @morsel_at(opposite(pixel)))
 }
 
 // A sample's rows as plain data, which can be passed to Wasm.

@@ -20,6 +20,13 @@ pub fn push_neighbors(edit pixels: List<Pixel>, pixel: Pixel) {
   if pixel < pixel_count - width { pixels.push(pixel + width) }
 }
 
+// The pixel in the same row that's as far from the other side.
+pub fn opposite(pixel: Pixel) -> Pixel {
+  claim result % width == 959 - pixel % width and result / width == pixel / width
+
+  pixel + width - 1 - 2 * (pixel % width)
+}
+
 pub type Column = Int where 0 <= it < width
 pub type Row = Int where 0 <= it < height
 pub data Point { x: Column, y: Row }
@@ -77,6 +84,8 @@ pub fn Frame.joined(self, other: Frame) -> Frame {
     bottom: max(@bottom, other.bottom),
   }
 }
+
+pub fn Frame.flipped(self) -> Frame { Frame { ..self, left: width - @right, right: width - @left } }
 
 // The number of its top left pixel.
 pub fn Frame.corner(self) -> Int { @top * width + @left }

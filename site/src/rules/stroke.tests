@@ -54,6 +54,18 @@ test "a stroke across the sample leaves it as it was" {
   expect painted(before, [at(55, 36)], 20) fails Hindrance.no_room
 }
 
+test "after a flip, a stroke paints from the flipped patch, and leaves that alone" {
+  before = fed(speckles).flipped()
+  after = painted(before, [at(959, 36), at(799, 36)], 30)
+  patch = square(888, 0, 72)
+  expect share_from(after, 0, patch) == 0
+  for pixel in Frame.clipped(800, 30, 870, 42).pixels() {
+    source = after.source_at(pixel) else panic("the stroke has a hole")
+    expect patch.has(Point.of(source.pixel))
+      and after.color_at(pixel) == before.color_at(source.pixel)
+  }
+}
+
 test "shelves stay level all the way along a bent stroke" {
   shelves = fed(point => if point.y % 12 < 4 { 0x804000 } else { 0x0080ff })
   picture = painted(shelves, [at(200, 200), at(300, 240), at(400, 200)], 36)
