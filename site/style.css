@@ -112,6 +112,13 @@ aside h2 {
   border-right-color: var(--card);
 }
 
+/* With a small sheet, the title would wrap beside the buttons. */
+@media (max-width: 54rem), (max-height: 34rem) {
+  h1 {
+    font-size: 1.25rem;
+  }
+}
+
 @media (max-width: 50rem) {
   .studio {
     grid-template: "header" "main" "aside" / minmax(0, 1fr);

@@ -47,6 +47,11 @@ pub view Actions() {
   >
     <Icon name={icons.redo_2}/>
   </button>
+  <button class="ghost" aria-label="Flip" on.click={studio.request(:flip)}>
+    // The icon is named for its axis.
+    <Icon name={icons.flip_vertical_2}/>
+    <span class="wide-only">"Flip"</span>
+  </button>
   <Menu class="ghost" aria-label="New">
     view label() {
       <Icon name={icons.file_plus}/>

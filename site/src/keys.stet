@@ -6,7 +6,7 @@ import ./rules/sheet { Point }
 import ./studio
 import ./tools { Tool }
 
-type Shortcut = choose(Tool) | undo | redo | cancel | help
+type Shortcut = choose(Tool) | flip | undo | redo | cancel | help
 
 const commands: List<Command<Shortcut>> = [
   Command { id: :choose(:draw), label: "Draw", keys: "d" },
@@ -14,6 +14,7 @@ const commands: List<Command<Shortcut>> = [
   Command { id: :choose(:paint), label: "Paint", keys: "p" },
   Command { id: :choose(:fill), label: "Fill", keys: "f" },
   Command { id: :choose(:trace), label: "Trace", keys: "r" },
+  Command { id: :flip, label: "Flip left to right", keys: "m" },
   Command { id: :undo, label: "Undo", keys: "mod+z" },
   Command { id: :redo, label: "Redo", keys: "mod+shift+z" },
   Command { id: :cancel, label: "Drop the stroke that you're making", keys: "escape" },
@@ -29,6 +30,7 @@ pub fn press(event: KeyEvent) {
   shortcut = @listener.press(event, commands) else return
   match shortcut {
     :choose(tool) => tools.choose(tool)
+    :flip => if not gesture.is_under_way and not event.repeat { studio.request(:flip) }
     :undo => if gesture.is_under_way { gesture.cancel() } else { studio.undo() }
     :redo => studio.redo()
     :cancel => gesture.cancel()

@@ -27,6 +27,7 @@ pub type Chore =
   // By its turn, the slot may have been given to another sample.
   | spit_out(Slot, Frozen<Sample>)
   | add_photo(File)
+  | flip
   | blank_sheet
   | sampler_sheet
 
@@ -153,6 +154,10 @@ fn perform(chore: Chore, choices: Choices) -> Trouble? {
     :add_photo(file) => if await files.read_photo(file) is some(photo) {
       mark_stale(photo.put_on(edit @picture))
       tools.suggest(:taste, choices)
+    }
+    :flip => {
+      @picture = @picture.flipped()
+      mark_stale(sheet.whole)
     }
     :blank_sheet => start_over(Picture.blank(), :draw, choices)
     :sampler_sheet => start_over(sampler.picture(), :taste, choices)
