@@ -147,3 +147,11 @@ aside h2 {
     font-size: 0.95rem;
   }
 }
+
+/* Seven buttons that are a finger wide only just fit across the smallest phones. */
+@media (max-width: 23rem) {
+  .studio > header {
+    column-gap: 0;
+    margin-inline: -0.25rem;
+  }
+}

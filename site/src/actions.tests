@@ -251,12 +251,20 @@ test "Flip, case 7: M does nothing in the middle of a drag" {
 
 test "Flip, case 8: all the buttons along the top fit on a phone, and Help lists M" {
   set_time_limit(120s)
-  tab = open_studio()
+
+  // A touch screen has larger buttons.
+  is_touch = each(true, false)
+  tab = test_tabs.open_blank_tab()
+  if is_touch { tab.add_touch_screen() }
+  tab.visit("/")
+  await_opening(tab)
+  settle(tab)
   left = strip(tab, 60, 100)
   tab.resize(320, 640)
   boxes = tab.bounding_boxes(css("header > :is(button, label)"))
   expect boxes.size == 7 and not tab.overflows_horizontally(css("html"))
-  expect boxes.all(box => box.x >= 0.0 and box.x + box.width <= 320.0 and box.width >= 32.0)
+  expect boxes.all(box => box.x >= 0.0 and box.x + box.width <= 320.0)
+  expect boxes.all(box => box.width >= if is_touch { 43.0 } else { 32.0 })
   expect boxes.all(box => box.y == boxes[0].y and boxes.count(other => other.overlaps(box)) == 1)
   tab.tap("Flip")
   tab.tap("Help")
