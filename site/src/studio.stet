@@ -24,7 +24,7 @@ pub type Chore =
   // This is a taste for which the goat walks the trail by itself.
   | graze(Trail)
   | paint(Aim, Brush)
-  // By its turn, the slot may have been given to another sample.
+  // By its turn, the slot may have been given to another sample, or the sample flipped.
   | spit_out(Slot, Frozen<Sample>)
   | add_photo(File)
   | flip
@@ -150,7 +150,7 @@ fn perform(chore: Chore, choices: Choices) -> Trouble? {
     :paint(aim, brush) => return await paint(aim, brush)
     :draw(doodle) => draw(doodle)
     :erase(trail) => erase(trail)
-    :spit_out(slot, sample) => if @picture.samples.get(slot) == sample { @picture.spit_out(slot) }
+    :spit_out(slot, sample) => spit_out(slot, sample.value)
     :add_photo(file) => if await files.read_photo(file) is some(photo) {
       mark_stale(photo.put_on(edit @picture))
       tools.suggest(:taste, choices)
@@ -229,6 +229,11 @@ fn taste(trail: Trail, choices: Choices) -> Trouble? {
 
   tools.take_up_brush(choices)
   none
+}
+
+fn spit_out(slot: Slot, sample: Sample) {
+  held = @picture.samples.get(slot)?.value
+  if held == sample or held == sample.flipped() { @picture.spit_out(slot) }
 }
 
 fn graze(trail: Trail, choices: Choices) -> Trouble? {

@@ -222,3 +222,38 @@ test "a photo that's undone while it waits comes back, and leaves a later choice
   expect test_tabs.becomes_true(5s, () => not is_blank(tab, 30, 600))
   expect tab.attribute("Trace", "aria-pressed") == "true"
 }
+
+test "a sample can be spat out behind any number of waiting flips" {
+  set_time_limit(120s)
+  flips = each(1, 2)
+  tab = open_studio()
+  use(tab, "Taste", flowers)
+  ask(tab, "Paint", stroke_path)
+  for _ in 0..flips { tab.click("Flip") }
+  tab.click("Spit out the first sample")
+  expect tab.count(css(".fence")) == 1
+  settle(tab)
+  expect tab.count(css(".fence")) == 0
+}
+
+test "a waiting flip is undone and redone, and a line behind it lands where it was drawn" {
+  set_time_limit(120s)
+  tab = open_studio()
+  left = strip(tab, 60, 100)
+  use(tab, "Taste", flowers)
+  ask(tab, "Paint", stroke_path)
+  tab.click("Flip")
+  ask(tab, "Draw", line_path)
+  for _ in 0..2 { tab.click("Undo") }
+  settle(tab)
+  expect strip(tab, 60, 100) == left
+  tab.click("Undo")
+  ask(tab, "Paint", stroke_path)
+  tab.click("Flip")
+  ask(tab, "Draw", line_path)
+  for button in ["Undo", "Undo", "Redo", "Redo"] { tab.click(button) }
+  expect strip(tab, 60, 100) == left
+  settle(tab)
+  expect strip(tab, 844, 100) == left.reversed()
+  expect not is_blank(tab, 120, 580) and is_blank(tab, 780, 580)
+}

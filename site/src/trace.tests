@@ -76,3 +76,21 @@ fn has_seam(tab: BrowserTab) -> Bool {
     .filled_by(45, i => on_screen(tab, 322 + i, 400))
     .any(((x, y)) => { tab.color_at(css(".seams"), x, y).a > 0 })
 }
+
+test "after a flip and a reload, the fence and the paint's source are still with the patch" {
+  set_time_limit(120s)
+  tab = open_studio()
+  use(tab, "Taste", flowers)
+  use(tab, "Paint", [(300, 400)])
+  (x, y) = source_of(tab, 300, 400) else panic("nothing was painted")
+  tab.click("Flip")
+  for _ in 0..2 {
+    expect source_of(tab, 659, 400) == (959 - x, y) and source_of(tab, 300, 400) is none
+    expect color(tab, 959 - x, y) == color(tab, 659, 400)
+    (easel, fence) = (tab.bounding_box(css(".sheet")), tab.bounding_box(css(".fence")))
+    expect (easel.x + easel.width - fence.x - fence.width - 22.0).abs() < 3.0
+    test_tabs.wait(1s)
+    tab.reload()
+    helpers.await_opening(tab)
+  }
+}
