@@ -227,6 +227,22 @@ pub fn Picture.spit_out(edit self, slot: Slot) {
 // Mirrors the picture from left to right. The samples turn with it, so that their fences and the
 // paint's sources stay with the patches.
 pub fn Picture.flipped(self) -> Picture {
+  claim every pixel: Pixel { result.color_at(pixel) == @color_at(opposite(pixel)) }
+
+  // Paint is still paint, and comes from the same part of the same sample.
+  claim every pixel: Pixel {
+    result.source_at(pixel)
+      == @source_at(opposite(pixel)).map(it => Source { slot: it.slot, pixel: opposite(it.pixel) })
+  }
+
+  // The goat holds the same samples, mirrored, so no patch loses its fence.
+  claim result.held == @held and every slot in @held {
+    every pixel: Pixel {
+      result.samples[slot].has(pixel) == @samples[slot].has(opposite(pixel))
+        and result.samples[slot].color_at(pixel) == @samples[slot].color_at(opposite(pixel))
+    }
+  }
+
   if @is_symmetric() { return self }
   Picture {
     cells: List.filled_by(pixel_count, pixel => flipped_cell(@cells[opposite(pixel)])),
@@ -234,6 +250,9 @@ pub fn Picture.flipped(self) -> Picture {
     held: @held,
   }
 }
+
+// Flipping twice gives back exactly the picture that there was.
+pub proof fn flips_back(picture: Picture) { claim identical(picture.flipped().flipped(), picture) }
 
 fn flipped_cell(cell: Cell) -> Cell {
   source = source_in(cell) else return cell
