@@ -1,7 +1,8 @@
-import test_tabs { BrowserTab, becomes_true, css, open_tab, role, wait }
+import test_tabs { BrowserTab, css, open_tab, role, wait }
 import ./helpers {
-  SlowShelf, ask, await_opening, begin, color, count_wrong, draw_house, finish, flowers, is_blank,
-  kept_picture, open_studio, paper, settle, source_of, start_over, strip, teal_square, use,
+  SlowShelf, ask, await_opening, begin, color, download, draw_house, finish, flowers, is_blank,
+  is_mirror_of, kept_picture, marked_in, open_studio, paper, settle, source_of, start_over, strip,
+  teal_square, use,
 }
 import ./keeper { Shelf }
 import ./rules/archive
@@ -132,22 +133,6 @@ test "New's question and the one about another tab's picture each get their own 
 // The numbered cases are those of the ticket that asked for Flip.
 
 fn is_pressed(tab: BrowserTab, name: Str) -> Bool { tab.attribute(name, "aria-pressed") == "true" }
-
-fn download(tab: BrowserTab) -> List<u8> {
-  count = tab.downloads().size
-  tab.click("Download")
-  expect becomes_true(10s, () => tab.downloads().size > count)
-  tab.downloads()[count].body
-}
-
-fn is_mirror_of(before: Picture, after: Picture) -> Bool {
-  count_wrong((x, y) => after.color_at(y * 960 + x) != before.color_at(y * 960 + 959 - x)) == 0
-}
-
-// The columns of a row that aren't blank paper.
-fn marked_in(picture: Picture, y: Int) -> List<Int> {
-  List.filled_by(960, x => x).filter(x => picture.color_at(y * 960 + x) != 0xfffaef)
-}
 
 test "Flip, case 1: the download is mirrored, and Taste is still in hand" {
   set_time_limit(120s)

@@ -1,6 +1,7 @@
-import test_tabs { TestColor, becomes_true, css }
+import test_tabs { BrowserTab, TestColor, becomes_true, css, wait }
 import ./helpers {
-  begin, color, flowers, is_blank, open_studio, paper, start_over, teal_square, use,
+  ask, begin, color, download, flowers, is_blank, is_mirror_of, kept_picture, long_stroke,
+  marked_in, open_studio, paper, settle, start_over, teal_square, use,
 }
 
 with test_tabs
@@ -42,4 +43,60 @@ test "Download waits for the stroke that's under way, and gives a PNG of the who
   tab.drop_files(css(".sheet"), [png.name])
   expect becomes_true(5s, () => not is_blank(tab, 80, 203))
   expect is_blank(tab, 150, 203)
+}
+
+// A test can't read a PNG, but the same picture always gives the same bytes.
+fn files_once_settled(tab: BrowserTab, count: Int) -> List<List<u8>> {
+  settle(tab)
+  expect becomes_true(10s, () => tab.downloads().size >= count)
+  wait(1s)
+  expect tab.downloads().size == count
+  tab.downloads().map(file => file.body)
+}
+
+test "a download during a fill has the filled picture, though a blank sheet is asked for next" {
+  set_time_limit(240s)
+  tab = open_studio()
+  use(tab, "Taste", flowers)
+  ask(tab, "Fill", [(500, 500)])
+  tab.click("Download")
+  start_over(tab, "Blank sheet")
+  expect tab.downloads().is_empty()
+  files = files_once_settled(tab, 1)
+  expect is_blank(tab, 100, 100) and is_blank(tab, 500, 500)
+  tab.click("Undo")
+  expect not is_blank(tab, 500, 500) and download(tab) == files[0]
+}
+
+test "Download, Flip and Download during a stroke give mirrored files, without a later line" {
+  set_time_limit(240s)
+  tab = open_studio()
+  use(tab, "Taste", flowers)
+  ask(tab, "Paint", long_stroke)
+  for button in ["Download", "Flip", "Download"] { tab.click(button) }
+  ask(tab, "Draw", [(300, 300), (400, 300)])
+  expect tab.downloads().is_empty()
+  files = files_once_settled(tab, 2)
+  tab.click("Undo")
+  flipped = kept_picture(tab)
+  expect download(tab) == files[1] and marked_in(flipped, 300).is_empty()
+  tab.click("Undo")
+  painted = kept_picture(tab)
+  expect download(tab) == files[0] and is_mirror_of(painted, flipped)
+  expect long_stroke.all(((x, y)) => painted.is_painted(y * 960 + x))
+}
+
+test "a stroke that's undone while a download waits is left out of it, and Redo brings it back" {
+  set_time_limit(240s)
+  tab = open_studio()
+  use(tab, "Taste", flowers)
+  unpainted = download(tab)
+  ask(tab, "Paint", long_stroke)
+  wait(400ms)
+  expect not is_blank(tab, 70, 400)
+  for button in ["Download", "Undo"] { tab.click(button) }
+  expect files_once_settled(tab, 2)[1] == unpainted
+  tab.click("Redo")
+  settle(tab)
+  expect long_stroke.all(((x, y)) => not is_blank(tab, x - 30, y))
 }

@@ -11,6 +11,9 @@ pub const flowers = [(62, 62), (190, 62), (190, 106), (62, 106), (62, 150), (190
 pub const pebbles = [(298, 62), (426, 62), (426, 106), (298, 106), (298, 150), (426, 150)]
 pub const shelves = [(534, 66), (662, 66), (662, 106), (534, 106), (534, 146), (662, 146)]
 
+// This keeps the goat busy for a few seconds.
+pub const long_stroke = [(100, 400), (860, 400), (860, 560), (100, 560)]
+
 pub fn open_studio(browser: Str = "tab") -> BrowserTab {
   tab = open_tab("/", browser: browser)
   await_opening(tab)
@@ -175,4 +178,20 @@ pub fn count_wrong(is_wrong: fn(Int, Int) -> Bool) -> Int {
 
 pub fn is_same(before: Picture, after: Picture, x: Int, y: Int) -> Bool {
   before.cells[y * 960 + x] == after.cells[y * 960 + x]
+}
+
+pub fn download(tab: BrowserTab) -> List<u8> {
+  count = tab.downloads().size
+  tab.click("Download")
+  expect becomes_true(10s, () => tab.downloads().size > count)
+  tab.downloads()[count].body
+}
+
+pub fn is_mirror_of(before: Picture, after: Picture) -> Bool {
+  count_wrong((x, y) => after.color_at(y * 960 + x) != before.color_at(y * 960 + 959 - x)) == 0
+}
+
+// The columns of a row that aren't blank paper.
+pub fn marked_in(picture: Picture, y: Int) -> List<Int> {
+  List.filled_by(960, x => x).filter(x => picture.color_at(y * 960 + x) != 0xfffaef)
 }
