@@ -1,3 +1,4 @@
+import random
 import test_tabs { BrowserTab, TestColor, becomes_true, css, wait }
 import ./helpers {
   ask, begin, color, download, flowers, is_blank, is_mirror_of, kept_picture, long_stroke,
@@ -99,4 +100,61 @@ test "a stroke that's undone while a download waits is left out of it, and Redo 
   tab.click("Redo")
   settle(tab)
   expect long_stroke.all(((x, y)) => not is_blank(tab, x - 30, y))
+}
+
+type Move = save | draw | flip | new_sheet | undo | redo
+
+// The model counts steps. A file is due after all that had been asked for, less any that's undone.
+fn check_behind_a_stroke(tab: BrowserTab, moves: [Move]) {
+  use(tab, "Taste", flowers)
+  tab.type("Brush size", "24")
+  ask(tab, "Paint", long_stroke)
+
+  var steps = 1, undone = 0, due = List<Int>()
+  for i, move in moves {
+    match move {
+      :save => {
+        tab.click("Download")
+        due.push(steps)
+      }
+      :draw => ask(tab, "Draw", [(100, 220 + 10 * i), (200, 220 + 10 * i)])
+      :flip => tab.click("Flip")
+      :new_sheet => start_over(tab, "Sheet with four patches")
+      :undo => if steps > 1 {
+        tab.click("Undo")
+        (steps, undone) = (steps - 1, undone + 1)
+        due = due.map(it => min(it, steps))
+      }
+      :redo => if undone > 0 {
+        tab.click("Redo")
+        (steps, undone) = (steps + 1, undone - 1)
+      }
+    }
+
+    if move is :draw | :flip | :new_sheet { (steps, undone) = (steps + 1, 0) }
+    expect tab.is_disabled("Redo") == (undone == 0)
+  }
+
+  expect tab.downloads().is_empty()
+  files = files_once_settled(tab, due.size)
+  for step in reverse 1..=steps {
+    shown = download(tab)
+    for i, file in files { expect (file == shown) or due[i] != step }
+    tab.click("Undo")
+  }
+
+  expect is_blank(tab, 100, 400) and tab.count(css(".fence")) == 1
+}
+
+// Chromium is too slow for a test with parameters, so this draws a few cases of its own.
+test "whatever is waiting, each press gives one file, of just the work that came before it" {
+  set_time_limit(400s)
+  var rng = random.new(1)
+  for round in 0..4 {
+    var moves = [Move.save, :save, :save, :draw, :draw, :flip, :new_sheet, :undo, :undo, :redo]
+    rng.shuffle(edit moves)
+    tab = open_studio(browser: "{round}")
+    check_behind_a_stroke(tab, moves)
+    tab.close()
+  }
 }
