@@ -3,7 +3,6 @@ import icons { Icon }
 import uploads { FileButton }
 import widgets/dialog
 import widgets/menus { Menu, MenuItem }
-import ./files
 import ./keys
 import ./studio { Chore }
 
@@ -69,7 +68,7 @@ pub view Actions() {
     <Icon name={icons.image_plus}/>
     <span class="wide-only">"Add a photo"</span>
   </FileButton>
-  <button class="primary" aria-label="Download" on.click={files.download()}>
+  <button class="primary" aria-label="Download" on.click={studio.request_download()}>
     <Icon name={icons.download}/>
     <span class="wide-only">"Download"</span>
   </button>

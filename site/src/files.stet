@@ -3,8 +3,8 @@ import browser
 import widgets/toasts
 import ./art/canvas
 import ./rules/photo { Photo }
+import ./rules/picture { Picture }
 import ./rules/sheet
-import ./studio
 
 pub fn read_photo(file: File) -> Photo? {
   image = await window.create_image_bitmap(file) catch _ {
@@ -21,12 +21,11 @@ pub fn read_photo(file: File) -> Photo? {
   Photo { columns, rows, bytes }
 }
 
-pub action download() {
-  skip if running
+pub action download(picture: Picture) {
+  queue if running
 
-  await until studio.chores.is_empty()
   pen = canvas.scratch()
-  canvas.show(pen, studio.picture, sheet.whole)
+  canvas.show(pen, picture, sheet.whole)
   if await pen.canvas.blob("image/png") is some(png) {
     Files.download(File([png], "goat-painting.png", type: "image/png"))
   } else {

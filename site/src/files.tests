@@ -1,9 +1,10 @@
 import random
-import test_tabs { BrowserTab, TestColor, becomes_true, css, wait }
+import test_tabs { BrowserTab, TestColor, becomes_true, css, open_tab, wait }
 import ./helpers {
-  ask, begin, color, download, flowers, is_blank, is_mirror_of, kept_picture, long_stroke,
-  marked_in, open_studio, paper, settle, start_over, teal_square, use,
+  SlowShelf, ask, await_opening, begin, color, download, flowers, is_blank, is_mirror_of,
+  kept_picture, long_stroke, marked_in, open_studio, paper, settle, start_over, teal_square, use,
 }
+import ./keeper { Shelf }
 
 with test_tabs
 
@@ -100,6 +101,18 @@ test "a stroke that's undone while a download waits is left out of it, and Redo 
   tab.click("Redo")
   settle(tab)
   expect long_stroke.all(((x, y)) => not is_blank(tab, x - 30, y))
+}
+
+test "a download waits for the picture to open" with Shelf = SlowShelf {} {
+  set_time_limit(120s)
+  tab = open_tab("/")
+  tab.click("Download")
+  wait(1s)
+  Shelf.is_ready = true
+  await_opening(tab)
+  for _ in 0..3 { tab.click("Undo") }
+  files = files_once_settled(tab, 1)
+  expect not is_blank(tab, 100, 100) and download(tab) == files[0]
 }
 
 type Move = save | draw | flip | new_sheet | undo | redo

@@ -70,6 +70,10 @@ pub live chores = @requests.map(it => it.chore)
 pub var chores_done = 0
 pub var trouble: Trouble? = none
 
+// A download waits its turn too, but isn't a chore, since Undo and Redo pass it by. Each of these
+// is what `chores_done` will be when one is due.
+var downloads = List<Int>()
+
 // The part of its trail that the goat has still to walk, while it's at work.
 pub var ahead: Trail? = none
 pub live is_grazing = @chores.first() is some(:graze(_))
@@ -84,6 +88,7 @@ pub var stale: Frame? = sheet.whole
 pub fn open(take opened: Picture) {
   start_over(opened, if opened.held.is_empty() { :taste } else { :paint }, Choices {})
   @is_open = true
+  give_due_downloads()
 }
 
 // The picture without any stroke that's half painted.
@@ -120,6 +125,18 @@ fn enqueue(take next: Request) {
   work()
 }
 
+pub fn request_download() {
+  @downloads.push(@chores_done + @requests.size)
+  give_due_downloads()
+}
+
+fn give_due_downloads() {
+  while @is_open and @downloads.first() == @chores_done {
+    @downloads.remove(0)
+    files.download(@picture)
+  }
+}
+
 action work() {
   skip if running
 
@@ -137,6 +154,7 @@ action work() {
     @done_tiles.clear()
     @requests.remove(0)
     @chores_done += 1
+    give_due_downloads()
   }
 }
 
@@ -171,9 +189,11 @@ pub fn undo() {
   if not @can_undo { return }
   if @requests.pop() is some(latest) {
     @taken_back.push(:unfinished(latest))
+    @downloads = @downloads.map(due => min(due, @chores_done + @requests.size))
     if not @requests.is_empty() { return }
     work.stop()
     if @before.take() is some(earlier) { @picture = earlier }
+    give_due_downloads()
   } else {
     @taken_back.push(:finished)
     @history.undo(edit @picture)
