@@ -1,6 +1,6 @@
-import test_tabs { TestColor, css }
+import test_tabs { BrowserTab, TestColor, css }
 import ./helpers {
-  begin, settle, color, finish, flowers, is_blank, open_studio, shelves, strip, use,
+  await_opening, begin, settle, color, finish, flowers, is_blank, open_studio, shelves, strip, use,
 }
 
 with test_tabs
@@ -63,6 +63,21 @@ test "on a phone the page fits, a finger paints where it touches, and a tap trac
   tab.finger_down(css(".sheet"), x, y)
   tab.finger_up()
   expect tab.count(css(".piece")) == 1
+}
+
+fn open_on_touch_screen() -> BrowserTab {
+  tab = test_tabs.open_blank_tab()
+  tab.add_touch_screen()
+  tab.visit("/")
+  await_opening(tab)
+  for _ in 0..3 { tab.click("Undo") }
+  tab
+}
+
+test "on a phone held sideways, the whole sheet fits" {
+  tab = open_on_touch_screen()
+  tab.resize(740, 360)
+  expect tab.bounding_box(css(".sheet")).height <= 360.0
 }
 
 test "random use doesn't break the page" {
