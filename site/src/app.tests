@@ -1,4 +1,5 @@
-import test_tabs { BrowserTab, TestColor, css }
+import random
+import test_tabs { BoundingBox, BrowserTab, TestColor, css }
 import ./helpers {
   await_opening, begin, settle, color, finish, flowers, is_blank, open_studio, shelves, strip, use,
 }
@@ -74,10 +75,74 @@ fn open_on_touch_screen() -> BrowserTab {
   tab
 }
 
-test "on a phone held sideways, the whole sheet fits" {
+test "on a phone held sideways, the whole sheet fits, and a swipe on it paints where it touches" {
+  set_time_limit(120s)
   tab = open_on_touch_screen()
+  use(tab, "Taste", flowers)
   tab.resize(740, 360)
   expect tab.bounding_box(css(".sheet")).height <= 360.0
+  (x, y) = helpers.on_screen(tab, 700, 300)
+  tab.finger_down(css(".sheet"), x, y)
+  tab.finger_move(css(".sheet"), x, helpers.on_screen(tab, 700, 500).1)
+  tab.finger_up()
+  settle(tab)
+  expect [300, 400, 500].all(row => not is_blank(tab, 670, row)) and is_blank(tab, 550, 400)
+}
+
+// The middle of the widest strip of the screen that the sheet leaves free, which must take a
+// finger.
+fn clear_of_sheet(tab: BrowserTab, columns: F64, rows: F64) -> (F64, F64) {
+  BoundingBox { x, y, width, height } = tab.bounding_box(css(".sheet"))
+  (above, below, beside) = (min(y, rows), min(rows - y - height, rows), x)
+  widest = max(beside, max(above, below))
+  expect widest >= 40.0
+  if widest == beside { return (min(beside / 2.0, 8.0), rows / 2.0) }
+  (4.0, if widest == above { above / 2.0 } else { rows - below / 2.0 })
+}
+
+// Swipes from a place on the screen, and returns how far the page scrolled.
+fn swipe(tab: BrowserTab, x: F64, y: F64, down: F64) -> F64 {
+  top = tab.bounding_box(css("body")).y
+  tab.finger_down(css("body"), x, y - top)
+  tab.finger_move(css("body"), x, y - top + down)
+  tab.finger_up()
+  (tab.bounding_box(css("body")).y - top).abs()
+}
+
+test "on any touch screen the sheet fits, and a finger gets to every button and back with no mark" {
+  set_time_limit(400s)
+  tab = open_on_touch_screen()
+  use(tab, "Taste", flowers)
+  var rng = random.new(1)
+  phones = [(740, 360), (667, 375), (568, 320), (800, 360), (844, 390), (320, 640)]
+  extremes = [(320, 320), (480, 320), (801, 320), (800, 533), (1400, 320)]
+  drawn = List.filled_by(6, _ => (320 + rng.below(700), 320 + rng.below(300)))
+  for (columns, rows) in phones.list() + extremes.list() + drawn {
+    tab.resize(columns, rows)
+    (across, down) = (F64(columns), F64(rows))
+    sheet = tab.bounding_box(css(".sheet"))
+    expect sheet.x >= 0.0 and sheet.x + sheet.width <= across and sheet.height <= down
+    expect not tab.overflows_horizontally(css("html"))
+
+    var unreached = Set.of(List.filled_by(tab.bounding_boxes(css("button")).size, i => i))
+    for way in [-1.0, 1.0] {
+      loop {
+        for i, box in tab.bounding_boxes(css("button")) {
+          if box.y >= 0.0 and box.y + box.height <= down { _ = unreached.swap_remove(i) }
+        }
+
+        (x, y) = clear_of_sheet(tab, across, down)
+        if swipe(tab, x, y, 70.0 * way) < 1.0 { break }
+      }
+    }
+
+    expect unreached.is_empty() and tab.bounding_box(css("body")).y == 0.0
+    expect tab.count(css(".wash")) == 0
+  }
+
+  // The taste is still the only step.
+  tab.click("Undo")
+  expect tab.is_disabled("Undo")
 }
 
 test "random use doesn't break the page" {
