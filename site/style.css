@@ -43,8 +43,11 @@ h1 {
   font-size: 1.6rem;
 }
 
+/* A swipe on the sheet never scrolls, so however low the screen is, the sheet leaves room for one. */
 main {
   grid-area: main;
+  justify-self: center;
+  width: min(100%, max(19rem, (100svh - 5rem) * 1.5));
 }
 
 .drop-zone {

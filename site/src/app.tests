@@ -132,7 +132,7 @@ test "on any touch screen the sheet fits, and a finger gets to every button and 
         }
 
         (x, y) = clear_of_sheet(tab, across, down)
-        if swipe(tab, x, y, 70.0 * way) < 1.0 { break }
+        if swipe(tab, x, y, (y + 140.0 * way).clamp(1.0, down - 1.0) - y) < 1.0 { break }
       }
     }
 
@@ -143,6 +143,16 @@ test "on any touch screen the sheet fits, and a finger gets to every button and 
   // The taste is still the only step.
   tab.click("Undo")
   expect tab.is_disabled("Undo")
+}
+
+test "while the page is zoomed in, the sheet lets two fingers zoom out again" {
+  tab = open_on_touch_screen()
+  tab.resize(740, 360)
+  expect tab.count(css(".sheet.zoomed")) == 0
+  tab.finger_down(css("h1"), 340.0, 10.0)
+  tab.finger_down(css("h1"), 380.0, 10.0, finger: 2)
+  tab.finger_move(css("h1"), 500.0, 10.0, finger: 2)
+  expect test_tabs.becomes_true(1s, () => tab.count(css(".sheet.zoomed")) == 1)
 }
 
 test "random use doesn't break the page" {

@@ -8,6 +8,11 @@
   box-shadow: 0 0 0 1px rgb(61 50 48 / 0.25), 0 10px 28px -10px rgb(30 50 20 / 0.5);
 }
 
+/* Zoomed in, the sheet may cover the screen, so two fingers have to be able to get out. */
+.zoomed {
+  touch-action: pinch-zoom;
+}
+
 canvas,
 svg {
   position: absolute;

@@ -15,8 +15,19 @@ import ./trace
 import ./wash { ShapeWashes }
 
 pub view Easel() {
+  var is_zoomed = false
+
+  task follow_zoom {
+    viewport = window.visual_viewport else return
+    loop {
+      @is_zoomed = viewport.scale > 1.0
+      _ = await viewport.next_resize()
+    }
+  }
+
   <div
     class="sheet"
+    class.zoomed={@is_zoomed}
     role="application"
     aria-label="The sheet"
     tabindex="0"
