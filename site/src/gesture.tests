@@ -1,8 +1,9 @@
 // A gesture acts on what the sheet showed under the pointer.
+import random
 import test_tabs { BrowserTab, becomes_true, css, wait }
 import ./helpers {
-  ask, begin, count_wrong, finish, flowers, is_same, kept_picture, long_stroke, marked_in,
-  open_studio, pebbles, strip, use,
+  ask, begin, count_wrong, draw_box, finish, flowers, is_same, kept_picture, long_stroke, marked_in,
+  open_studio, pebbles, settle, strip, use,
 }
 import ./rules/picture { Picture }
 
@@ -63,4 +64,88 @@ test "a waiting flip doesn't turn the sheet until the drag is over" {
   finish(tab)
   expect strip(tab, 844, 100) == left.reversed()
   expect marked_in(kept_picture(tab), 300) == List.filled_by(104, i => 758 + i)
+}
+
+// Each gesture has a place of its own, in the left half of the sheet.
+table Move | tool: Str | path: List<(Int, Int)> {
+  flip     | "Flip"    | []
+  pencil   | "Draw"    | [(40, 215), (130, 242), (200, 221)]
+  eraser   | "Draw"    | [(300, 60), (420, 130)]
+  stamp    | "Draw"    | [(300, 260)]
+  taste    | "Taste"   | [(80, 80), (150, 120)]
+  paint    | "Paint"   | [(60, 330), (160, 330)]
+  inside   | "Paint"   | [(250, 330), (360, 330)]
+  fill     | "Fill"    | [(80, 440), (20, 440)]
+}
+
+fn make(tab: BrowserTab, move: Move) {
+  tab.click(move.tool)
+  match move {
+    :flip => return
+    :pencil => tab.click("Pencil")
+    :eraser => tab.click("Eraser")
+    :stamp => tab.click("Groceries")
+    :paint | :inside => if tab.is_checked("Stay inside the lines") != (move == :inside) {
+      tab.click("Stay inside the lines")
+    }
+    :taste | :fill => {}
+  }
+
+  ask(tab, move.tool, move.path)
+}
+
+// Stamps and paint come out differently each time, so this only goes by where they are.
+fn expect_alike(picture: Picture, model: Picture) {
+  expect picture.held.map(it => picture.samples[it].frame)
+    == model.held.map(it => model.samples[it].frame)
+  expect count_wrong((x, y) => {
+    (y < 250 and x < 250 or y < 200 or x >= 400 and y < 500) and not is_same(picture, model, x, y)
+  }) == 0
+
+  expect marked_in(picture, 275) == marked_in(model, 275)
+  for (x, y) in [(60, 330), (160, 330), (250, 330), (297, 330), (330, 330), (43, 403), (116, 476)] {
+    expect picture.is_painted(y * 960 + x) == model.is_painted(y * 960 + x)
+  }
+}
+
+// Some of the moves are undone while they wait, and some may be once they're finished.
+fn make_behind_a_stroke(tab: BrowserTab, moves: [Move], edit rng: random.Rng) {
+  tab.click("Paint")
+  if tab.is_checked("Stay inside the lines") { tab.click("Stay inside the lines") }
+  ask(tab, "Paint", [(30, 530), (930, 530), (930, 610), (30, 610)])
+  for move in moves { make(tab, move) }
+  expect tab.count(css("path.wash")) == 1 + moves.count(it => it == :paint)
+
+  (early, late) = (rng.below(moves.size), rng.below(3))
+  for _ in 0..early { tab.click("Undo") }
+  if rng.chance(0.5) { settle(tab) }
+  for _ in 0..late { tab.click("Undo") }
+  for _ in 0..early + late { tab.click("Redo") }
+}
+
+// Chromium is too slow for a test with parameters, so this draws a few cases of its own.
+test "whatever flips are waiting, undone or redone, each gesture acts as if they had come last" {
+  set_time_limit(600s)
+  tab = open_studio()
+  draw_box(tab, 40, 400, 120, 480)
+  draw_box(tab, 220, 300, 300, 360)
+  use(tab, "Taste", [(360, 100)])
+  tab.type("Brush size", "24")
+
+  var rng = random.new(1), all = Move.all.filter(it => it != :flip)
+  rng.shuffle(edit all)
+  for gestures in all.chunks(3) {
+    for move in gestures { make(tab, move) }
+    model = kept_picture(tab)
+    for _ in gestures { tab.click("Undo") }
+
+    for flips in [1, 2 + rng.below(2)] {
+      var moves = [Move.flip] + gestures
+      for _ in 1..flips { moves.insert(rng.below(moves.size), :flip) }
+      make_behind_a_stroke(tab, moves, edit rng)
+      picture = kept_picture(tab)
+      expect_alike(if flips % 2 == 1 { picture.flipped() } else { picture }, model)
+      for _ in 0..=moves.size { tab.click("Undo") }
+    }
+  }
 }
