@@ -66,6 +66,52 @@ test "a waiting flip doesn't turn the sheet until the drag is over" {
   expect marked_in(kept_picture(tab), 300) == List.filled_by(104, i => 758 + i)
 }
 
+test "waiting work is shown where it was asked for, until the sheet turns" {
+  set_time_limit(240s)
+  tab = open_studio()
+  use(tab, "Taste", pebbles)
+  flip_behind_a_stroke(tab, 1)
+  ask(tab, "Paint", [(100, 280), (400, 280)])
+  ask(tab, "Draw", [(100, 620), (200, 620)])
+  is_shown = [150, 809].map(x => is_previewed(tab, x, 620))
+  expect is_shown == [true, false]
+    and tab.attribute(css("path.wash:last-of-type"), "d") is some(d)
+    and d.starts_with("M100 280")
+  expect becomes_true(20s, () => tab.count(css(".wash")) == 1)
+  expect [150, 809].map(x => is_previewed(tab, x, 620)) == [false, true]
+}
+
+fn is_previewed(tab: BrowserTab, x: Int, y: Int) -> Bool {
+  (across, down) = helpers.on_screen(tab, x, y)
+  tab.color_at(css("#doodles"), across, down).a > 0
+}
+
+test "a flip that waits ahead of a new sheet doesn't turn what's drawn on that" {
+  set_time_limit(240s)
+  tab = open_studio()
+  use(tab, "Taste", pebbles)
+  flip_behind_a_stroke(tab, 1)
+  helpers.start_over(tab, "Sheet with four patches")
+  ask(tab, "Draw", [(300, 280), (300, 320)])
+  expect tab.count(css(".wash")) == 1
+  expect marked_in(kept_picture(tab), 300) == [298, 299, 300, 301]
+}
+
+test "a drag is dropped if Redo turns the sheet under it, and goes on if Redo brings back a line" {
+  set_time_limit(120s)
+  tab = open_studio()
+  use(tab, "Draw", [(300, 280), (300, 320)])
+  tab.click("Flip")
+  for _ in 0..2 { tab.click("Undo") }
+  begin(tab, [(100, 400), (200, 400)])
+  tab.press("ctrl+shift+z")
+  expect is_previewed(tab, 150, 400)
+  tab.press("ctrl+shift+z")
+  finish(tab)
+  picture = kept_picture(tab)
+  expect marked_in(picture, 300) == [658, 659, 660, 661] and marked_in(picture, 400).is_empty()
+}
+
 // Each gesture has a place of its own, in the left half of the sheet.
 table Move | tool: Str | path: List<(Int, Int)> {
   flip     | "Flip"    | []

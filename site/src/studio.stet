@@ -6,6 +6,7 @@ import ./art/canvas
 import ./art/doodle { Doodle }
 import ./art/sampler
 import ./files
+import ./gesture
 import ./rules/aim { Aim }
 import ./rules/area { Area }
 import ./rules/brush { Brush }
@@ -31,7 +32,31 @@ pub type Chore =
   | blank_sheet
   | sampler_sheet
 
-// A chore, and what the artist had chosen by the time that it was asked for.
+fn Chore.flipped(self) -> Chore {
+  match self {
+    :draw(doodle) => :draw(doodle.flipped())
+    :erase(trail) => :erase(trail.flipped())
+    :taste(trail) => :taste(trail.flipped())
+    :graze(trail) => :graze(trail.flipped())
+    :paint(aim, brush) => :paint(aim.flipped(), brush)
+    :spit_out(_, _) | :add_photo(_) | :flip | :blank_sheet | :sampler_sheet => self
+  }
+}
+
+// Turns a chore from the way that the sheet faces now to the way that it will after some requests,
+// or back again.
+fn Chore.turned_by(self, earlier: [Request]) -> Chore {
+  var is_turned = false
+  for it in earlier {
+    if it.chore is :flip { is_turned = not is_turned }
+    if it.chore is :blank_sheet | :sampler_sheet { is_turned = false }
+  }
+
+  if is_turned { @flipped() } else { self }
+}
+
+// A chore, facing the way that the sheet will at its turn, and what the artist had chosen by the
+// time that it was asked for.
 data Request { chore: Chore, choices: Choices }
 
 // Why the last chore came to nothing.
@@ -66,7 +91,9 @@ pub live meals = @picture.held.map(slot => @picture.samples[slot])
 
 // The first of these is under way.
 var requests = List<Request>()
-pub live chores = @requests.map(it => it.chore)
+
+// They're shown the way that the sheet faces now.
+pub live chores = List.filled_by(@requests.size, i => @requests[i].chore.turned_by(@requests[..i]))
 pub var chores_done = 0
 pub var trouble: Trouble? = none
 
@@ -117,7 +144,7 @@ pub fn request(take chore: Chore) { request_as_of(tools.choices, chore) }
 
 pub fn request_as_of(choices: Choices, take chore: Chore) {
   @taken_back.clear()
-  enqueue(Request { chore, choices })
+  enqueue(Request { chore: chore.turned_by(@requests), choices })
 }
 
 fn enqueue(take next: Request) {
@@ -174,6 +201,7 @@ fn perform(chore: Chore, choices: Choices) -> Trouble? {
       tools.suggest(:taste, choices)
     }
     :flip => {
+      await until not gesture.is_under_way
       @picture = @picture.flipped()
       mark_stale(sheet.whole)
     }
@@ -196,7 +224,9 @@ pub fn undo() {
     give_due_downloads()
   } else {
     @taken_back.push(:finished)
+    shown = @picture
     @history.undo(edit @picture)
+    drop_drag_if_turned(shown)
   }
 
   show_afresh()
@@ -207,10 +237,17 @@ pub fn redo() {
   match latest {
     :unfinished(again) => enqueue(again)
     :finished => {
+      shown = @picture
       @history.redo(edit @picture)
+      drop_drag_if_turned(shown)
       show_afresh()
     }
   }
+}
+
+// Undo and Redo don't wait, and a drag can't go on over a sheet that has turned under it.
+fn drop_drag_if_turned(shown: Picture) {
+  if gesture.is_under_way and @picture == shown.flipped() { gesture.cancel() }
 }
 
 fn show_afresh() {

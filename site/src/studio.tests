@@ -236,7 +236,7 @@ test "a sample can be spat out behind any number of waiting flips" {
   expect tab.count(css(".fence")) == 0
 }
 
-test "a waiting flip is undone and redone, and a line behind it lands where it was drawn" {
+test "a waiting flip is undone and redone, and a line behind it turns with the picture" {
   set_time_limit(120s)
   tab = open_studio()
   left = strip(tab, 60, 100)
@@ -255,5 +255,5 @@ test "a waiting flip is undone and redone, and a line behind it lands where it w
   expect strip(tab, 60, 100) == left
   settle(tab)
   expect strip(tab, 844, 100) == left.reversed()
-  expect not is_blank(tab, 120, 580) and is_blank(tab, 780, 580)
+  expect is_blank(tab, 120, 580) and not is_blank(tab, 780, 580)
 }

@@ -29,6 +29,16 @@ pub fn ink(edit picture: Picture, frame: Frame, draw: fn(Pen)) {
   bitmap.draw_over(edit picture, frame, drawn.data.list())
 }
 
+// The browser smooths a mirrored shape's edges differently, so this mirrors the finished pixels.
+pub fn draw_flipped(pen: Pen, draw: fn(Pen)) {
+  unflipped = scratch()
+  draw(unflipped)
+  pen.save()
+  pen.scale(-1, 1)
+  pen.draw_image(unflipped.canvas, -width, 0)
+  pen.restore()
+}
+
 pub fn show(pen: Pen, picture: Picture, frame: Frame) {
   pen.put_image_data(image(bitmap.of_picture(picture, frame), frame), frame.left, frame.top)
 }

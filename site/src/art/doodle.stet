@@ -9,12 +9,17 @@ import ../rules/trail { spaced_along }
 pub type Mark = line(color: Text, thickness: Int) | stamps(Motif)
 
 // The seed makes the stamps come out the same in the preview as on the picture.
-pub data Doodle { mark: Mark, path: List<Point>, seed: Int } where not path.is_empty()
+pub data Doodle { mark: Mark, path: List<Point>, seed: Int, is_flipped: Bool = false }
+  where not path.is_empty()
+
+// Its stamps are mirrored too, and not just its path.
+pub fn Doodle.flipped(self) -> Doodle { Doodle { ..self, is_flipped: not @is_flipped } }
 
 // All that it could touch.
 pub fn Doodle.frame(self) -> Frame {
   var frame = Frame.around(@path[0])
   for point in @path { frame = frame.joined(Frame.around(point)) }
+  if @is_flipped { frame = frame.flipped() }
   frame.grown(match @mark {
     :line(_, thickness) => thickness
     :stamps(_) => motifs.reach + motifs.shelf_height / 2
@@ -22,6 +27,11 @@ pub fn Doodle.frame(self) -> Frame {
 }
 
 pub fn Doodle.draw(self, pen: Pen) {
+  if @is_flipped { return canvas.draw_flipped(pen, it => @draw_unflipped(it)) }
+  @draw_unflipped(pen)
+}
+
+fn Doodle.draw_unflipped(self, pen: Pen) {
   match @mark {
     :line(color, thickness) => draw_line(pen, @path, color, thickness)
     :stamps(:grocery) => stock_shelves(pen, @path, @seed)

@@ -27,6 +27,14 @@ pub fn Aim.trail(self) -> read Trail? {
   }
 }
 
+pub fn Aim.flipped(self) -> Aim {
+  match self {
+    :anywhere(trail) => :anywhere(trail.flipped())
+    :inside_lines(trail) => :inside_lines(trail.flipped())
+    :fill(from, to) => :fill(from.flipped(), to.flipped())
+  }
+}
+
 pub fn Aim.keeps_to_shape(self) -> Bool { self is not :anywhere(_) }
 
 pub spec fn Aim.asks_for(self, pixel: Pixel, picture: Picture) -> Bool {

@@ -44,6 +44,12 @@ pub fn Point.pixel(self) -> Pixel {
   @y * width + @x
 }
 
+pub fn Point.flipped(self) -> Point {
+  claim result.pixel() == opposite(@pixel())
+
+  Point { ..self, x: width - 1 - @x }
+}
+
 pub fn Point.squared_distance(self, other: Point) -> Int {
   (@x - other.x) * (@x - other.x) + (@y - other.y) * (@y - other.y)
 }

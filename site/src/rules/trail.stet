@@ -1,5 +1,5 @@
 // Where a round brush, or a goat's mouth, has been.
-import ./sheet { Pixel, Point, width }
+import ./sheet { Pixel, Point, opposite, width }
 
 pub type Radius = Int where 1 <= it <= 200
 
@@ -11,6 +11,12 @@ pub fn Trail.along(path: [Point], radius: Radius) -> Trail {
 }
 
 fn spacing_for(radius: Radius) -> Int { max(radius / 6, 1) }
+
+pub fn Trail.flipped(self) -> Trail {
+  claim every pixel: Pixel { result.covers(pixel) == @covers(opposite(pixel)) }
+
+  Trail { ..self, dabs: @dabs.map(dab => dab.flipped()) }
+}
 
 pub spec fn Trail.covers(self, pixel: Pixel) -> Bool {
   any dab in @dabs { is_within(pixel, dab, @radius) }
