@@ -1,7 +1,8 @@
 import random
 import test_tabs { BoundingBox, BrowserTab, TestColor, css }
 import ./helpers {
-  await_opening, begin, settle, color, finish, flowers, is_blank, open_studio, shelves, strip, use,
+  await_opening, bmp_file, count_wrong, kept_picture, start_from_photo, begin, settle, color,
+  finish, flowers, is_blank, open_studio, shelves, strip, use,
 }
 
 with test_tabs
@@ -64,6 +65,51 @@ test "on a phone the page fits, a finger paints where it touches, and a tap trac
   tab.finger_down(css(".sheet"), x, y)
   tab.finger_up()
   expect tab.count(css(".piece")) == 1
+}
+
+// Dots are the only thing in this scan whose blue is under 128.
+fn scan_of_dots(background: Int) -> List<u8> {
+  var rng = random.new(1)
+  dots = List.filled_by(45, _ => (95 + rng.below(110), 75 + rng.below(110), rng.below(256)))
+  bmp_file(300, 260, (x, y) => {
+    dot = dots.first_where(it => (it.0 - x).pow(2) + (it.1 - y).pow(2) <= 64) else return background
+    dot.2 * 0x10000 + (255 - dot.2) * 0x100
+  })
+}
+
+// How many pixels dots cover, in the middle of five strokes.
+fn dots_painted(tab: BrowserTab, background: Int) -> Int {
+  start_from_photo(tab, "{background}.bmp", scan_of_dots(background))
+  use(tab, "Taste", [(60, 60), (284, 60), (284, 244), (60, 244), (60, 60)])
+  var covered = 0
+  for _ in 0..5 {
+    use(tab, "Paint", [(100, 450), (860, 450)])
+    picture = kept_picture(tab)
+    covered += count_wrong((x, y) => 420 <= y < 480 and picture.color_at(y * 960 + x) % 256 < 128)
+    expect count_wrong((x, y) => y == 450 and picture.color_at(y * 960 + x) == background) > 0
+    tab.click("Undo")
+  }
+
+  covered
+}
+
+test "dots that were scanned on white or gray paint as thickly as on the sheet's own color" {
+  set_time_limit(600s)
+  tab = open_studio()
+  on_paper = dots_painted(tab, 0xfffaef)
+  expect on_paper > 5 * 60 * 760 / 3
+  for background in [0xffffff, 0xf4f0e6] {
+    expect 4 * dots_painted(tab, background) >= 3 * on_paper
+  }
+}
+
+test "a patch that's pale all over paints a stroke of its color" {
+  set_time_limit(120s)
+  tab = open_studio()
+  start_from_photo(tab, "sky.bmp", bmp_file(200, 150, (_, _) => 0xebf0f5))
+  use(tab, "Taste", [(70, 70), (170, 70), (170, 120), (70, 120)])
+  use(tab, "Paint", [(100, 450), (400, 450)])
+  expect strip(tab, 200, 450) == List.filled(12, TestColor { r: 235, g: 240, b: 245, a: 255 })
 }
 
 fn open_on_touch_screen() -> BrowserTab {

@@ -99,15 +99,27 @@ pub fn source_of(tab: BrowserTab, x: Int, y: Int) -> (Int, Int)? {
   (try source_x.to_int(), try source_y.to_int())
 }
 
-// A BMP file of one color.
-pub fn teal_square(side: Int) -> List<u8> {
+pub fn bmp_file(columns: Int, rows: Int, color_at: fn(Int, Int) -> Int) -> List<u8> {
   var bytes = concat(["BM"])
-  for field in [54 + 4 * side * side, 0, 54, 40, side, side, 0x200001, 0, 0, 0, 0, 0, 0] {
+  for field in [54 + 4 * columns * rows, 0, 54, 40, columns, rows, 0x200001, 0, 0, 0, 0, 0, 0] {
     bytes.put_le32(u32(field))
   }
 
-  for _ in 0..side * side { bytes.put_le32(0xff008080) }
+  for y in reverse 0..rows {
+    for x in 0..columns { bytes.put_le32(u32(0xff000000 + color_at(x, y))) }
+  }
+
   bytes
+}
+
+pub fn teal_square(side: Int) -> List<u8> { bmp_file(side, side, (_, _) => 0x008080) }
+
+// The photo's top left corner is at 22, 22.
+pub fn start_from_photo(tab: BrowserTab, name: Str, file: [u8]) {
+  start_over(tab, "Blank sheet")
+  tab.add_file(name, "image/bmp", file)
+  tab.drop_files(css(".sheet"), [name])
+  expect becomes_true(5s, () => tab.attribute("Taste", "aria-pressed") == "true")
 }
 
 // Storage that has nothing in it, and keeps the page waiting until it's ready.
