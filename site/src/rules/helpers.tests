@@ -38,3 +38,9 @@ pub fn draw_box(edit picture: Picture, inside: Frame, thickness: Int) {
     if not inside.has(Point.of(pixel)) { picture.ink(pixel, 0) }
   }
 }
+
+// A scan's paper: at each point, some color that's too pale to be a line.
+pub fn pale(point: Point, seed: u8) -> Color {
+  noise = speckles(point) + i32(seed) * 0x010305
+  color.rgb(u8(235 + noise % 21), u8(230 + noise / 21 % 26), u8(219 + noise / 546 % 37))
+}

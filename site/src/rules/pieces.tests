@@ -108,3 +108,31 @@ test "a patch has the same pieces, however much spare paper was tasted round it"
   far = lone_patch(patch, area_of(patch.grown(grain.side + 2 * spare)))
   expect not corners(near, grain).is_empty() and corners(far, grain) == corners(near, grain)
 }
+
+test "a drawing has the same pieces on any paper that's too pale to be a line" (
+  seed: u8,
+  wanted: Grain,
+) {
+  set_time_limit(120s)
+  var rng = random.new(seed)
+  tasted = helpers.square(300, 300, 120)
+  dots = List.filled_by(
+    1 + rng.below(30),
+    _ => helpers.square(320 + rng.below(60), 320 + rng.below(60), 1 + rng.below(16)),
+  )
+
+  [clean, scanned] = [false, true].map(is_scanned => {
+    var colors = List.filled(pixel_count, paper)
+    for pixel in tasted.pixels() {
+      if is_scanned { colors[pixel] = helpers.pale(Point.of(pixel), seed) }
+    }
+
+    // This gray is only just dark enough.
+    for pixel in dots.flat_map(dot => dot.pixels()) { colors[pixel] = 0xebe6da }
+    Frozen.of(Sample.of(area_of(tasted), colors) else panic("no area"))
+  }) else panic("there are two")
+
+  grain = grain_for([clean], wanted)
+  expect grain_for([scanned], wanted) == grain
+  expect corners(scanned.value, grain) == corners(clean.value, grain)
+}

@@ -20,6 +20,15 @@ test "the overlap is the pieces already laid and the drawing outside, but not bl
     == [0, 1].map(x => Probe { offset: x, color: speckles(Point.of(corner + 30 + x)), weight: 4 })
 }
 
+test "beside a stroke, a scan's paper is no more in the overlap than the sheet's" (seed: u8) {
+  var backdrop = List.filled(pixel_count, paper)
+  window = square(96, 96, 32)
+  for pixel in window.pixels() { backdrop[pixel] = helpers.pale(Point.of(pixel), seed) }
+  backdrop[at(99, 97).pixel()] = 0xebe6da
+  quilt = Quilt(area_of(Frame.clipped(110, 96, 300, 300)), backdrop)
+  expect quilt.overlap(window) == [Probe { offset: 963, color: 0xebe6da, weight: 1 }]
+}
+
 test "the overlap takes in every pixel" {
   quilt = Quilt(Area.empty(), List.filled(pixel_count, 0))
   expect quilt.overlap(square(40, 50, 8)).map(probe => probe.offset) == square(0, 0, 8).pixels()
