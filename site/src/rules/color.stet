@@ -31,5 +31,8 @@ pub fn difference(a: Color, b: Color) -> Difference {
   (Int(red(a)) - red(b)).abs() + (Int(green(a)) - green(b)).abs() + (Int(blue(a)) - blue(b)).abs()
 }
 
+// Scanned paper is never quite the sheet's color.
+pub fn is_pale(color: Color) -> Bool { difference(color, paper) <= 60 }
+
 expect difference(0x102030, 0x201031) == 33
 expect css(rgb(0, 171, 5)) == "#00ab05"

@@ -1,5 +1,5 @@
 // Cuts a sample into the square pieces that the goat chooses among.
-import ./color { paper }
+import ./color { is_pale, paper }
 import ./sample { Sample }
 import ./sheet { Frame, Pixel, Point, height, width }
 
@@ -74,7 +74,11 @@ pub fn corners(sample: Sample, grain: Grain) -> List<Pixel> {
   thinned(all.filter(corner => lush.within(square(corner, grain.side)) * 100 >= usual * 97))
 }
 
+// What's pale counts as paper, unless no piece could have anything darker in it.
 fn ink_in(sample: Sample) -> Tally {
+  dark = Tally.of(sample.frame, pixel => not is_pale(sample.color_at(pixel)))
+  side = Grain.tiny.side
+  if squares_in(sample, side).any(corner => dark.within(square(corner, side)) > 0) { return dark }
   Tally.of(sample.frame, pixel => sample.color_at(pixel) != paper)
 }
 
@@ -83,19 +87,26 @@ fn square(corner: Pixel, side: Int) -> Frame {
   Frame { left: x, top: y, right: x + side, bottom: y + side }
 }
 
-// The squares that lie wholly inside a sample and have some ink, at every second column and row.
+// The squares of a sample that have some ink.
 fn fitting(sample: Sample, side: Int) -> List<Pixel> {
+  require side > 0
+  claim every corner in result { is_inside(sample, corner, side) }
+
+  ink = ink_in(sample)
+  squares_in(sample, side).filter(corner => ink.within(square(corner, side)) > 0)
+}
+
+// The squares that lie wholly inside a sample, at every second column and row.
+fn squares_in(sample: Sample, side: Int) -> List<Pixel> {
   require side > 0
   claim every corner in result { is_inside(sample, corner, side) }
 
   frame = sample.frame
   tasted = Tally.of(frame, pixel => sample.has(pixel))
-  ink = ink_in(sample)
   var found = List<Pixel>()
   for y in frame.top..=frame.bottom - side by 2 {
     for x in frame.left..=frame.right - side by 2 {
       corner = y * width + x
-      if ink.within(square(corner, side)) == 0 { continue }
       if tasted.within(square(corner, side)) != side * side { continue }
       proof full_square(tasted, sample, x, y, side)
       found.push(corner)

@@ -136,3 +136,12 @@ test "a drawing has the same pieces on any paper that's too pale to be a line" (
   expect grain_for([scanned], wanted) == grain
   expect corners(scanned.value, grain) == corners(clean.value, grain)
 }
+
+test "a pale patch has its pieces, though the goat's mouth just caught something dark" {
+  mouth = Area.under(Trail.along([at(300, 300)], 40))
+  var colors = List.filled(pixel_count, color.Color(0xebf0f5))
+  plain = Sample.of(mouth, colors) else panic("no area")
+  colors[at(340, 300).pixel()] = 0
+  caught = Sample.of(mouth, colors) else panic("no area")
+  expect corners(plain, :small).size > 100 and corners(caught, :small) == corners(plain, :small)
+}

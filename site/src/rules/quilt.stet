@@ -1,7 +1,7 @@
 // A stroke's texture while it's being pieced together, before it goes on the picture.
 import random { Rng }
 import ./area { Area }
-import ./color { Color, paper }
+import ./color { Color, difference, is_pale, paper }
 import ./matching
 import ./menu { Menu }
 import ./picture { Cell, Source, cell_of, source_in }
@@ -113,7 +113,7 @@ pub fn Quilt.overlap(self, window: Frame) -> List<Probe> {
   for y in window.top..window.bottom {
     for x in window.left..window.right {
       pixel = y * width + x
-      if @is_bare(pixel) or (not @area.has(pixel) and @colors[pixel] == paper) { continue }
+      if @is_bare(pixel) or (not @area.has(pixel) and is_pale(@colors[pixel])) { continue }
 
       // It matters most that the stroke agrees with itself.
       weight = if @area.has(pixel) { 4 } else { 1 }
@@ -125,7 +125,11 @@ pub fn Quilt.overlap(self, window: Frame) -> List<Probe> {
 }
 
 spec fn Quilt.has_something_at(self, pixel: Pixel) -> Bool {
-  if @area.has(pixel) { @source_at(pixel) is not none } else { @colors[pixel] != paper }
+  if @area.has(pixel) {
+    @source_at(pixel) is not none
+  } else {
+    difference(@colors[pixel], paper) > 60
+  }
 }
 
 spec fn Quilt.is_probed(self, pixel: Pixel, window: Frame, probes: [Probe]) -> Bool {

@@ -1,12 +1,9 @@
 // The shapes that the artist's lines divide the sheet into.
 import ./area { Area }
-import ./color { difference, paper }
+import ./color { difference, is_pale, paper }
 import ./picture { Picture }
 import ./rooms
 import ./sheet { Pixel, pixel_count }
-
-// Scanned paper is never quite the sheet's color.
-const most_unlike_paper = 60
 
 pub spec fn is_line(picture: Picture, pixel: Pixel) -> Bool {
   picture.is_fenced(pixel)
@@ -18,7 +15,7 @@ fn between_lines(picture: Picture) -> Area {
 
   var open = Area.empty()
   for pixel in 0..pixel_count {
-    if picture.is_painted(pixel) or difference(picture.cells[pixel], paper) <= most_unlike_paper {
+    if picture.is_painted(pixel) or is_pale(picture.cells[pixel]) {
       open.add(pixel)
     }
   }
