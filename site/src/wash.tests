@@ -2,9 +2,9 @@
 // asked for it.
 import test_tabs { BrowserTab, becomes_true, css, wait }
 import ./helpers {
-  ask, await_opening, begin, count_wrong, draw_box, draw_house, draw_lines, flowers, finish,
-  is_same, kept_picture, on_screen, open_studio, patch_at, pebbles, says, shelves, source_of, use,
-  Patch,
+  ask, await_opening, begin, bmp_file, start_from_photo, count_wrong, draw_box, draw_house,
+  draw_lines, flowers, finish, is_same, kept_picture, on_screen, open_studio, patch_at, pebbles,
+  says, shelves, source_of, use, Patch,
 }
 import ./rules/color { difference, paper }
 import ./rules/picture { Picture }
@@ -268,4 +268,55 @@ test "a waiting stroke stays inside if it was asked to, and one that starts on a
   expect says(tab, "That's a line")
   expect patch_at(picture, 500, 300) == :pebbles and patch_at(picture, 597, 550) == :pebbles
   expect count_wrong((x, y) => x > 597 and patch_at(picture, x, y) is not none) == 0
+}
+
+fn circle(tab: BrowserTab, near: Int, far: Int) {
+  use(tab, "Taste", [(near, near), (far, near), (far, far), (near, far), (near, near)])
+}
+
+fn green_square(side: Int, is_mottled: Bool) -> List<u8> {
+  bmp_file(
+    side,
+    side,
+    (x, y) => 0x1e5a28 + if is_mottled { (x * x + 7 * y * x) % 31 * 0x100 } else { 0 },
+  )
+}
+
+fn bare_after_fill(tab: BrowserTab) -> Int {
+  use(tab, "Fill", [(600, 450)])
+  picture = kept_picture(tab)
+  count_wrong(
+    (x, y) => not picture.is_fenced(y * 960 + x) and picture.color_at(y * 960 + x) == paper
+  )
+}
+
+test "a fill from a small solid patch that was circled shows no paper" {
+  set_time_limit(300s)
+  tab = open_studio()
+  start_from_photo(tab, "green.bmp", green_square(64, each(false, true)))
+  circle(tab, 12, 96)
+  expect bare_after_fill(tab) == 0
+
+  // The fence is still round all that was tasted.
+  expect kept_picture(tab).samples[0].frame.right == 137
+}
+
+test "a fill from a larger one shows none with any Piece size" {
+  set_time_limit(400s)
+  tab = open_studio()
+  start_from_photo(tab, "green.bmp", green_square(100, true))
+  circle(tab, 12, 132)
+  for size in ["Small", "Medium", "Large"] {
+    tab.click(size)
+    expect bare_after_fill(tab) == 0
+    tab.click("Undo")
+  }
+}
+
+test "a fill from the village, circled, still has paper between its houses" {
+  set_time_limit(300s)
+  tab = open_studio()
+  use(tab, "Taste", [(760, 20), (940, 20), (940, 190), (760, 190), (760, 20)])
+  percent = bare_after_fill(tab) * 100 / (960 * 640 - 240 * 230)
+  expect 25 <= percent <= 45
 }
