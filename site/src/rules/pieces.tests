@@ -145,3 +145,42 @@ test "a pale patch has its pieces, though the goat's mouth just caught something
   caught = Sample.of(mouth, colors) else panic("no area")
   expect corners(plain, :small).size > 100 and corners(caught, :small) == corners(plain, :small)
 }
+
+type Form = box | oval | diamond
+type Reach = Int where 33 <= it <= 80
+
+fn is_in_form(form: Form, across: Int, down: Int, point: Point) -> Bool {
+  (x, y) = ((point.x - 300).abs(), (point.y - 300).abs())
+  match form {
+    :box => 2 * x < across and 2 * y < down
+    :oval => (x * down).pow(2) + (y * across).pow(2) <= (across * down).pow(2)
+    :diamond => x * down + y * across <= across * down
+  }
+}
+
+test "a solid patch that was circled has pieces, and none has any paper in it" (
+  form: Form,
+  across: Reach,
+  down: Reach,
+  spare: Length,
+  wanted: Grain,
+  is_scanned: Bool,
+) {
+  set_time_limit(240s)
+  tasted = Frame.around(at(300, 300)).grown(max(across, down) + spare)
+  var colors = List.filled(pixel_count, paper)
+  for pixel in tasted.pixels() {
+    if is_scanned { colors[pixel] = helpers.pale(Point.of(pixel), 0) }
+    if is_in_form(form, across, down, Point.of(pixel)) { colors[pixel] = 0x1e5a28 }
+  }
+
+  sample = Sample.of(area_of(tasted), colors) else panic("no area")
+  grain = grain_for([Frozen.of(sample)], wanted)
+  found = corners(sample, grain)
+  expect not found.is_empty()
+  for corner in found {
+    // None of these forms has a dent, so a square is in it if its corners are.
+    far = grain.side - 1
+    expect [0, far, far * width, far * width + far].all(it => colors[corner + it] == 0x1e5a28)
+  }
+}
