@@ -1,4 +1,5 @@
 // Cuts a sample into the square pieces that the goat chooses among.
+import ./band { Band }
 import ./color { is_pale, paper }
 import ./sample { Sample }
 import ./sheet { Frame, Pixel, Point, height, width }
@@ -87,13 +88,26 @@ fn square(corner: Pixel, side: Int) -> Frame {
   Frame { left: x, top: y, right: x + side, bottom: y + side }
 }
 
-// The squares of a sample that have some ink.
+// The squares of a sample that have some ink, and none of the paper round its patch.
 fn fitting(sample: Sample, side: Int) -> List<Pixel> {
   require side > 0
   claim every corner in result { is_inside(sample, corner, side) }
 
   ink = ink_in(sample)
-  squares_in(sample, side).filter(corner => ink.within(square(corner, side)) > 0)
+  patch = patch_in(ink)
+  squares_in(sample, side).filter(corner => {
+    piece = square(corner, side)
+    ink.within(piece) > 0 and (patch?.holds(piece) else true)
+  })
+}
+
+// A patch ends where a rubber band round its ink would. A few stamps, a line or an outline would
+// only be shredded that way, so they keep the paper round them.
+fn patch_in(ink: Tally) -> Band? {
+  band = Band.around(ink.frame, pixel => ink.within(Frame.around(Point.of(pixel))) > 0)
+  (inked, held) = (ink.within(ink.frame), band.pixel_count())
+  least_side = if 10 * inked >= 9 * held { 32 } else { 56 }
+  if 3 * inked >= held and band.has_room_for(least_side) { band } else { none }
 }
 
 // The squares that lie wholly inside a sample, at every second column and row.

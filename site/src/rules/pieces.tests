@@ -100,12 +100,14 @@ test "every piece has some drawing in it, wherever that lies in the taste" (
 test "a patch has the same pieces, however much spare paper was tasted round it" (
   side: Length,
   spare: Length,
-  grain: Grain,
+  wanted: Grain,
 ) {
   set_time_limit(120s)
   patch = helpers.square(300, 300, side)
-  near = lone_patch(patch, area_of(patch.grown(grain.side)))
-  far = lone_patch(patch, area_of(patch.grown(grain.side + 2 * spare)))
+  near = lone_patch(patch, area_of(patch.grown(wanted.side)))
+  far = lone_patch(patch, area_of(patch.grown(wanted.side + 2 * spare)))
+  grain = grain_for([Frozen.of(near)], wanted)
+  expect grain_for([Frozen.of(far)], wanted) == grain
   expect not corners(near, grain).is_empty() and corners(far, grain) == corners(near, grain)
 }
 
@@ -182,5 +184,33 @@ test "a solid patch that was circled has pieces, and none has any paper in it" (
     // None of these forms has a dent, so a square is in it if its corners are.
     far = grain.side - 1
     expect [0, far, far * width, far * width + far].all(it => colors[corner + it] == 0x1e5a28)
+  }
+}
+
+fn circled(is_ink: fn(Point) -> Bool) -> Frozen<Sample> {
+  tasted = helpers.square(200, 200, 300)
+  var colors = List.filled(pixel_count, paper)
+  for pixel in tasted.pixels() {
+    if is_ink(Point.of(pixel)) { colors[pixel] = 0 }
+  }
+
+  Frozen.of(Sample.of(area_of(tasted), colors) else panic("no area"))
+}
+
+test "a patch with paper in it keeps that, and loses the paper round it" {
+  patch = helpers.square(300, 300, 70)
+  checks = circled(it => patch.has(it) and (it.x / 10 + it.y / 10) % 2 == 0)
+  expect grain_for([checks], :huge) == :medium
+  expect corners(checks.value, :medium).all(it => square(it, 48).joined(patch) == patch)
+}
+
+test "a stamp, a row of them, a line or an outline isn't cut any finer for the paper round it" {
+  for slight in [
+    circled(it => it.distance(at(350, 350)) <= 14.0),
+    circled(it => [280, 306, 332, 358].any(x => it.distance(at(x, 345 + x % 4 * 7)) <= 12.0)),
+    circled(it => it.x == it.y),
+    circled(it => 46.0 <= it.distance(at(350, 350)) <= 50.0),
+  ] {
+    expect grain_for([slight], :large) == :large
   }
 }
