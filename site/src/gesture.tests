@@ -195,3 +195,46 @@ test "whatever flips are waiting, undone or redone, each gesture acts as if they
     }
   }
 }
+
+const off_and_back = [(150, 280), (-200, 280), (-200, 600), (150, 600)]
+
+test "a drag that leaves the sheet and comes back makes two marks, which are one step" {
+  set_time_limit(240s)
+  tab = open_studio()
+  use(tab, "Taste", flowers)
+  before = kept_picture(tab)
+  for nib in [none, some("Pencil"), "Flowers"] {
+    if nib is some(name) {
+      tab.click("Draw")
+      tab.click(name)
+    }
+
+    use(tab, if nib is none { "Paint" } else { "Draw" }, off_and_back)
+    after = kept_picture(tab)
+    expect count_wrong((x, y) => 350 <= y <= 530 and not is_same(before, after, x, y)) == 0
+    expect not marked_in(after, 280).is_empty() and not marked_in(after, 600).is_empty()
+    tab.click("Undo")
+    expect kept_picture(tab) == before
+  }
+}
+
+test "a brush that overhangs the edge paints the part that's on the sheet" {
+  set_time_limit(240s)
+  tab = open_studio()
+  use(tab, "Taste", flowers)
+  for (x, reach) in [(-10, 55), (-40, 25)] {
+    use(tab, "Paint", [(20, 300), (x, 300), (x, 600)])
+    picture = kept_picture(tab)
+    expect picture.is_painted(450 * 960 + 2)
+    expect every column in reach + 1..960 { not picture.is_painted(450 * 960 + column) }
+    tab.click("Undo")
+  }
+}
+
+test "a patch can be circled by going off the sheet" {
+  set_time_limit(120s)
+  tab = open_studio()
+  use(tab, "Taste", [(240, 200), (240, -50), (-100, -50), (-100, 200), (240, 200)])
+  picture = kept_picture(tab)
+  expect count_wrong((x, y) => x < 240 and y < 200 and not picture.is_fenced(y * 960 + x)) == 0
+}
