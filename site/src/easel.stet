@@ -6,7 +6,7 @@ import ./gesture
 import ./goat { Goat }
 import ./keys
 import ./rules/aim
-import ./rules/sheet { Point, height, width }
+import ./rules/sheet { Position, height, width }
 import ./rules/tracing
 import ./rules/trail { Trail }
 import ./studio { Chore }
@@ -36,8 +36,8 @@ pub view Easel() {
       gesture.interrupt(gesture.keyboard)
       gesture.leave()
     }
-    on.pointerdown={if event.button == 0 { gesture.press(event.id, point_of(event)) }}
-    on.pointermove={gesture.move(event.id, point_of(event))}
+    on.pointerdown={if event.button == 0 { gesture.press(event.id, position_of(event).nearest()) }}
+    on.pointermove={gesture.move(event.id, position_of(event))}
     on.pointerup={gesture.release(event.id)}
     on.pointercancel={gesture.interrupt(event.id)}
     // A finger can't hover, so Trace goes on showing the place that it last touched.
@@ -58,8 +58,9 @@ pub view Easel() {
         <Preview chore={chore} ahead={if i == 0 { studio.ahead } else { none }}/>
       }
       if gesture.chore is some(chore) { <Preview chore={chore}/> }
-      if gesture.pointer is some(point) {
-        <circle class="reach" cx={point.x} cy={point.y} r={reach()}/>
+      if gesture.position is some(position) {
+        middle = if tools.tool is :draw | :paint { position } else { position.nearest().position() }
+        <circle class="reach" cx={middle.x} cy={middle.y} r={reach()}/>
       }
     </svg>
     <svg viewBox="0 0 {width} {height}" aria-hidden="true"><Goat/></svg>
@@ -67,9 +68,9 @@ pub view Easel() {
 }
 
 // The sheet may be shown at any size.
-fn point_of(event: PointerEvent) -> Point {
+fn position_of(event: PointerEvent) -> Position {
   scale = F64(width) / event.width
-  Point.nearest(event.x * scale, event.y * scale)
+  Position.of(event.x * scale, event.y * scale)
 }
 
 fn keep_shown(element: HTMLCanvasElement) {
@@ -155,7 +156,12 @@ view Preview(chore: Chore, ahead: Trail? = none) {
   }
 }
 
-// The line of no length at the end makes a single dab show.
+// The line of no length at the start of each stretch makes a single dab show.
 fn outline(trail: Trail) -> Text {
-  "M" + trail.dabs.map(dab => "{dab.x} {dab.y}").join(" L") + " h0"
+  var path = ""
+  for i, dab in trail.dabs {
+    path.add(if trail.starts_at(i) { "M{dab.x} {dab.y}h0" } else { "L{dab.x} {dab.y}" })
+  }
+
+  path
 }

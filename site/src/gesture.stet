@@ -2,13 +2,20 @@
 // interrupted leaves no trace.
 import ./art/doodle { Doodle, Mark }
 import ./rules/brush { Brush }
-import ./rules/sheet { Point }
+import ./rules/sheet { Point, Position }
 import ./rules/trail { Trail }
 import ./studio { Chore }
 import ./tools { Kit, Tool }
 
 // A gesture keeps the tool that it began with.
-data Gesture { pointer_id: Int, tool: Tool, brush: Brush, kit: Kit, seed: Int, path: List<Point> }
+data Gesture {
+  pointer_id: Int,
+  tool: Tool,
+  brush: Brush,
+  kit: Kit,
+  seed: Int,
+  path: List<Position>,
+}
 
 // The keyboard acts as one more pointer, with this id.
 pub const keyboard = -2
@@ -16,8 +23,9 @@ pub const keyboard = -2
 var current: Gesture? = none
 pub live is_under_way = @current is not none
 
-// Where the pointer is, if it's over the sheet.
-pub var pointer: Point? = none
+// Where the pointer is, if it's over the sheet or in a drag, and the nearest point of the sheet.
+pub var position: Position? = none
+pub live pointer = @position?.nearest()
 
 // What the gesture would ask for if it ended now.
 pub live chore = if @current is some(gesture) { chore_of(gesture) } else { none }
@@ -35,21 +43,25 @@ fn chore_of(gesture: Gesture) -> Chore? {
   claim if gesture.tool == :fill {
     result is some(:paint(:fill(from, to), brush))
       and brush == gesture.brush
-      and gesture.path.first() == from
-      and gesture.path.last() == to
+      and gesture.path.first()?.nearest() == from
+      and gesture.path.last()?.nearest() == to
   }
 
   match gesture.tool {
     :draw => drawing(gesture)
-    :taste => :taste(Trail.along(gesture.path, tools.mouth_radius))
+    // The goat keeps to the sheet's edge, so that a loop that goes off it is still closed.
+    :taste => :taste(Trail.along(gesture.path.map(it => it.nearest()), tools.mouth_radius))
     :paint => {
-      trail = Trail.along(gesture.path, gesture.brush.radius)
+      trail = Trail.following(gesture.path, gesture.brush.radius)
       :paint(
         if gesture.brush.stays_inside { :inside_lines(trail) } else { :anywhere(trail) },
         gesture.brush,
       )
     }
-    :fill => :paint(:fill(gesture.path[0], gesture.path[gesture.path.size - 1]), gesture.brush)
+    :fill => {
+      (from, to) = (gesture.path[0], gesture.path[gesture.path.size - 1])
+      :paint(:fill(from.nearest(), to.nearest()), gesture.brush)
+    }
     :trace => none
   }
 }
@@ -58,7 +70,7 @@ fn drawing(gesture: Gesture) -> Chore {
   mark: Mark = match gesture.kit.nib {
     :pencil => :line(gesture.kit.color, gesture.kit.thickness)
     :stamp(motif) => :stamps(motif)
-    :eraser => return :erase(Trail.along(gesture.path, tools.eraser_radius))
+    :eraser => return :erase(Trail.following(gesture.path, tools.eraser_radius))
   }
 
   :draw(Doodle { mark, path: gesture.path, seed: gesture.seed })
@@ -70,21 +82,21 @@ fn is_ignored(pointer_id: Int) -> Bool { @current is some(it) and it.pointer_id 
 pub fn press(pointer_id: Int, point: Point) {
   // A stroke that the keyboard left unfinished mustn't lock the mouse out.
   if is_ignored(pointer_id) and @current?.pointer_id != keyboard { return }
-  @pointer = point
+  @position = point.position()
   @current = Gesture {
     pointer_id,
     tool: tools.tool,
     brush: tools.brush,
     kit: tools.kit,
     seed: Random.below(1_000_000),
-    path: [point],
+    path: [point.position()],
   }
 }
 
-pub fn move(pointer_id: Int, point: Point) {
+pub fn move(pointer_id: Int, to: Position) {
   if is_ignored(pointer_id) { return }
-  @pointer = point
-  if edit @current is some(gesture) and gesture.path.last() != point { gesture.path.push(point) }
+  @position = to
+  if edit @current is some(gesture) and gesture.path.last() != to { gesture.path.push(to) }
 }
 
 pub fn release(pointer_id: Int) {
@@ -108,5 +120,5 @@ task cancel_on_blur {
 }
 
 pub fn leave() {
-  if @current is none { @pointer = none }
+  if @current is none { @position = none }
 }

@@ -267,6 +267,7 @@ fn detour(is_right: Bool, is_low: Bool, edit rng: random.Rng) -> List<(Int, Int)
 test "whichever way a drag leaves the sheet, it marks only within reach of the pointer's real path" {
   set_time_limit(600s)
   tab = open_studio()
+  tab.resize(1700, 800)
   use(tab, "Taste", [(360, 100)])
   draw_box(tab, 2, 2, 958, 638)
   before = kept_picture(tab)

@@ -56,7 +56,7 @@ pub fn steer(event: KeyEvent) {
 }
 
 fn move(from: Point, across: Int, down: Int) {
-  gesture.move(gesture.keyboard, Point.nearest(F64(from.x + across), F64(from.y + down)))
+  gesture.move(gesture.keyboard, Point.nearest(F64(from.x + across), F64(from.y + down)).position())
 }
 
 fn press_or_release(here: Point) {

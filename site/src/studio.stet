@@ -104,7 +104,7 @@ var downloads = List<Int>()
 // The part of its trail that the goat has still to walk, while it's at work.
 pub var ahead: Trail? = none
 pub live is_grazing = @chores.first() is some(:graze(_))
-pub live workplace: Point? = @ahead?.dabs.first()
+pub live workplace: Point? = @ahead?.dabs.first()?.nearest()
 
 // The tiles that it has painted so far.
 pub var done_tiles = List<Frame>()

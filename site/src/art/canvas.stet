@@ -65,9 +65,12 @@ pub fn keep_under(pen: Pen, trail: Trail) {
   pen.line_join = :round
   pen.begin_path()
 
-  // The browser draws nothing for a line of no length.
-  pen.move_to(F64(trail.dabs[0].x) + 0.01, trail.dabs[0].y)
-  for dab in trail.dabs { pen.line_to(dab.x, dab.y) }
+  for i, dab in trail.dabs {
+    // The browser draws nothing for a line of no length.
+    if trail.starts_at(i) { pen.move_to(F64(dab.x) + 0.01, dab.y) }
+    pen.line_to(dab.x, dab.y)
+  }
+
   pen.stroke()
 }
 

@@ -1,5 +1,5 @@
 // A set of the sheet's pixels, of any shape.
-import ./sheet { Frame, Pixel, Point, height, pixel_count, width }
+import ./sheet { Frame, Pixel, Point, Position, height, pixel_count, width }
 import ./trail { Radius, Trail, is_within }
 
 pub type Area { marks: List<u8> }
@@ -48,12 +48,17 @@ pub fn Area.under(trail: Trail) -> Area {
   area
 }
 
-fn Area.add_disc(edit self, middle: Point, radius: Radius) {
+fn Area.add_disc(edit self, middle: Position, radius: Radius) {
   claim every pixel: Pixel {
     @has(pixel) == ((old self).has(pixel) or is_within(pixel, middle, radius))
   }
 
-  frame = Frame.around(middle).grown(radius)
+  frame = Frame.clipped(
+    middle.x - radius,
+    middle.y - radius,
+    middle.x + radius + 1,
+    middle.y + radius + 1,
+  )
   prove every pixel: Pixel {
     if is_within(pixel, middle, radius) { frame.has(Point.of(pixel)) }
   } by {
@@ -72,7 +77,7 @@ fn Area.add_disc(edit self, middle: Point, radius: Radius) {
       }
 
       point = Point { x, y }
-      if point.squared_distance(middle) <= radius * radius { @add(point.pixel()) }
+      if middle.squared_distance(point) <= radius * radius { @add(point.pixel()) }
     }
   }
 }

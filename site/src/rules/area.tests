@@ -1,10 +1,10 @@
-import ./helpers { at }
+import ./helpers { at, path_of }
 import ./trail { spaced_along }
 
 test "dabs are evenly spaced, however the path was cut up" {
-  expected = [at(0, 5), at(4, 5), at(8, 5), at(10, 7)]
-  expect spaced_along([at(0, 5), at(10, 5), at(10, 8)], 4.0) == expected
-  expect spaced_along([at(0, 5), at(1, 5), at(1, 5), at(10, 5), at(10, 8)], 4.0) == expected
+  expected = path_of([(0, 5), (4, 5), (8, 5), (10, 7)])
+  expect spaced_along(path_of([(0, 5), (10, 5), (10, 8)]), 4.0) == expected
+  expect spaced_along(path_of([(0, 5), (1, 5), (1, 5), (10, 5), (10, 8)]), 4.0) == expected
   expect spaced_along([], 4.0).is_empty()
 }
 
@@ -35,23 +35,34 @@ test "a closed loop is filled in, and an open one isn't" {
 }
 
 // How far a point is from the nearest part of a straight line between two others.
-fn distance_from_line(point: Point, from: Point, to: Point) -> F64 {
+fn distance_from_line(point: Position, from: Position, to: Position) -> F64 {
   (across, down) = (F64(to.x - from.x), F64(to.y - from.y))
   (x, y) = (F64(point.x - from.x), F64(point.y - from.y))
   share = ((x * across + y * down) / max(across * across + down * down, 1.0)).clamp(0.0, 1.0)
   (x - share * across).hypot(y - share * down)
 }
 
+type Offset = Int where -200 <= it < 1000
+
 test "a trail never strays a pixel from the pointer's path, and passes each of its turns" (
-  path: [Point; 4],
+  turns: [(Offset, Offset); 4],
   radius: Radius,
 ) {
-  dabs = Trail.along(path, radius).dabs
+  path = path_of(turns.map(((x, y)) => (Int(x), Int(y))))
+  dabs = Trail.following(path, radius).dabs
   for dab in dabs {
     expect [1, 2, 3].any(i => distance_from_line(dab, path[i - 1], path[i]) < 1.0)
   }
 
   for turn in path {
-    expect dabs.any(dab => dab.distance(turn) < F64(max(radius / 6, 1) + 1))
+    if turn != turn.nearest().position() { continue }
+    expect dabs.any(dab => dab.distance(turn.nearest()) < F64(max(radius / 6, 1) + 1))
   }
+}
+
+test "a trail that leaves the sheet is broken there, and only what reaches the sheet counts" {
+  trail = Trail.following(path_of([(100, 100), (-900, 100), (-900, 300), (100, 300)]), 30)
+  expect List.filled_by(trail.dabs.size, i => i).filter(i => trail.starts_at(i)) == [0, 27]
+  expect [at(100, 100), at(0, 100), at(0, 300), at(100, 300)].map(it => trail.percent_at(it))
+    == [0, 37, 62, 100]
 }

@@ -24,6 +24,8 @@ pub fn Depths.of(area: Area, frame: Frame) -> Depths {
 // In whole pixels, rounded up. It's 0 outside the area, and 1 just inside.
 pub fn Depths.at(self, pixel: Pixel) -> Int { Int(@halves[pixel]).ceil_div(straight) }
 
+pub fn Depths.deepen(edit self, pixel: Pixel) { @halves[pixel] = deepest }
+
 // Looks for a shorter way out through the neighbors before a pixel (-1), or after it (1).
 fn Depths.relax(edit self, pixel: Pixel, way: Int) {
   (x, y) = (pixel % width, pixel / width)

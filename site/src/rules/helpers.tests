@@ -2,9 +2,11 @@
 import ./area { Area }
 import ./color { Color }
 import ./picture { Picture }
-import ./sheet { Frame, Point }
+import ./sheet { Frame, Point, Position }
 
 pub fn at(x: Int, y: Int) -> Point { Point { x, y } }
+
+pub fn path_of(places: [(Int, Int)]) -> List<Position> { places.map(((x, y)) => Position { x, y }) }
 
 pub fn square(left: Int, top: Int, side: Int) -> Frame {
   Frame.clipped(left, top, left + side, top + side)

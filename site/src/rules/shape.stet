@@ -15,9 +15,7 @@ fn between_lines(picture: Picture) -> Area {
 
   var open = Area.empty()
   for pixel in 0..pixel_count {
-    if picture.is_painted(pixel) or is_pale(picture.cells[pixel]) {
-      open.add(pixel)
-    }
+    if picture.is_painted(pixel) or is_pale(picture.cells[pixel]) { open.add(pixel) }
   }
 
   picture.unfenced(open)

@@ -56,6 +56,32 @@ pub fn Point.squared_distance(self, other: Point) -> Int {
 
 pub fn Point.distance(self, other: Point) -> F64 { F64(@squared_distance(other)).sqrt() }
 
+// No screen lets a pointer get this far from the sheet.
+const far = 1_000_000
+
+pub type Coordinate = Int where -far <= it < width + far
+
+// Unlike a Point, this may be off the sheet.
+pub data Position { x: Coordinate, y: Coordinate }
+
+pub fn Point.position(self) -> Position { Position { x: @x, y: @y } }
+
+pub fn Position.of(x: F64, y: F64) -> Position {
+  Position { x: x.floor().to_int_clamped(-far, far), y: y.floor().to_int_clamped(-far, far) }
+}
+
+pub fn Position.nearest(self) -> Point {
+  Point { x: @x.clamp(0, width - 1), y: @y.clamp(0, height - 1) }
+}
+
+pub fn Position.flipped(self) -> Position { Position { ..self, x: width - 1 - @x } }
+
+pub fn Position.squared_distance(self, point: Point) -> Int {
+  (@x - point.x) * (@x - point.x) + (@y - point.y) * (@y - point.y)
+}
+
+pub fn Position.distance(self, point: Point) -> F64 { F64(@squared_distance(point)).sqrt() }
+
 // A rectangle of the sheet. It stops just short of `right` and `bottom`.
 pub data Frame { left: Int, top: Int, right: Int, bottom: Int }
   where 0 <= left <= right <= width and 0 <= top <= bottom <= height
@@ -123,5 +149,6 @@ pub fn Frame.pixels(self) -> List<Pixel> {
 }
 
 expect Point.nearest(-5.0, 1e9) == Point { x: 0, y: 639 }
+expect Position.of(-0.5, 640.5) == Position { x: -1, y: 640 }
 expect Frame.clipped(958, -3, 970, 2).pixels() == [958, 959, 1918, 1919]
 expect Frame.clipped(-9, -9, -1, -1).pixels().is_empty()

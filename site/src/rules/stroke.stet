@@ -12,7 +12,7 @@ import ./route { Site, Step }
 import ./seam { Role, Spot }
 import ./shape
 import ./sheet { Frame, Pixel, Point, width }
-import ./trail { Radius }
+import ./trail { Radius, Trail }
 
 // A stroke starts with one sample and ends with another, or with the same one.
 pub data Recipe { first: Slot, last: Slot, grain: Grain }
@@ -167,14 +167,22 @@ pub fn Stroke.new(picture: Picture, take aim: Aim, recipe: Recipe, seed: Int) ->
 
 fn edge_of(aim: Aim, area: Area, frame: Frame) -> Edge? {
   match aim {
-    :anywhere(trail) => Edge { depths: Depths.of(area, frame), rim: rim(trail.radius) }
+    :anywhere(trail) => edge_round(trail, area, frame)
     // Neither a line nor a fence makes it any shallower, so it's painted right up to them.
-    :inside_lines(trail) => Edge {
-      depths: Depths.of(Area.under(trail), sheet.whole),
-      rim: rim(trail.radius),
-    }
+    :inside_lines(trail) => edge_round(trail, Area.under(trail), sheet.whole)
     :fill(_, _) => none
   }
+}
+
+fn edge_round(trail: Trail, area: Area, frame: Frame) -> Edge {
+  var depths = Depths.of(area, frame)
+
+  // With the brush's middle off the sheet, the least visible seam would be to paint nothing.
+  for pixel in trail.overhang() {
+    if area.has(pixel) { depths.deepen(pixel) }
+  }
+
+  Edge { depths, rim: rim(trail.radius) }
 }
 
 fn menu_for(picture: Picture, slot: Slot, grain: Grain) -> Menu {

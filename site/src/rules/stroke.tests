@@ -45,6 +45,25 @@ test "a stroke reaches right into each corner of the sheet" {
   }
 }
 
+type Overhang = Int where 1 <= it <= 36
+
+test "a brush whose middle is off the sheet paints what it overhangs" (
+  out: Overhang,
+  grain: Grain,
+) {
+  set_time_limit(120s)
+  for (turns, edge) in [
+    ([(0, 200), (-out, 200), (-out, 400)], Frame.clipped(0, 260, 1, 390)),
+    ([(200, 639), (200, 639 + out), (400, 639 + out)], Frame.clipped(260, 639, 390, 640)),
+  ] {
+    var picture = fed(speckles)
+    aim = Aim.anywhere(Trail.following(helpers.path_of(turns), 40))
+    var stroke = Stroke(picture, aim, Recipe { first: 0, last: 0, grain }, 1)
+    while stroke.steps_left() > 0 { _ = stroke.advance(edit picture) }
+    expect share_from(picture, 0, edge) == 100
+  }
+}
+
 test "a stroke across the sample leaves it as it was" {
   before = fed(speckles)
   after = painted(before, [at(0, 36), at(160, 36)], 30)
@@ -143,7 +162,9 @@ test "any stroke fills its middle, and stays inside the brush" (
   }
 
   for dab in trail.dabs {
-    if dab.distance(mouth) > 44.0 + F64(rim(radius)) { expect picture.is_painted(dab.pixel()) }
+    if dab.distance(mouth) > 44.0 + F64(rim(radius)) {
+      expect picture.is_painted(dab.nearest().pixel())
+    }
   }
 }
 

@@ -1,13 +1,34 @@
 // Where a round brush, or a goat's mouth, has been.
-import ./sheet { Pixel, Point, opposite, width }
+import ./sheet { Frame, Pixel, Point, Position, opposite, width }
 
 pub type Radius = Int where 1 <= it <= 200
 
-// A trail is a row of overlapping discs. Each one's middle is a dab.
-pub data Trail { dabs: List<Point>, radius: Radius }
+// A trail is a row of overlapping discs. Each one's middle is a dab, and may be off the sheet.
+pub data Trail { dabs: List<Position>, radius: Radius }
+
+// Discs that miss the sheet are left out, so that all of a blend can be seen.
+pub fn Trail.following(path: [Position], radius: Radius) -> Trail {
+  dabs = spaced_along(path, F64(spacing_for(radius)))
+  Trail { dabs: dabs.filter(dab => dab.squared_distance(dab.nearest()) <= radius * radius), radius }
+}
 
 pub fn Trail.along(path: [Point], radius: Radius) -> Trail {
-  Trail { dabs: spaced_along(path, F64(spacing_for(radius))), radius }
+  Trail.following(path.map(point => point.position()), radius)
+}
+
+// Whether a dab begins a stretch of the trail, which is broken wherever it left the sheet.
+pub fn Trail.starts_at(self, i: Int) -> Bool {
+  i == 0 or length_of(@dabs[i - 1], @dabs[i]) > F64(spacing_for(@radius) + 2)
+}
+
+// The pixels along the sheet's edge that face a part of the trail which is beyond it.
+pub fn Trail.overhang(self) -> List<Pixel> {
+  step = spacing_for(@radius)
+  @dabs.filter(dab => dab != dab.nearest().position()).flat_map(dab => {
+    first = Position { x: dab.x - step, y: dab.y - step }.nearest()
+    last = Position { x: dab.x + step, y: dab.y + step }.nearest()
+    Frame.around(first).joined(Frame.around(last)).pixels()
+  })
 }
 
 fn spacing_for(radius: Radius) -> Int { max(radius / 6, 1) }
@@ -23,7 +44,7 @@ pub spec fn Trail.covers(self, pixel: Pixel) -> Bool {
 }
 
 // This measures for itself, so that a slip in the code's distances can't hide in a claim too.
-pub spec fn is_within(pixel: Pixel, middle: Point, radius: Radius) -> Bool {
+pub spec fn is_within(pixel: Pixel, middle: Position, radius: Radius) -> Bool {
   (across, down) = (pixel % width - middle.x, pixel / width - middle.y)
   across * across + down * down <= radius * radius
 }
@@ -60,14 +81,14 @@ fn Trail.nearest_dab(self, point: Point) -> Int {
 }
 
 // Evenly spaced points from the start of a path, however fast or slowly it was drawn.
-pub fn spaced_along(path: [Point], spacing: F64) -> List<Point> {
+pub fn spaced_along(path: [Position], spacing: F64) -> List<Position> {
   require spacing > 0.0
 
   var points = path.first_items(1).list()
   var next = spacing
   for i in 1..path.size {
     (from, to) = (path[i - 1], path[i])
-    length = from.distance(to)
+    length = length_of(from, to)
     while next <= length {
       points.push(between(from, to, next / length))
       next += spacing
@@ -79,8 +100,12 @@ pub fn spaced_along(path: [Point], spacing: F64) -> List<Point> {
   points
 }
 
-fn between(from: Point, to: Point, share: F64) -> Point {
+fn length_of(from: Position, to: Position) -> F64 {
+  F64((to.x - from.x) * (to.x - from.x) + (to.y - from.y) * (to.y - from.y)).sqrt()
+}
+
+fn between(from: Position, to: Position, share: F64) -> Position {
   x = F64(from.x) + F64(to.x - from.x) * share
   y = F64(from.y) + F64(to.y - from.y) * share
-  Point.nearest(x.round(), y.round())
+  Position.of(x.round(), y.round())
 }
