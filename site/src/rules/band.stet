@@ -1,17 +1,20 @@
 // What a rubber band would hold, if it were stretched round some pixels.
-import ./sheet { Frame, Pixel, width }
+import ./sheet { Frame }
 
 // For each row from `top` down, the columns that are inside. They stop just short of its right.
 pub type Band { top: Int, lefts: List<Int>, rights: List<Int> }
 
-pub fn Band.around(frame: Frame, has: fn(Pixel) -> Bool) -> Band {
+// `has_any` says whether a part of the frame has any of the pixels.
+pub fn Band.around(frame: Frame, has_any: fn(Frame) -> Bool) -> Band {
   var lefts = List<Peg>(), rights = List<Peg>()
   columns = List.filled_by(frame.columns(), i => frame.left + i)
   for y in frame.top..frame.bottom {
-    left = columns.first_where(x => has(y * width + x)) else continue
-    right = columns.last_where(x => has(y * width + x)) else left
+    row = Frame { ..frame, top: y, bottom: y + 1 }
+    if not has_any(row) { continue }
+    left = frame.left + columns.partition_point(x => not has_any(Frame { ..row, right: x + 1 }))
+    right = frame.left + columns.partition_point(x => has_any(Frame { ..row, left: x }))
     lefts.push(Peg { x: left, y })
-    rights.push(Peg { x: -(right + 1), y })
+    rights.push(Peg { x: -right, y })
   }
 
   Band { top: lefts.first()?.y else 0, lefts: taut(lefts), rights: taut(rights).map(x => -x) }

@@ -1,6 +1,6 @@
 import random
 import ./helpers { at, square }
-import ./sheet { Point }
+import ./sheet { Point, width }
 
 fn turn(from: Point, to: Point, point: Point) -> Int {
   (to.x - from.x) * (point.y - from.y) - (to.y - from.y) * (point.x - from.x)
@@ -21,7 +21,7 @@ test "a band holds just what lies among its dots" (seed: Int) {
   var rng = random.new(seed)
   frame = square(940, 620, 20)
   dots = List.filled_by(rng.below(9), _ => at(940 + rng.below(20), 620 + rng.below(20)))
-  band = Band.around(frame, pixel => dots.has(Point.of(pixel)))
+  band = Band.around(frame, part => dots.any(dot => part.has(dot)))
   inside = frame.pixels().filter(pixel => is_among(dots, Point.of(pixel)))
   expect band.pixel_count() == inside.size
   for side in [1, 4, 7] {

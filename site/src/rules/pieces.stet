@@ -69,7 +69,7 @@ pub fn corners(sample: Sample, grain: Grain) -> List<Pixel> {
 
   ink = ink_in(sample)
   lush = Tally.of(sample.frame, pixel => ink.within(Frame.around(Point.of(pixel)).grown(gap)) > 0)
-  all = fitting(sample, grain.side)
+  all = fitting_with(sample, ink, grain.side)
   amounts = all.map(corner => lush.within(square(corner, grain.side))).sorted()
   usual = amounts.get(amounts.size * 2 / 3) else return []
   thinned(all.filter(corner => lush.within(square(corner, grain.side)) * 100 >= usual * 97))
@@ -79,7 +79,13 @@ pub fn corners(sample: Sample, grain: Grain) -> List<Pixel> {
 fn ink_in(sample: Sample) -> Tally {
   dark = Tally.of(sample.frame, pixel => not is_pale(sample.color_at(pixel)))
   side = Grain.tiny.side
-  if squares_in(sample, side).any(corner => dark.within(square(corner, side)) > 0) { return dark }
+  for y in sample.frame.top..=sample.frame.bottom - side by 2 {
+    for x in sample.frame.left..=sample.frame.right - side by 2 {
+      piece = square(y * width + x, side)
+      if dark.within(piece) > 0 and piece.pixels().all(pixel => sample.has(pixel)) { return dark }
+    }
+  }
+
   Tally.of(sample.frame, pixel => sample.color_at(pixel) != paper)
 }
 
@@ -88,39 +94,23 @@ fn square(corner: Pixel, side: Int) -> Frame {
   Frame { left: x, top: y, right: x + side, bottom: y + side }
 }
 
-// The squares of a sample that have some ink, and none of the paper round its patch.
-fn fitting(sample: Sample, side: Int) -> List<Pixel> {
-  require side > 0
-  claim every corner in result { is_inside(sample, corner, side) }
+fn fitting(sample: Sample, side: Int) -> List<Pixel> { fitting_with(sample, ink_in(sample), side) }
 
-  ink = ink_in(sample)
-  patch = patch_in(ink)
-  squares_in(sample, side).filter(corner => {
-    piece = square(corner, side)
-    ink.within(piece) > 0 and (patch?.holds(piece) else true)
-  })
-}
-
-// A patch ends where a rubber band round its ink would. A few stamps, a line or an outline would
-// only be shredded that way, so they keep the paper round them.
-fn patch_in(ink: Tally) -> Band? {
-  band = Band.around(ink.frame, pixel => ink.within(Frame.around(Point.of(pixel))) > 0)
-  (inked, held) = (ink.within(ink.frame), band.pixel_count())
-  least_side = if 10 * inked >= 9 * held { 32 } else { 56 }
-  if 3 * inked >= held and band.has_room_for(least_side) { band } else { none }
-}
-
-// The squares that lie wholly inside a sample, at every second column and row.
-fn squares_in(sample: Sample, side: Int) -> List<Pixel> {
+// The squares that lie wholly inside a sample and its patch, and have some ink, at every second
+// column and row.
+fn fitting_with(sample: Sample, ink: Tally, side: Int) -> List<Pixel> {
   require side > 0
   claim every corner in result { is_inside(sample, corner, side) }
 
   frame = sample.frame
   tasted = Tally.of(frame, pixel => sample.has(pixel))
+  patch = patch_in(ink)
   var found = List<Pixel>()
   for y in frame.top..=frame.bottom - side by 2 {
     for x in frame.left..=frame.right - side by 2 {
       corner = y * width + x
+      if ink.within(square(corner, side)) == 0 { continue }
+      if patch is some(band) and not band.holds(square(corner, side)) { continue }
       if tasted.within(square(corner, side)) != side * side { continue }
       proof full_square(tasted, sample, x, y, side)
       found.push(corner)
@@ -128,6 +118,15 @@ fn squares_in(sample: Sample, side: Int) -> List<Pixel> {
   }
 
   found
+}
+
+// A patch ends where a rubber band round its ink would. A few stamps, a line or an outline would
+// only be shredded that way, so they keep the paper round them.
+fn patch_in(ink: Tally) -> Band? {
+  band = Band.around(ink.frame, part => ink.within(part) > 0)
+  (inked, held) = (ink.within(ink.frame), band.pixel_count())
+  least_side = if 10 * inked >= 9 * held { 32 } else { 56 }
+  if 3 * inked >= held and band.has_room_for(least_side) { band } else { none }
 }
 
 fn thinned(all: [Pixel]) -> List<Pixel> {
