@@ -94,7 +94,11 @@ fn square(corner: Pixel, side: Int) -> Frame {
   Frame { left: x, top: y, right: x + side, bottom: y + side }
 }
 
-fn fitting(sample: Sample, side: Int) -> List<Pixel> { fitting_with(sample, ink_in(sample), side) }
+fn fitting(sample: Sample, side: Int) -> List<Pixel> {
+  claim every corner in result { is_inside(sample, corner, side) }
+
+  fitting_with(sample, ink_in(sample), side)
+}
 
 // The squares that lie wholly inside a sample and its patch, and have some ink, at every second
 // column and row.
