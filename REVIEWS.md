@@ -1,5 +1,8 @@
 # Reviews
 
+All five bugs below have been fixed, and work behind a waiting flip now follows the picture. For the other
+questions, the owner accepts what the page does.
+
 ## 2027-01-09, at 2b010aa
 
 I read the code and its claims, and drove the built page in Chromium. Places are in the sheet's pixels.
