@@ -1,8 +1,8 @@
 import test_tabs { BrowserTab, css, open_tab, role, wait }
 import ./helpers {
-  SlowShelf, ask, await_opening, begin, color, download, draw_house, finish, flowers, is_blank,
-  is_mirror_of, kept_picture, marked_in, open_studio, paper, settle, source_of, start_over, strip,
-  teal_square, use,
+  SlowShelf, ask, await_opening, begin, color, download, draw_house, drop_photos, finish, flowers,
+  is_blank, is_mirror_of, is_pressed, kept_picture, marked_in, open_page, open_studio, paper,
+  pebbles, reload, settle, source_of, start_over, strip, teal_square, use,
 }
 import ./keeper { Shelf }
 import ./rules/archive
@@ -26,8 +26,7 @@ test "New asks before it throws away a line, and Undo brings that back" {
   tab.click("Keep this one")
   expect not is_blank(tab, 120, 580)
   wait(1s)
-  tab.reload()
-  await_opening(tab)
+  reload(tab)
   expect not is_blank(tab, 120, 580)
 
   expect choose_new(tab, "Blank sheet")
@@ -79,8 +78,7 @@ fn live_through(tab: BrowserTab, past: Past) {
       use(tab, "Paint", [(300, 400)])
     }
     :photo => {
-      tab.add_file("teal.bmp", "image/bmp", teal_square(1))
-      tab.drop_files(css(".sheet"), ["teal.bmp"])
+      drop_photos(tab, [teal_square(1)])
       wait(1s)
     }
     // This is the demonstration's first taste, which marks nothing.
@@ -125,14 +123,11 @@ test "New's question and the one about another tab's picture each get their own 
   tab.click("Keep this one")
   tab.click("Replace it")
   wait(1s)
-  tab.reload()
-  await_opening(tab)
+  reload(tab)
   expect not is_blank(tab, 120, 580)
 }
 
 // The numbered cases are those of the ticket that asked for Flip.
-
-fn is_pressed(tab: BrowserTab, name: Str) -> Bool { tab.attribute(name, "aria-pressed") == "true" }
 
 test "Flip, case 1: the download is mirrored, and Taste is still in hand" {
   set_time_limit(120s)
@@ -153,8 +148,7 @@ test "Flip, case 1: the download is mirrored, and Taste is still in hand" {
 
   wait(1s)
   tab.store_file("picture", archive.encode(mirrored))
-  tab.reload()
-  await_opening(tab)
+  reload(tab)
   expect download(tab) == second
 }
 
@@ -176,8 +170,7 @@ test "Flip, cases 2 and 3: a line is flipped and flipped back, undone, redone an
     expect marked_in(kept_picture(tab), 500) == columns
   }
 
-  tab.reload()
-  await_opening(tab)
+  reload(tab)
   expect [300, 657, 658, 661, 662].filter(x => color(tab, x, 500) != paper) == [658, 661]
 }
 
@@ -186,7 +179,7 @@ test "Flip, case 4: a flipped house is filled from the flipped pebbles" {
   tab = open_studio()
   draw_house(tab)
   tab.click("Flip")
-  use(tab, "Taste", helpers.pebbles.map(((x, y)) => (959 - x, y)))
+  use(tab, "Taste", pebbles.map(((x, y)) => (959 - x, y)))
   use(tab, "Fill", [(459, 550)])
   for (x, y) in [(459, 550), (363, 403), (656, 596)] {
     expect source_of(tab, x, y) is some((across, _)) and 493 <= across <= 701
@@ -239,10 +232,7 @@ test "Flip, case 8: all the buttons along the top fit on a phone, and Help lists
 
   // A touch screen has larger buttons.
   is_touch = each(true, false)
-  tab = test_tabs.open_blank_tab()
-  if is_touch { tab.add_touch_screen() }
-  tab.visit("/")
-  await_opening(tab)
+  tab = open_page(has_touch_screen: is_touch)
   settle(tab)
   left = strip(tab, 60, 100)
   tab.resize(320, 640)

@@ -1,8 +1,8 @@
 import random
-import test_tabs { BoundingBox, BrowserTab, TestColor, css }
+import test_tabs { BoundingBox, BrowserTab, TestColor, becomes_true, css }
 import ./helpers {
-  await_opening, bmp_file, count_wrong, kept_picture, start_from_photo, begin, settle, color,
-  finish, flowers, is_blank, open_studio, shelves, strip, use,
+  begin, bmp_file, color, count_pixels, finish, flowers, is_blank, kept_picture, on_screen,
+  open_studio, settle, shelves, start_from_photo, strip, use,
 }
 
 with test_tabs
@@ -55,7 +55,7 @@ test "on a phone the page fits, a finger paints where it touches, and a tap trac
   use(tab, "Taste", flowers)
   tab.resize(390, 800)
   expect not tab.overflows_horizontally(css("html"))
-  (x, y) = helpers.on_screen(tab, 700, 500)
+  (x, y) = on_screen(tab, 700, 500)
   tab.finger_down(css(".sheet"), x, y)
   tab.finger_up()
   settle(tab)
@@ -79,14 +79,14 @@ fn scan_of_dots(background: Int) -> List<u8> {
 
 // How many pixels dots cover, in the middle of five strokes.
 fn dots_painted(tab: BrowserTab, background: Int) -> Int {
-  start_from_photo(tab, "{background}.bmp", scan_of_dots(background))
+  start_from_photo(tab, scan_of_dots(background))
   use(tab, "Taste", [(60, 60), (284, 60), (284, 244), (60, 244), (60, 60)])
   var covered = 0
   for _ in 0..5 {
     use(tab, "Paint", [(100, 450), (860, 450)])
     picture = kept_picture(tab)
-    covered += count_wrong((x, y) => 420 <= y < 480 and picture.color_at(y * 960 + x) % 256 < 128)
-    expect count_wrong((x, y) => y == 450 and picture.color_at(y * 960 + x) == background) > 0
+    covered += count_pixels((x, y) => 420 <= y < 480 and picture.color_at(y * 960 + x) % 256 < 128)
+    expect count_pixels((x, y) => y == 450 and picture.color_at(y * 960 + x) == background) > 0
     tab.click("Undo")
   }
 
@@ -106,30 +106,21 @@ test "dots that were scanned on white or gray paint as thickly as on the sheet's
 test "a patch that's pale all over paints a stroke of its color" {
   set_time_limit(120s)
   tab = open_studio()
-  start_from_photo(tab, "sky.bmp", bmp_file(200, 150, (_, _) => 0xebf0f5))
+  start_from_photo(tab, bmp_file(200, 150, (_, _) => 0xebf0f5))
   use(tab, "Taste", [(70, 70), (170, 70), (170, 120), (70, 120)])
   use(tab, "Paint", [(100, 450), (400, 450)])
   expect strip(tab, 200, 450) == List.filled(12, TestColor { r: 235, g: 240, b: 245, a: 255 })
 }
 
-fn open_on_touch_screen() -> BrowserTab {
-  tab = test_tabs.open_blank_tab()
-  tab.add_touch_screen()
-  tab.visit("/")
-  await_opening(tab)
-  for _ in 0..3 { tab.click("Undo") }
-  tab
-}
-
 test "on a phone held sideways, the whole sheet fits, and a swipe on it paints where it touches" {
   set_time_limit(120s)
-  tab = open_on_touch_screen()
+  tab = open_studio(has_touch_screen: true)
   use(tab, "Taste", flowers)
   tab.resize(740, 360)
   expect tab.bounding_box(css(".sheet")).height <= 360.0
-  (x, y) = helpers.on_screen(tab, 700, 300)
+  (x, y) = on_screen(tab, 700, 300)
   tab.finger_down(css(".sheet"), x, y)
-  tab.finger_move(css(".sheet"), x, helpers.on_screen(tab, 700, 500).1)
+  tab.finger_move(css(".sheet"), x, on_screen(tab, 700, 500).1)
   tab.finger_up()
   settle(tab)
   expect [300, 400, 500].all(row => not is_blank(tab, 670, row)) and is_blank(tab, 550, 400)
@@ -157,7 +148,7 @@ fn swipe(tab: BrowserTab, x: F64, y: F64, down: F64) -> F64 {
 
 test "on any touch screen the sheet fits, and a finger gets to every button and back with no mark" {
   set_time_limit(400s)
-  tab = open_on_touch_screen()
+  tab = open_studio(has_touch_screen: true)
   use(tab, "Taste", flowers)
   var rng = random.new(1)
   phones = [(740, 360), (667, 375), (568, 320), (800, 360), (844, 390), (320, 640)]
@@ -192,13 +183,13 @@ test "on any touch screen the sheet fits, and a finger gets to every button and 
 }
 
 test "while the page is zoomed in, the sheet lets two fingers zoom out again" {
-  tab = open_on_touch_screen()
+  tab = open_studio(has_touch_screen: true)
   tab.resize(740, 360)
   expect tab.count(css(".sheet.zoomed")) == 0
   tab.finger_down(css("h1"), 340.0, 10.0)
   tab.finger_down(css("h1"), 380.0, 10.0, finger: 2)
   tab.finger_move(css("h1"), 500.0, 10.0, finger: 2)
-  expect test_tabs.becomes_true(1s, () => tab.count(css(".sheet.zoomed")) == 1)
+  expect becomes_true(1s, () => tab.count(css(".sheet.zoomed")) == 1)
 }
 
 test "random use doesn't break the page" {

@@ -1,8 +1,9 @@
 import random
 import test_tabs { BrowserTab, TestColor, becomes_true, css, open_tab, wait }
 import ./helpers {
-  SlowShelf, ask, await_opening, begin, color, download, flowers, is_blank, is_mirror_of,
-  kept_picture, long_stroke, marked_in, open_studio, paper, settle, start_over, teal_square, use,
+  SlowShelf, ask, await_opening, begin, color, download, drop_photos, flowers, is_blank,
+  is_mirror_of, kept_picture, long_stroke, marked_in, open_studio, paper, settle, start_over,
+  teal_square, undo_demonstration, use,
 }
 import ./keeper { Shelf }
 
@@ -11,8 +12,7 @@ with test_tabs
 test "a dropped photo is shrunk to a patch, and lands on clear paper" {
   teal = TestColor { r: 0, g: 128, b: 128, a: 255 }
   tab = open_studio()
-  tab.add_file("teal.bmp", "image/bmp", teal_square(520))
-  tab.drop_files(css(".sheet"), ["teal.bmp"])
+  drop_photos(tab, [teal_square(520)])
   expect becomes_true(5s, () => color(tab, 22, 358) == teal)
   expect [color(tab, 281, 617), color(tab, 282, 617), color(tab, 281, 618)] == [teal, paper, paper]
   tab.click("Undo")
@@ -41,8 +41,7 @@ test "Download waits for the stroke that's under way, and gives a PNG of the who
 
   // It's read back as a photo, at 5/16 of its size, in the top left corner of a blank sheet.
   start_over(tab, "Blank sheet")
-  tab.add_file(png.name, "image/png", png.body)
-  tab.drop_files(css(".sheet"), [png.name])
+  drop_photos(tab, [png.body], kind: "png")
   expect becomes_true(5s, () => not is_blank(tab, 80, 203))
   expect is_blank(tab, 150, 203)
 }
@@ -110,7 +109,7 @@ test "a download waits for the picture to open" with Shelf = SlowShelf {} {
   wait(1s)
   Shelf.is_ready = true
   await_opening(tab)
-  for _ in 0..3 { tab.click("Undo") }
+  undo_demonstration(tab)
   files = files_once_settled(tab, 1)
   expect not is_blank(tab, 100, 100) and download(tab) == files[0]
 }

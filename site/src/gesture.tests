@@ -2,8 +2,8 @@
 import random
 import test_tabs { BrowserTab, becomes_true, css, wait }
 import ./helpers {
-  ask, begin, count_wrong, draw_box, finish, flowers, is_same, kept_picture, long_stroke, marked_in,
-  open_studio, pebbles, settle, strip, use,
+  ask, begin, count_pixels, draw_box, finish, flowers, is_same, kept_picture, long_stroke,
+  marked_in, open_studio, pebbles, settle, shows, start_over, strip, use,
 }
 import ./rules/picture { Picture }
 
@@ -33,7 +33,7 @@ test "behind waiting flips, the eraser and the pencil mark what showed under the
   expect marked_in(after, 300) == List.filled_by(4, i => line + i)
 
   // The village is whole.
-  expect count_wrong((x, y) => {
+  expect count_pixels((x, y) => {
     turned = if flips == 1 { 959 - x } else { x }
     x >= 720 and y < 220 and after.cells[y * 960 + turned] != patches.cells[y * 960 + x]
   }) == 0
@@ -73,17 +73,12 @@ test "waiting work is shown where it was asked for, until the sheet turns" {
   flip_behind_a_stroke(tab, 1)
   ask(tab, "Paint", [(100, 280), (400, 280)])
   ask(tab, "Draw", [(100, 620), (200, 620)])
-  is_shown = [150, 809].map(x => is_previewed(tab, x, 620))
+  is_shown = [150, 809].map(x => shows(tab, :doodles, x, 620))
   expect is_shown == [true, false]
     and tab.attribute(css("path.wash:last-of-type"), "d") is some(d)
     and d.starts_with("M100 280")
   expect becomes_true(20s, () => tab.count(css(".wash")) == 1)
-  expect [150, 809].map(x => is_previewed(tab, x, 620)) == [false, true]
-}
-
-fn is_previewed(tab: BrowserTab, x: Int, y: Int) -> Bool {
-  (across, down) = helpers.on_screen(tab, x, y)
-  tab.color_at(css("#doodles"), across, down).a > 0
+  expect [150, 809].map(x => shows(tab, :doodles, x, 620)) == [false, true]
 }
 
 test "a flip that waits ahead of a new sheet doesn't turn what's drawn on that" {
@@ -91,7 +86,7 @@ test "a flip that waits ahead of a new sheet doesn't turn what's drawn on that" 
   tab = open_studio()
   use(tab, "Taste", pebbles)
   flip_behind_a_stroke(tab, 1)
-  helpers.start_over(tab, "Sheet with four patches")
+  start_over(tab, "Sheet with four patches")
   ask(tab, "Draw", [(300, 280), (300, 320)])
   expect tab.count(css(".wash")) == 1
   expect marked_in(kept_picture(tab), 300) == [298, 299, 300, 301]
@@ -105,7 +100,7 @@ test "a drag is dropped if Redo turns the sheet under it, and goes on if Redo br
   for _ in 0..2 { tab.click("Undo") }
   begin(tab, [(100, 400), (200, 400)])
   tab.press("ctrl+shift+z")
-  expect is_previewed(tab, 150, 400)
+  expect shows(tab, :doodles, 150, 400)
   tab.press("ctrl+shift+z")
   finish(tab)
   picture = kept_picture(tab)
@@ -144,7 +139,7 @@ fn make(tab: BrowserTab, move: Move) {
 fn expect_alike(picture: Picture, model: Picture) {
   expect picture.held.map(it => picture.samples[it].frame)
     == model.held.map(it => model.samples[it].frame)
-  expect count_wrong((x, y) => {
+  expect count_pixels((x, y) => {
     (y < 250 and x < 250 or y < 200 or x >= 400 and y < 500) and not is_same(picture, model, x, y)
   }) == 0
 
@@ -211,7 +206,7 @@ test "a drag that leaves the sheet and comes back makes two marks, which are one
 
     use(tab, if nib is none { "Paint" } else { "Draw" }, off_and_back)
     after = kept_picture(tab)
-    expect count_wrong((x, y) => 350 <= y <= 530 and not is_same(before, after, x, y)) == 0
+    expect count_pixels((x, y) => 350 <= y <= 530 and not is_same(before, after, x, y)) == 0
     expect not marked_in(after, 280).is_empty() and not marked_in(after, 600).is_empty()
     tab.click("Undo")
     expect kept_picture(tab) == before
@@ -236,7 +231,7 @@ test "a patch can be circled by going off the sheet" {
   tab = open_studio()
   use(tab, "Taste", [(240, 200), (240, -50), (-100, -50), (-100, 200), (240, 200)])
   picture = kept_picture(tab)
-  expect count_wrong((x, y) => x < 240 and y < 200 and not picture.is_fenced(y * 960 + x)) == 0
+  expect count_pixels((x, y) => x < 240 and y < 200 and not picture.is_fenced(y * 960 + x)) == 0
 }
 
 fn distance_from(path: [(Int, Int)], x: Int, y: Int) -> F64 {
@@ -281,7 +276,7 @@ test "whichever way a drag leaves the sheet, it marks only within reach of the p
       use(tab, tool, path)
       after = kept_picture(tab)
       expect after != before
-        and count_wrong((x, y) => {
+        and count_pixels((x, y) => {
           not is_same(before, after, x, y) and distance_from(path, x, y) > F64(reach + 1)
         }) == 0
 

@@ -1,5 +1,5 @@
 // What a person does with the page, for its tests. Places are in the sheet's own pixels.
-import test_tabs { BrowserTab, TestColor, becomes_true, css, open_tab, wait }
+import test_tabs { BrowserTab, TestColor, becomes_true, css, open_blank_tab, wait }
 import ./keeper { Shelf }
 import ./rules/archive
 import ./rules/picture { Picture }
@@ -14,14 +14,33 @@ pub const shelves = [(534, 66), (662, 66), (662, 106), (534, 106), (534, 146), (
 // This keeps the goat busy for a few seconds.
 pub const long_stroke = [(100, 400), (860, 400), (860, 560), (100, 560)]
 
-pub fn open_studio(browser: Str = "tab") -> BrowserTab {
-  tab = open_tab("/", browser: browser)
+// On a first visit, the demonstration has just begun.
+pub fn open_page(browser: Str = "tab", has_touch_screen: Bool = false) -> BrowserTab {
+  tab = open_blank_tab(browser: browser)
+  if has_touch_screen { tab.add_touch_screen() }
+  tab.visit("/")
   await_opening(tab)
+  tab
+}
 
-  // This takes back the demonstration's three chores before the first is done.
+// The four patches, with the goat empty.
+pub fn open_studio(browser: Str = "tab", has_touch_screen: Bool = false) -> BrowserTab {
+  tab = open_page(browser: browser, has_touch_screen: has_touch_screen)
+  undo_demonstration(tab)
+  tab
+}
+
+// It has three chores.
+pub fn undo_demonstration(tab: BrowserTab) {
   for _ in 0..3 { tab.click("Undo") }
   expect tab.is_disabled("Undo")
-  tab
+}
+
+// A tab that was hidden is shown again.
+pub fn reload(tab: BrowserTab) {
+  tab.reload()
+  tab.show()
+  await_opening(tab)
 }
 
 pub fn await_opening(tab: BrowserTab) {
@@ -39,9 +58,22 @@ pub fn point(tab: BrowserTab, x: Int, y: Int) {
   tab.point_at(css(".sheet"), across, down)
 }
 
-pub fn color(tab: BrowserTab, x: Int, y: Int) -> TestColor {
+// The canvases that lie on the sheet.
+pub table Layer | selector: Str {
+  picture       | "#picture"
+  doodles       | "#doodles"
+  wash          | "canvas.wash"
+  seams         | ".seams"
+}
+
+pub fn color(tab: BrowserTab, x: Int, y: Int, layer: Layer = :picture) -> TestColor {
   (across, down) = on_screen(tab, x, y)
-  tab.color_at(css("#picture"), across, down)
+  tab.color_at(css(layer.selector), across, down)
+}
+
+// Whether a layer has anything at a place.
+pub fn shows(tab: BrowserTab, layer: Layer, x: Int, y: Int) -> Bool {
+  color(tab, x, y, layer: layer).a > 0
 }
 
 // Twelve colors along a row, which is enough to tell one texture from another.
@@ -79,6 +111,10 @@ pub fn use(tab: BrowserTab, tool: Str, path: [(Int, Int)]) {
   settle(tab)
 }
 
+pub fn is_pressed(tab: BrowserTab, name: Str) -> Bool {
+  tab.attribute(name, "aria-pressed") == "true"
+}
+
 pub fn says(tab: BrowserTab, words: Str) -> Bool { tab.has_text(css(".speech"), words) }
 
 // Points at a pixel, and reads back where the page says that it came from.
@@ -114,12 +150,18 @@ pub fn bmp_file(columns: Int, rows: Int, color_at: fn(Int, Int) -> Int) -> List<
 
 pub fn teal_square(side: Int) -> List<u8> { bmp_file(side, side, (_, _) => 0x008080) }
 
+// Drops some files on the sheet at once, and doesn't wait for them to be read.
+pub fn drop_photos(tab: BrowserTab, files: [List<u8>], kind: Str = "bmp") {
+  names = List.filled_by(files.size, i => "photo-{i}.{kind}")
+  for i, file in files { tab.add_file(names[i], "image/{kind}", file) }
+  tab.drop_files(css(".sheet"), names)
+}
+
 // The photo's top left corner is at 22, 22.
-pub fn start_from_photo(tab: BrowserTab, name: Str, file: [u8]) {
+pub fn start_from_photo(tab: BrowserTab, file: List<u8>) {
   start_over(tab, "Blank sheet")
-  tab.add_file(name, "image/bmp", file)
-  tab.drop_files(css(".sheet"), [name])
-  expect becomes_true(5s, () => tab.attribute("Taste", "aria-pressed") == "true")
+  drop_photos(tab, [file])
+  expect becomes_true(5s, () => is_pressed(tab, "Taste"))
 }
 
 // Storage that has nothing in it, and keeps the page waiting until it's ready.
@@ -176,12 +218,11 @@ pub fn patch_at(picture: Picture, x: Int, y: Int) -> Patch? {
   Patch.all[source.pixel % 960 / 240]
 }
 
-// How many pixels of the sheet there are for which `is_wrong` is true.
-pub fn count_wrong(is_wrong: fn(Int, Int) -> Bool) -> Int {
+pub fn count_pixels(is_counted: fn(Int, Int) -> Bool) -> Int {
   var count = 0
   for y in 0..640 {
     for x in 0..960 {
-      if is_wrong(x, y) { count += 1 }
+      if is_counted(x, y) { count += 1 }
     }
   }
 
@@ -200,7 +241,7 @@ pub fn download(tab: BrowserTab) -> List<u8> {
 }
 
 pub fn is_mirror_of(before: Picture, after: Picture) -> Bool {
-  count_wrong((x, y) => after.color_at(y * 960 + x) != before.color_at(y * 960 + 959 - x)) == 0
+  count_pixels((x, y) => after.color_at(y * 960 + x) != before.color_at(y * 960 + 959 - x)) == 0
 }
 
 // The columns of a row that aren't blank paper.

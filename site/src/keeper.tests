@@ -1,7 +1,8 @@
 import random
 import test_tabs { BrowserTab, becomes_true, css, open_tab, wait }
 import ./helpers {
-  ask, await_opening, begin, color, flowers, is_blank, open_studio, paper, source_of, strip, use,
+  ask, await_opening, begin, color, flowers, is_blank, is_pressed, open_page, open_studio, paper,
+  reload, source_of, strip, use,
 }
 
 with test_tabs
@@ -17,20 +18,18 @@ test "a reload keeps the paint, its sources and the goat's meal, but not half a 
   expect becomes_true(2s, () => tab.stored_file("picture") is not none)
   wait(500ms)
   expect not is_blank(tab, 70, 560)
-  tab.reload()
-  await_opening(tab)
+  reload(tab)
   expect strip(tab, 270, 400) == colors
     and source is not none
     and source_of(tab, 300, 400) == source
   expect is_blank(tab, 70, 560) and tab.count(css(".fence")) == 1
-  expect tab.attribute("Paint", "aria-pressed") == "true"
+  expect is_pressed(tab, "Paint")
 }
 
 test "a damaged picture gives way to a new one, with a word of warning" {
   tab = open_studio()
   tab.store_file("picture", "hay".bytes)
-  tab.reload()
-  await_opening(tab)
+  reload(tab)
   expect tab.has_text(css(".toasts"), "damaged") and not is_blank(tab, 100, 100)
 }
 
@@ -46,8 +45,7 @@ test "of two tabs, the picture that's kept is all of the one that was chosen" {
   first = open_studio()
   use(first, "Draw", [(100, 400), (200, 400)])
   wait(1s)
-  second = open_tab("/")
-  await_opening(second)
+  second = open_page()
   expect not is_blank(second, 120, 400)
 
   // The second tab changes before the first tab's change has been saved.
@@ -57,8 +55,7 @@ test "of two tabs, the picture that's kept is all of the one that was chosen" {
   wait(1s)
   second.click("Replace it")
   wait(1s)
-  first.reload()
-  await_opening(first)
+  reload(first)
   expect [400, 450, 500].map(y => is_blank(first, 120, y)) == [false, true, false]
 }
 
@@ -70,8 +67,7 @@ test "a long run of quick marks is saved as it goes, and a reload asks about the
     ask(tab, "Draw", [(100 + 10 * i, 400)])
   }
 
-  tab.reload()
-  await_opening(tab)
+  reload(tab)
   expect color(tab, 100, 400) != paper and color(tab, 160, 400) != paper
   expect tab.browser_messages() == ["Leave site?"]
 }
@@ -84,9 +80,7 @@ test "a stroke, and a drawing that's waiting behind it, are finished and kept in
   ask(tab, "Draw", [(100, 600), (300, 600)])
   tab.hide()
   wait(2s)
-  tab.reload()
-  tab.show()
-  await_opening(tab)
+  reload(tab)
   expect not is_blank(tab, 750, 400) and not is_blank(tab, 120, 600)
 }
 
@@ -111,9 +105,7 @@ test "whenever the page is left, either all the work has been kept or the browse
     wait(if is_hasty { Duration.from_ms(rng.below(600)) } else { 3s })
 
     questions = tab.browser_messages().size
-    tab.reload()
-    tab.show()
-    await_opening(tab)
+    reload(tab)
     is_kept = places.all(((x, y)) => source_of(tab, x, y) is not none or color(tab, x, y) != paper)
     was_asked = tab.browser_messages().size > questions
     expect is_kept or was_asked
@@ -125,14 +117,12 @@ test "a mark in a tab that was left open doesn't wipe out what was done since in
   set_time_limit(120s)
   forgotten = open_studio()
   wait(1s)
-  busy = open_tab("/")
-  await_opening(busy)
+  busy = open_page()
   use(busy, "Draw", [(100, 400), (200, 400)])
   wait(1s)
   use(forgotten, "Draw", [(500, 500)])
   wait(1s)
-  busy.reload()
-  await_opening(busy)
+  reload(busy)
   expect not is_blank(busy, 120, 400)
 }
 
@@ -141,8 +131,7 @@ test "the demonstration doesn't wipe out a picture that can't be read" {
   tab = open_studio()
   wait(1s)
   tab.store_file("picture", "from a later version".bytes)
-  tab.reload()
-  await_opening(tab)
+  reload(tab)
   wait(2s)
   expect tab.stored_file("picture")?.body.size == 20
 }
@@ -179,8 +168,7 @@ test "however two tabs take turns, work that has been kept is lost only if the a
       kept = shown
     }
 
-    witness.reload()
-    await_opening(witness)
+    reload(witness)
     expect dots(witness) == kept
   }
 }
@@ -197,8 +185,7 @@ test "the question about replacing a picture waits until the pointer has been li
   tab.pointer_up()
   tab.click("Replace it")
   wait(1s)
-  tab.reload()
-  await_opening(tab)
+  reload(tab)
   expect dots(tab) == [0, 1] and tab.browser_messages().is_empty()
 }
 
@@ -234,15 +221,13 @@ test "a tab that can't read storage leaves what's kept there, and says so"
   set_time_limit(120s)
   tab = open_tab("/")
   kept = keep_a_dot(tab)
-  tab.reload()
-  await_opening(tab)
+  reload(tab)
   expect_a_line_is_not_kept(tab, kept)
 }
 
 test "so does a tab that could read storage when it opened"
     with Shelf = FailingShelf { good_reads: 1 } {
   set_time_limit(120s)
-  tab = open_tab("/")
-  await_opening(tab)
+  tab = open_page()
   expect_a_line_is_not_kept(tab, keep_a_dot(tab))
 }

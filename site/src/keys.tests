@@ -1,5 +1,5 @@
 import test_tabs { css, role }
-import ./helpers { begin, color, finish, flowers, is_blank, open_studio, paper, use }
+import ./helpers { begin, color, finish, flowers, is_blank, is_pressed, open_studio, paper, use }
 
 with test_tabs
 
@@ -31,7 +31,7 @@ test "a stroke keeps the tool that it began with" {
   begin(tab, flowers)
   tab.press("d")
   finish(tab)
-  expect tab.count(css(".fence")) == 1 and tab.attribute("Draw", "aria-pressed") == "true"
+  expect tab.count(css(".fence")) == 1 and is_pressed(tab, "Draw")
 }
 
 test "the mouse takes over from a stroke that the keyboard left unfinished" {

@@ -1,6 +1,6 @@
-import test_tabs { TestColor, css }
+import test_tabs { TestColor }
 import ./helpers {
-  begin, color, finish, flowers, is_blank, on_screen, open_studio, paper, says, source_of, use,
+  begin, color, finish, flowers, is_blank, open_studio, paper, says, shows, source_of, use,
 }
 
 with test_tabs
@@ -13,10 +13,9 @@ test "the pencil draws in the chosen color and thickness, and a click makes a do
   tab.click("blue")
   tab.type("Thickness", "20")
   begin(tab, [(300, 400), (400, 400)])
-  (x, y) = on_screen(tab, 350, 400)
-  expect tab.color_at(css("#doodles"), x, y) == blue and color(tab, 350, 400) == paper
+  expect color(tab, 350, 400, layer: :doodles) == blue and color(tab, 350, 400) == paper
   finish(tab)
-  expect tab.color_at(css("#doodles"), x, y).a == 0
+  expect not shows(tab, :doodles, 350, 400)
   expect [388, 391, 408, 411].map(row => color(tab, 350, row)) == [paper, blue, blue, paper]
   use(tab, "Draw", [(600, 400)])
   expect color(tab, 600, 400) == blue

@@ -1,7 +1,8 @@
 import random
-import test_tabs { BrowserTab, TestColor, css, wait }
+import test_tabs { BrowserTab, TestColor, becomes_true, css, wait }
 import ./helpers {
-  ask, begin, color, flowers, is_blank, open_studio, settle, source_of, strip, use,
+  ask, begin, color, drop_photos, flowers, is_blank, is_pressed, open_studio, pebbles, says, settle,
+  source_of, strip, teal_square, use,
 }
 
 with test_tabs
@@ -64,7 +65,7 @@ test "a new sheet empties the goat, and can be undone" {
   tab.click("New")
   tab.click("Blank sheet")
   expect is_blank(tab, 100, 100) and tab.count(css(".fence")) == 0
-  expect tab.attribute("Draw", "aria-pressed") == "true"
+  expect is_pressed(tab, "Draw")
   tab.click("Undo")
   expect not is_blank(tab, 100, 100) and tab.count(css(".fence")) == 1
 }
@@ -161,7 +162,7 @@ fn draw_round(edit rng: random.Rng) -> List<Move> {
 test "however far the work has got, Undo takes back the last of it and Redo brings that back" {
   set_time_limit(400s)
   tab = open_studio()
-  use(tab, "Taste", helpers.pebbles)
+  use(tab, "Taste", pebbles)
   tab.type("Brush size", "24")
   tab.click("Small")
 
@@ -204,7 +205,7 @@ test "asking for work empties Redo at once, even if it comes to nothing" {
   use(tab, "Draw", line_path)
   tab.click("Undo")
   use(tab, "Taste", [(500, 500)])
-  expect helpers.says(tab, "only paper") and tab.is_disabled("Redo")
+  expect says(tab, "only paper") and tab.is_disabled("Redo")
 }
 
 test "a photo that's undone while it waits comes back, and leaves a later choice of tool alone" {
@@ -212,15 +213,14 @@ test "a photo that's undone while it waits comes back, and leaves a later choice
   tab = open_studio()
   use(tab, "Taste", flowers)
   ask(tab, "Paint", [(500, 400), (800, 400)])
-  tab.add_file("teal.bmp", "image/bmp", helpers.teal_square(100))
-  tab.drop_files(css(".sheet"), ["teal.bmp"])
+  drop_photos(tab, [teal_square(100)])
   tab.click("Trace")
   tab.click("Undo")
   settle(tab)
   expect is_blank(tab, 30, 600)
   tab.click("Redo")
-  expect test_tabs.becomes_true(5s, () => not is_blank(tab, 30, 600))
-  expect tab.attribute("Trace", "aria-pressed") == "true"
+  expect becomes_true(5s, () => not is_blank(tab, 30, 600))
+  expect is_pressed(tab, "Trace")
 }
 
 test "a sample can be spat out behind any number of waiting flips" {

@@ -1,6 +1,7 @@
-import test_tabs { BrowserTab, becomes_true, css }
+import test_tabs { BrowserTab, css }
 import ./helpers {
-  color, flowers, open_studio, paper, pebbles, point, says, source_of, teal_square, use,
+  begin, color, flowers, is_pressed, open_studio, paper, pebbles, point, says, settle,
+  start_from_photo, teal_square, use,
 }
 
 with test_tabs
@@ -9,11 +10,8 @@ with test_tabs
 // be taken for paper.
 fn open_with_teal() -> BrowserTab {
   tab = open_studio()
-  tab.click("New")
-  tab.click("Blank sheet")
-  tab.add_file("teal.bmp", "image/bmp", teal_square(240))
-  tab.drop_files(css(".sheet"), ["teal.bmp"])
-  expect becomes_true(5s, () => color(tab, 100, 100) != paper)
+  start_from_photo(tab, teal_square(240))
+  expect color(tab, 100, 100) != paper
   use(tab, "Taste", [(70, 70), (210, 70), (210, 210), (70, 210), (70, 70)])
   tab
 }
@@ -68,13 +66,13 @@ test "a stroke that's waiting its turn keeps the Brush size that it was made wit
   tab = open_with_teal()
   for (x, radius) in [(700, 100), (400, 24)] {
     tab.type("Brush size", "{radius}")
-    helpers.begin(tab, [(x, 400)])
+    begin(tab, [(x, 400)])
     tab.pointer_up()
   }
 
   tab.type("Brush size", "140")
   expect tab.count(css(".wash")) == 2
-  helpers.settle(tab)
+  settle(tab)
   expect painted_around(tab, 400, 400, 9) == 4 and painted_around(tab, 400, 400, 25) == 0
 }
 
@@ -87,10 +85,10 @@ test "F takes up Fill, which shares Paint's samples and Piece size, and the goat
   tab.click("Stay inside the lines")
   expect says(tab, "stay inside its lines") and tab.is_visible("Brush size")
   tab.press("f")
-  expect ["Fill", "Blend", "Large"].all(name => tab.attribute(name, "aria-pressed") == "true")
+  expect ["Fill", "Blend", "Large"].all(name => is_pressed(tab, name))
   expect not tab.is_visible("Brush size") and not tab.is_visible("Stay inside the lines")
   expect says(tab, "Drag to aim")
-  helpers.begin(tab, [(300, 400), (323, 400)])
+  begin(tab, [(300, 400), (323, 400)])
   expect tab.count(css(".aim")) == 0
   point(tab, 324, 400)
   expect tab.attribute(css(".aim"), "x2") == "324"
@@ -101,7 +99,7 @@ test "F takes up Fill, which shares Paint's samples and Piece size, and the goat
   tab.click("Small")
   expect says(tab, "fill it up to the lines")
   tab.click("Paint")
-  expect ["Second", "Small"].all(name => tab.attribute(name, "aria-pressed") == "true")
+  expect ["Second", "Small"].all(name => is_pressed(tab, name))
 }
 
 test "the five tools fit in one row on a phone, and are big enough for a finger" {

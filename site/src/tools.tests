@@ -1,8 +1,8 @@
 import random
 import test_tabs { BrowserTab, css, open_tab }
 import ./helpers {
-  ask, await_opening, flowers, open_studio, pebbles, settle, shelves, start_over, teal_square, use,
-  SlowShelf,
+  SlowShelf, ask, await_opening, drop_photos, flowers, on_screen, open_page, open_studio, pebbles,
+  settle, shelves, start_over, teal_square, use,
 }
 import ./keeper { Shelf }
 
@@ -17,8 +17,7 @@ fn flavor(tab: BrowserTab) -> Text {
 test "the demonstration leaves Paint in hand, unless a tool was chosen meanwhile" {
   set_time_limit(120s)
   for chooses in [false, true] {
-    tab = open_tab("/", browser: "{chooses}")
-    await_opening(tab)
+    tab = open_page(browser: "{chooses}")
     if chooses { tab.click("Taste") }
     settle(tab)
     expect in_hand(tab) == if chooses { "Taste" } else { "Paint" }
@@ -39,7 +38,7 @@ test "a taste that has waited doesn't turn Second back to Blend" {
 
   // The patches are 236 pixels apart, and the pebbles and the shelves are numbers 1 and 2.
   lefts = tab.bounding_boxes(css(".fence")).map(it => it.x - tab.bounding_box(css(".sheet")).x)
-  expect lefts.map(it => (it / helpers.on_screen(tab, 236, 0).0).floor()) == [1.0, 2.0]
+  expect lefts.map(it => (it / on_screen(tab, 236, 0).0).floor()) == [1.0, 2.0]
   expect flavor(tab) == "Second"
 }
 
@@ -85,7 +84,7 @@ fn check_behind_a_stroke(tab: BrowserTab, moves: [Move]) {
         (wanted, chosen_flavor, meals) = ("Paint", "Blend", meals + 1)
       }
       :photo => {
-        tab.drop_files(css(".sheet"), ["teal.bmp"])
+        drop_photos(tab, [teal_square(20)])
         wanted = "Taste"
       }
       :new_sheet => {
@@ -108,7 +107,6 @@ fn check_behind_a_stroke(tab: BrowserTab, moves: [Move]) {
 test "whatever is waiting, the tool and the sample end up as if none of it had waited" {
   set_time_limit(400s)
   tab = open_studio()
-  tab.add_file("teal.bmp", "image/bmp", teal_square(20))
   var rng = random.new(1), work = [Move.taste, :photo, :new_sheet]
   for choice in Tool.all {
     rng.shuffle(edit work)

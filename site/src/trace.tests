@@ -1,5 +1,5 @@
-import test_tabs { BrowserTab, css }
-import ./helpers { color, flowers, on_screen, open_studio, pebbles, source_of, use }
+import test_tabs { BrowserTab, css, wait }
+import ./helpers { color, flowers, open_studio, pebbles, reload, shows, source_of, use }
 
 with test_tabs
 
@@ -72,9 +72,7 @@ test "the panel marks the source in its sample, and the seams follow Undo" {
 
 // Whether a seam crosses row 400 between the middle of the stroke and the paper to its right.
 fn has_seam(tab: BrowserTab) -> Bool {
-  List
-    .filled_by(45, i => on_screen(tab, 322 + i, 400))
-    .any(((x, y)) => { tab.color_at(css(".seams"), x, y).a > 0 })
+  List.filled_by(45, i => 322 + i).any(x => shows(tab, :seams, x, 400))
 }
 
 test "after a flip and a reload, the fence and the paint's source are still with the patch" {
@@ -89,8 +87,7 @@ test "after a flip and a reload, the fence and the paint's source are still with
     expect color(tab, 959 - x, y) == color(tab, 659, 400)
     (easel, fence) = (tab.bounding_box(css(".sheet")), tab.bounding_box(css(".fence")))
     expect (easel.x + easel.width - fence.x - fence.width - 22.0).abs() < 3.0
-    test_tabs.wait(1s)
-    tab.reload()
-    helpers.await_opening(tab)
+    wait(1s)
+    reload(tab)
   }
 }

@@ -2,17 +2,18 @@
 // asked for it.
 import test_tabs { BrowserTab, becomes_true, css, wait }
 import ./helpers {
-  ask, await_opening, begin, bmp_file, start_from_photo, count_wrong, draw_box, draw_house,
-  draw_lines, flowers, finish, is_same, kept_picture, on_screen, open_studio, patch_at, pebbles,
-  says, shelves, source_of, use, Patch,
+  Patch, ask, begin, bmp_file, color, count_pixels, draw_box, draw_house, draw_lines, finish,
+  flowers, is_same, kept_picture, open_studio, paper, patch_at, pebbles, point, reload, says,
+  shelves, shows, source_of, start_from_photo, use,
 }
-import ./rules/color { difference, paper }
+import ./rules/color as colors { difference }
 import ./rules/picture { Picture }
 
 with test_tabs
 
 fn is_paper(picture: Picture, x: Int, y: Int) -> Bool {
-  not picture.is_painted(y * 960 + x) and difference(picture.color_at(y * 960 + x), paper) <= 60
+  not picture.is_painted(y * 960 + x)
+    and difference(picture.color_at(y * 960 + x), colors.paper) <= 60
 }
 
 // `house` is the picture before anything was painted.
@@ -23,11 +24,6 @@ fn is_wall(house: Picture, x: Int, y: Int) -> Bool {
     and is_paper(house, x, y)
 }
 
-fn is_washed(tab: BrowserTab, x: Int, y: Int) -> Bool {
-  (across, down) = on_screen(tab, x, y)
-  tab.color_at(css("canvas.wash"), across, down).a > 0
-}
-
 test "cases 1 and 2: the wall is filled, undone, redone, kept, and painted afresh, and then the roof" {
   set_time_limit(240s)
   tab = open_studio()
@@ -36,7 +32,7 @@ test "cases 1 and 2: the wall is filled, undone, redone, kept, and painted afres
   house = kept_picture(tab)
   use(tab, "Fill", [(500, 550)])
   filled = kept_picture(tab)
-  expect count_wrong((x, y) => {
+  expect count_pixels((x, y) => {
     if is_wall(house, x, y) {
       patch_at(filled, x, y) != :pebbles
     } else {
@@ -53,15 +49,14 @@ test "cases 1 and 2: the wall is filled, undone, redone, kept, and painted afres
   tab.click("Redo")
   expect kept_picture(tab).cells == filled.cells
   source = source_of(tab, 303, 403)
-  tab.reload()
-  await_opening(tab)
+  reload(tab)
   expect source_of(tab, 303, 403) == source
 
   use(tab, "Taste", shelves)
   tab.click("Second")
   use(tab, "Fill", [(500, 550)])
   again = kept_picture(tab)
-  expect count_wrong((x, y) => {
+  expect count_pixels((x, y) => {
     if is_wall(house, x, y) {
       patch_at(again, x, y) != :shelves
     } else {
@@ -72,12 +67,12 @@ test "cases 1 and 2: the wall is filled, undone, redone, kept, and painted afres
   use(tab, "Fill", [(450, 360)])
   roofed = kept_picture(tab)
   expect [(312, 396), (587, 396), (450, 304)].all(((x, y)) => patch_at(roofed, x, y) == :shelves)
-  expect count_wrong((x, y) => {
+  expect count_pixels((x, y) => {
     is_roof = y < 400 and 2 * (x - 450).abs() < 3 * (y - 300) and is_paper(house, x, y)
     if is_roof { patch_at(roofed, x, y) != :shelves } else { not is_same(again, roofed, x, y) }
   }) == 0
 
-  expect helpers.color(tab, 370, 470) == helpers.paper
+  expect color(tab, 370, 470) == paper
 }
 
 test "case 3: a gap of 6 in the floor holds the fill in, and one of 20 lets it round the house" {
@@ -89,12 +84,12 @@ test "case 3: a gap of 6 in the floor holds the fill in, and one of 20 lets it r
     house = kept_picture(tab)
     use(tab, "Fill", [(500, 550)])
     filled = kept_picture(tab)
-    expect count_wrong(
+    expect count_pixels(
       (x, y) => y < 598 and is_wall(house, x, y) and patch_at(filled, x, y) is none
     ) == 0
     expect is_paper(filled, 450, 360) and is_paper(filled, 370, 470)
     if left == 445 {
-      expect count_wrong((x, y) => y > 607 and not is_same(house, filled, x, y)) == 0
+      expect count_pixels((x, y) => y > 607 and not is_same(house, filled, x, y)) == 0
     }
 
     expect (patch_at(filled, 100, 500) == :pebbles) == (left == 438)
@@ -114,14 +109,14 @@ test "case 7: a fill waits its turn, and keeps to a line that was waiting before
 
   // Once the line is there, the wash goes by it too.
   expect becomes_true(20s, () => tab.count(css("path.wash")) == 0)
-  expect not is_washed(tab, 446, 550) and is_washed(tab, 590, 590)
+  expect not shows(tab, :wash, 446, 550) and shows(tab, :wash, 590, 590)
   picture = kept_picture(tab)
-  expect patch_at(picture, 453, 550) == :pebbles and helpers.color(tab, 446, 550) == helpers.paper
+  expect patch_at(picture, 453, 550) == :pebbles and color(tab, 446, 550) == paper
 
   // The line is whole, and just as it was drawn before the fill.
   tab.click("Undo")
   drawn = kept_picture(tab)
-  expect count_wrong((x, y) => {
+  expect count_pixels((x, y) => {
     448 <= x < 452
       and 400 <= y < 600
       and (is_paper(drawn, x, y) or not is_same(drawn, picture, x, y))
@@ -138,14 +133,14 @@ test "a fill's wash shrinks as it goes, Undo stops it, and Redo fills with the s
   tab.click("First")
   ask(tab, "Fill", [(400, 450)])
   wait(500ms)
-  expect not is_washed(tab, 110, 450) and is_washed(tab, 790, 450)
+  expect not shows(tab, :wash, 110, 450) and shows(tab, :wash, 790, 450)
   tab.click("Undo")
   expect kept_picture(tab).cells == before.cells
   tab.click("Second")
   tab.click("Redo")
-  expect is_washed(tab, 110, 450)
+  expect shows(tab, :wash, 110, 450)
   after = kept_picture(tab)
-  expect count_wrong((x, y) => {
+  expect count_pixels((x, y) => {
     102 <= x < 798 and 402 <= y < 498 and patch_at(after, x, y) != :flowers
   }) == 0
 }
@@ -164,8 +159,10 @@ test "case 8: the goat says why it won't fill, the wash shows the shape, and Esc
   expect says(tab, "never paint over a patch")
 
   begin(tab, [(500, 550)])
-  expect [(500, 550), (303, 403), (596, 596)].all(((x, y)) => is_washed(tab, x, y))
-  expect not [(370, 470), (450, 360), (600, 550), (100, 500)].any(((x, y)) => is_washed(tab, x, y))
+  expect [(500, 550), (303, 403), (596, 596)].all(((x, y)) => shows(tab, :wash, x, y))
+  expect not [(370, 470), (450, 360), (600, 550), (100, 500)].any(
+    ((x, y)) => shows(tab, :wash, x, y)
+  )
   tab.press("escape")
   expect tab.count(css(".wash")) == 0
   finish(tab)
@@ -186,7 +183,7 @@ test "case 4: a background goes round the house, the held patches and the paint 
   use(tab, "Fill", [(100, 500)])
   after = kept_picture(tab)
   expect [(0, 0), (959, 0), (0, 639), (959, 639)].all(((x, y)) => patch_at(after, x, y) == :pebbles)
-  expect count_wrong((x, y) => {
+  expect count_pixels((x, y) => {
     is_house = 300 <= x <= 600 and y <= 600 and 2 * (x - 450).abs() <= 3 * (y - 300)
     if is_house or before.is_fenced(y * 960 + x) or not is_paper(before, x, y) {
       not is_same(before, after, x, y)
@@ -236,14 +233,16 @@ test "case 6: a stroke stops at the wall while it stays inside the lines, and cr
   expect not tab.is_checked("Stay inside the lines")
   tab.click("Stay inside the lines")
   begin(tab, [(500, 550)])
-  expect is_washed(tab, 550, 550) and not is_washed(tab, 597, 550)
-  helpers.point(tab, 800, 550)
-  expect [(440, 550), (597, 550), (500, 597)].all(((x, y)) => is_washed(tab, x, y))
-  expect not [(420, 550), (598, 550), (700, 550), (500, 605)].any(((x, y)) => is_washed(tab, x, y))
+  expect shows(tab, :wash, 550, 550) and not shows(tab, :wash, 597, 550)
+  point(tab, 800, 550)
+  expect [(440, 550), (597, 550), (500, 597)].all(((x, y)) => shows(tab, :wash, x, y))
+  expect not [(420, 550), (598, 550), (700, 550), (500, 605)].any(
+    ((x, y)) => shows(tab, :wash, x, y)
+  )
   finish(tab)
   inside = kept_picture(tab)
   expect [(597, 550), (597, 525), (500, 550)].all(((x, y)) => patch_at(inside, x, y) == :pebbles)
-  expect count_wrong((x, y) => {
+  expect count_pixels((x, y) => {
     (x < 436 or not is_wall(house, x, y)) and not is_same(house, inside, x, y)
   }) == 0
 
@@ -267,7 +266,7 @@ test "a waiting stroke stays inside if it was asked to, and one that starts on a
   picture = kept_picture(tab)
   expect says(tab, "That's a line")
   expect patch_at(picture, 500, 300) == :pebbles and patch_at(picture, 597, 550) == :pebbles
-  expect count_wrong((x, y) => x > 597 and patch_at(picture, x, y) is not none) == 0
+  expect count_pixels((x, y) => x > 597 and patch_at(picture, x, y) is not none) == 0
 }
 
 fn circle(tab: BrowserTab, near: Int, far: Int) {
@@ -285,15 +284,15 @@ fn green_square(side: Int, is_mottled: Bool) -> List<u8> {
 fn bare_after_fill(tab: BrowserTab) -> Int {
   use(tab, "Fill", [(600, 450)])
   picture = kept_picture(tab)
-  count_wrong(
-    (x, y) => not picture.is_fenced(y * 960 + x) and picture.color_at(y * 960 + x) == paper
+  count_pixels(
+    (x, y) => not picture.is_fenced(y * 960 + x) and picture.color_at(y * 960 + x) == colors.paper
   )
 }
 
 test "a fill from a small solid patch that was circled shows no paper" {
   set_time_limit(300s)
   tab = open_studio()
-  start_from_photo(tab, "green.bmp", green_square(64, each(false, true)))
+  start_from_photo(tab, green_square(64, each(false, true)))
   circle(tab, 12, 96)
   expect bare_after_fill(tab) == 0
 
@@ -304,7 +303,7 @@ test "a fill from a small solid patch that was circled shows no paper" {
 test "a fill from a larger one shows none with any Piece size" {
   set_time_limit(400s)
   tab = open_studio()
-  start_from_photo(tab, "green.bmp", green_square(100, true))
+  start_from_photo(tab, green_square(100, true))
   circle(tab, 12, 132)
   for size in ["Small", "Medium", "Large"] {
     tab.click(size)
