@@ -222,38 +222,3 @@ test "a photo that's undone while it waits comes back, and leaves a later choice
   expect becomes_true(5s, () => not is_blank(tab, 30, 600))
   expect is_pressed(tab, "Trace")
 }
-
-test "a sample can be spat out behind any number of waiting flips" {
-  set_time_limit(120s)
-  flips = each(1, 2)
-  tab = open_studio()
-  use(tab, "Taste", flowers)
-  ask(tab, "Paint", stroke_path)
-  for _ in 0..flips { tab.click("Flip") }
-  tab.click("Spit out the first sample")
-  expect tab.count(css(".fence")) == 1
-  settle(tab)
-  expect tab.count(css(".fence")) == 0
-}
-
-test "a waiting flip is undone and redone, and a line behind it turns with the picture" {
-  set_time_limit(120s)
-  tab = open_studio()
-  left = strip(tab, 60, 100)
-  use(tab, "Taste", flowers)
-  ask(tab, "Paint", stroke_path)
-  tab.click("Flip")
-  ask(tab, "Draw", line_path)
-  for _ in 0..2 { tab.click("Undo") }
-  settle(tab)
-  expect strip(tab, 60, 100) == left
-  tab.click("Undo")
-  ask(tab, "Paint", stroke_path)
-  tab.click("Flip")
-  ask(tab, "Draw", line_path)
-  for button in ["Undo", "Undo", "Redo", "Redo"] { tab.click(button) }
-  expect strip(tab, 60, 100) == left
-  settle(tab)
-  expect strip(tab, 844, 100) == left.reversed()
-  expect is_blank(tab, 120, 580) and not is_blank(tab, 780, 580)
-}

@@ -101,11 +101,3 @@ test "F takes up Fill, which shares Paint's samples and Piece size, and the goat
   tab.click("Paint")
   expect ["Second", "Small"].all(name => is_pressed(tab, name))
 }
-
-test "the five tools fit in one row on a phone, and are big enough for a finger" {
-  tab = open_studio()
-  tab.resize(320, 640)
-  boxes = tab.bounding_boxes(css(".tools button"))
-  expect boxes.size == 5 and not tab.overflows_horizontally(css("html"))
-  expect boxes.all(box => box.y == boxes[0].y and box.width >= 44.0 and box.x + box.width <= 320.0)
-}

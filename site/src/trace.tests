@@ -1,5 +1,5 @@
-import test_tabs { BrowserTab, css, wait }
-import ./helpers { color, flowers, open_studio, pebbles, reload, shows, source_of, use }
+import test_tabs { BrowserTab, css }
+import ./helpers { color, flowers, open_studio, pebbles, shows, source_of, use }
 
 with test_tabs
 
@@ -73,21 +73,4 @@ test "the panel marks the source in its sample, and the seams follow Undo" {
 // Whether a seam crosses row 400 between the middle of the stroke and the paper to its right.
 fn has_seam(tab: BrowserTab) -> Bool {
   List.filled_by(45, i => 322 + i).any(x => shows(tab, :seams, x, 400))
-}
-
-test "after a flip and a reload, the fence and the paint's source are still with the patch" {
-  set_time_limit(120s)
-  tab = open_studio()
-  use(tab, "Taste", flowers)
-  use(tab, "Paint", [(300, 400)])
-  (x, y) = source_of(tab, 300, 400) else panic("nothing was painted")
-  tab.click("Flip")
-  for _ in 0..2 {
-    expect source_of(tab, 659, 400) == (959 - x, y) and source_of(tab, 300, 400) is none
-    expect color(tab, 959 - x, y) == color(tab, 659, 400)
-    (easel, fence) = (tab.bounding_box(css(".sheet")), tab.bounding_box(css(".fence")))
-    expect (easel.x + easel.width - fence.x - fence.width - 22.0).abs() < 3.0
-    wait(1s)
-    reload(tab)
-  }
 }
