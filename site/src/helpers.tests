@@ -6,6 +6,9 @@ import ./rules/picture { Picture }
 
 pub const paper = TestColor { r: 255, g: 250, b: 239, a: 255 }
 
+// The color of a grocery's shelf.
+pub const board = TestColor { r: 178, g: 122, b: 75, a: 255 }
+
 // Paths that wander over the sampler's patches.
 pub const flowers = [(62, 62), (190, 62), (190, 106), (62, 106), (62, 150), (190, 150)]
 pub const pebbles = [(298, 62), (426, 62), (426, 106), (298, 106), (298, 150), (426, 150)]

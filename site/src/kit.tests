@@ -1,6 +1,6 @@
 import test_tabs { TestColor }
 import ./helpers {
-  begin, color, finish, flowers, is_blank, open_studio, paper, says, shows, source_of, use,
+  begin, board, color, finish, flowers, is_blank, open_studio, paper, says, shows, source_of, use,
 }
 
 with test_tabs
@@ -27,7 +27,7 @@ test "the goat paints with stamps that the artist has put down" {
   tab.click("Draw")
   tab.click("Groceries")
   use(tab, "Draw", [(100, 300), (220, 300), (220, 340), (100, 340)])
-  expect color(tab, 160, 315) == TestColor { r: 178, g: 122, b: 75, a: 255 }
+  expect color(tab, 160, 315) == board
   use(tab, "Taste", [(125, 320), (195, 320)])
   use(tab, "Paint", [(600, 500)])
   (x, y) = source_of(tab, 600, 500) else panic("nothing was painted")

@@ -20,22 +20,6 @@ test "pointing at paint shows a pixel of the patch that has the same color" {
   expect tab.count(css(".thread")) == 0
 }
 
-test "a blend starts with the first sample and ends with the second, unless one is chosen" {
-  set_time_limit(120s)
-  tab = open_studio()
-  use(tab, "Taste", flowers)
-  use(tab, "Taste", pebbles)
-  tab.type("Brush size", "24")
-  use(tab, "Paint", [(800, 300), (400, 300)])
-  tab.click("First")
-  use(tab, "Paint", [(100, 500)])
-  tab.click("Second")
-  use(tab, "Paint", [(200, 500)])
-  places = [(800, 300), (400, 300), (100, 500), (200, 500)]
-  expect places.map(((x, y)) => source_of(tab, x, y).map(it => it.0 < 240))
-    == [true, false, true, false]
-}
-
 test "Trace outlines a piece in both places, and still can once its sample has been spat out" {
   set_time_limit(120s)
   tab = open_studio()

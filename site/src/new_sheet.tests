@@ -1,6 +1,7 @@
-import test_tabs { BrowserTab, open_tab, role, wait }
+// New, and the question that it asks first.
+import test_tabs { BrowserTab, css, open_tab, role, wait }
 import ./helpers {
-  SlowShelf, await_opening, drop_photos, flowers, is_blank, open_studio, reload, settle,
+  SlowShelf, await_opening, drop_photos, flowers, is_blank, is_pressed, open_studio, reload, settle,
   teal_square, use,
 }
 import ./keeper { Shelf }
@@ -122,4 +123,15 @@ test "New's question and the one about another tab's picture each get their own 
   wait(1s)
   reload(tab)
   expect not is_blank(tab, 120, 580)
+}
+
+test "a new sheet empties the goat, and can be undone" {
+  tab = open_studio()
+  use(tab, "Taste", flowers)
+  tab.click("New")
+  tab.click("Blank sheet")
+  expect is_blank(tab, 100, 100) and tab.count(css(".fence")) == 0
+  expect is_pressed(tab, "Draw")
+  tab.click("Undo")
+  expect not is_blank(tab, 100, 100) and tab.count(css(".fence")) == 1
 }

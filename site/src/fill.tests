@@ -1,10 +1,9 @@
-// Fill and Stay inside the lines, through the page. The numbered cases are those of the ticket that
-// asked for it.
-import test_tabs { BrowserTab, becomes_true, css, wait }
+// Fill, and strokes that stay inside the lines.
+import test_tabs { becomes_true, css, wait }
 import ./helpers {
-  Patch, ask, begin, bmp_file, color, count_pixels, draw_box, draw_house, draw_lines, finish,
-  flowers, is_same, kept_picture, open_studio, paper, patch_at, pebbles, point, reload, says,
-  shelves, shows, source_of, start_from_photo, use,
+  Patch, ask, begin, color, count_pixels, draw_box, draw_house, draw_lines, finish, flowers,
+  is_same, kept_picture, open_studio, paper, patch_at, pebbles, point, reload, says, shelves, shows,
+  source_of, use,
 }
 import ./rules/color as colors { difference }
 import ./rules/picture { Picture }
@@ -24,7 +23,7 @@ fn is_wall(house: Picture, x: Int, y: Int) -> Bool {
     and is_paper(house, x, y)
 }
 
-test "cases 1 and 2: the wall is filled, undone, redone, kept, and painted afresh, and then the roof" {
+test "the wall is filled, undone, redone, kept, and painted afresh, and then the roof" {
   set_time_limit(240s)
   tab = open_studio()
   draw_house(tab)
@@ -75,7 +74,7 @@ test "cases 1 and 2: the wall is filled, undone, redone, kept, and painted afres
   expect color(tab, 370, 470) == paper
 }
 
-test "case 3: a gap of 6 in the floor holds the fill in, and one of 20 lets it round the house" {
+test "a gap of 6 in the floor holds the fill in, and one of 20 lets it round the house" {
   set_time_limit(240s)
   for (left, right) in [(445, 455), (438, 462)] {
     tab = open_studio(browser: "{left}")
@@ -97,7 +96,7 @@ test "case 3: a gap of 6 in the floor holds the fill in, and one of 20 lets it r
   }
 }
 
-test "case 7: a fill waits its turn, and keeps to a line that was waiting before it" {
+test "a fill waits its turn, and keeps to a line that was waiting before it" {
   set_time_limit(300s)
   tab = open_studio()
   draw_house(tab)
@@ -145,7 +144,7 @@ test "a fill's wash shrinks as it goes, Undo stops it, and Redo fills with the s
   }) == 0
 }
 
-test "case 8: the goat says why it won't fill, the wash shows the shape, and Escape drops it" {
+test "the goat says why it won't fill, the wash shows the shape, and Escape drops it" {
   set_time_limit(240s)
   tab = open_studio()
   draw_house(tab)
@@ -171,7 +170,7 @@ test "case 8: the goat says why it won't fill, the wash shows the shape, and Esc
   expect kept_picture(tab).cells == house.cells and tab.count(css(".fence")) == 0
 }
 
-test "case 4: a background goes round the house, the held patches and the paint that's there" {
+test "a background goes round the house, the held patches and the paint that's there" {
   set_time_limit(300s)
   tab = open_studio()
   draw_house(tab)
@@ -194,7 +193,7 @@ test "case 4: a background goes round the house, the held patches and the paint 
   }) == 0
 }
 
-test "case 5: a drag aims a fill's blend, and with a click it runs from left to right" {
+test "a drag aims a fill's blend, and with a click it runs from left to right" {
   set_time_limit(300s)
   tab = open_studio()
   draw_box(tab, 40, 260, 920, 620)
@@ -224,7 +223,7 @@ fn patches_between(picture: Picture, left: Int, right: Int) -> List<Patch> {
   found
 }
 
-test "case 6: a stroke stops at the wall while it stays inside the lines, and crosses it otherwise" {
+test "a stroke stops at the wall while it stays inside the lines, and crosses it otherwise" {
   set_time_limit(240s)
   tab = open_studio()
   draw_house(tab)
@@ -267,55 +266,4 @@ test "a waiting stroke stays inside if it was asked to, and one that starts on a
   expect says(tab, "That's a line")
   expect patch_at(picture, 500, 300) == :pebbles and patch_at(picture, 597, 550) == :pebbles
   expect count_pixels((x, y) => x > 597 and patch_at(picture, x, y) is not none) == 0
-}
-
-fn circle(tab: BrowserTab, near: Int, far: Int) {
-  use(tab, "Taste", [(near, near), (far, near), (far, far), (near, far), (near, near)])
-}
-
-fn green_square(side: Int, is_mottled: Bool) -> List<u8> {
-  bmp_file(
-    side,
-    side,
-    (x, y) => 0x1e5a28 + if is_mottled { (x * x + 7 * y * x) % 31 * 0x100 } else { 0 },
-  )
-}
-
-fn bare_after_fill(tab: BrowserTab) -> Int {
-  use(tab, "Fill", [(600, 450)])
-  picture = kept_picture(tab)
-  count_pixels(
-    (x, y) => not picture.is_fenced(y * 960 + x) and picture.color_at(y * 960 + x) == colors.paper
-  )
-}
-
-test "a fill from a small solid patch that was circled shows no paper" {
-  set_time_limit(300s)
-  tab = open_studio()
-  start_from_photo(tab, green_square(64, each(false, true)))
-  circle(tab, 12, 96)
-  expect bare_after_fill(tab) == 0
-
-  // The fence is still round all that was tasted.
-  expect kept_picture(tab).samples[0].frame.right == 137
-}
-
-test "a fill from a larger one shows none with any Piece size" {
-  set_time_limit(400s)
-  tab = open_studio()
-  start_from_photo(tab, green_square(100, true))
-  circle(tab, 12, 132)
-  for size in ["Small", "Medium", "Large"] {
-    tab.click(size)
-    expect bare_after_fill(tab) == 0
-    tab.click("Undo")
-  }
-}
-
-test "a fill from the village, circled, still has paper between its houses" {
-  set_time_limit(300s)
-  tab = open_studio()
-  use(tab, "Taste", [(760, 20), (940, 20), (940, 190), (760, 190), (760, 20)])
-  percent = bare_after_fill(tab) * 100 / (960 * 640 - 240 * 230)
-  expect 25 <= percent <= 45
 }

@@ -1,8 +1,9 @@
+// Work that waits its turn, Undo and Redo.
 import random
 import test_tabs { BrowserTab, TestColor, becomes_true, css, wait }
 import ./helpers {
-  ask, begin, color, drop_photos, flowers, is_blank, is_pressed, open_studio, pebbles, says, settle,
-  source_of, strip, teal_square, use,
+  ask, begin, color, drop_photos, flowers, is_blank, is_pressed, open_studio, paper, pebbles, says,
+  settle, source_of, strip, teal_square, use,
 }
 
 with test_tabs
@@ -59,17 +60,6 @@ test "Undo stops a stroke that's half painted, and clears it all away" {
   expect not is_blank(tab, 670, 400) and tab.is_disabled("Redo")
 }
 
-test "a new sheet empties the goat, and can be undone" {
-  tab = open_studio()
-  use(tab, "Taste", flowers)
-  tab.click("New")
-  tab.click("Blank sheet")
-  expect is_blank(tab, 100, 100) and tab.count(css(".fence")) == 0
-  expect is_pressed(tab, "Draw")
-  tab.click("Undo")
-  expect not is_blank(tab, 100, 100) and tab.count(css(".fence")) == 1
-}
-
 test "Undo goes back 40 steps, and no further" {
   set_time_limit(120s)
   tab = open_studio()
@@ -80,9 +70,7 @@ test "Undo goes back 40 steps, and no further" {
   }
 
   for _ in 0..40 { tab.click("Undo") }
-  expect tab.is_disabled("Undo")
-    and color(tab, 100, 400) != helpers.paper
-    and is_blank(tab, 110, 400)
+  expect tab.is_disabled("Undo") and color(tab, 100, 400) != paper and is_blank(tab, 110, 400)
 }
 
 const stroke_path = [(100, 400), (800, 400)]
@@ -189,7 +177,7 @@ test "however far the work has got, Undo takes back the last of it and Redo brin
         settle(tab)
         for mark in 0..marks {
           look = look_at(tab, mark)
-          expect look.any(it => it != helpers.paper) == asked.has(mark)
+          expect look.any(it => it != paper) == asked.has(mark)
           if asked.has(mark) { expect look == finished_looks.get_or_insert(mark, look) }
         }
       }

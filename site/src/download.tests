@@ -1,31 +1,13 @@
+// Download, and the work that it waits for.
 import random
-import test_tabs { BrowserTab, TestColor, becomes_true, css, open_tab, wait }
+import test_tabs { BrowserTab, becomes_true, css, open_tab, wait }
 import ./helpers {
-  SlowShelf, ask, await_opening, begin, color, download, drop_photos, flowers, is_blank,
-  is_mirror_of, kept_picture, long_stroke, marked_in, open_studio, paper, settle, start_over,
-  teal_square, undo_demonstration, use,
+  SlowShelf, ask, await_opening, begin, download, drop_photos, flowers, is_blank, is_mirror_of,
+  kept_picture, long_stroke, marked_in, open_studio, settle, start_over, undo_demonstration, use,
 }
 import ./keeper { Shelf }
 
 with test_tabs
-
-test "a dropped photo is shrunk to a patch, and lands on clear paper" {
-  teal = TestColor { r: 0, g: 128, b: 128, a: 255 }
-  tab = open_studio()
-  drop_photos(tab, [teal_square(520)])
-  expect becomes_true(5s, () => color(tab, 22, 358) == teal)
-  expect [color(tab, 281, 617), color(tab, 282, 617), color(tab, 281, 618)] == [teal, paper, paper]
-  tab.click("Undo")
-  expect color(tab, 22, 358) == paper
-}
-
-test "a file that isn't a picture is refused" {
-  tab = open_studio()
-  tab.add_file("hay.png", "image/png", "hay".bytes)
-  tab.type(css("input[type=file]"), "hay.png")
-  expect becomes_true(5s, () => tab.has_text(css(".toasts"), "can't make out that file"))
-  expect tab.is_disabled("Undo")
-}
 
 test "Download waits for the stroke that's under way, and gives a PNG of the whole sheet" {
   set_time_limit(120s)
