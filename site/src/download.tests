@@ -84,6 +84,22 @@ test "a stroke that's undone while a download waits is left out of it, and Redo 
   expect long_stroke.all(((x, y)) => not is_blank(tab, x - 30, y))
 }
 
+test "a line that's undone and redone while a download waits is left out of it" {
+  set_time_limit(240s)
+  tab = open_studio()
+  use(tab, "Taste", flowers)
+  ask(tab, "Paint", long_stroke)
+  ask(tab, "Draw", [(300, 300), (400, 300)])
+  for button in ["Download", "Undo", "Redo"] { tab.click(button) }
+  expect tab.downloads().is_empty()
+  files = files_once_settled(tab, 1)
+  expect marked_in(kept_picture(tab), 300).size == 104
+  tab.click("Undo")
+  painted = kept_picture(tab)
+  expect download(tab) == files[0] and marked_in(painted, 300).is_empty()
+  expect long_stroke.all(((x, y)) => painted.is_painted(y * 960 + x))
+}
+
 test "a download waits for the picture to open" with Shelf = SlowShelf {} {
   set_time_limit(120s)
   tab = open_tab("/")

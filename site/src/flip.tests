@@ -2,9 +2,9 @@
 import random
 import test_tabs { BrowserTab, becomes_true, css, wait }
 import ./helpers {
-  ask, begin, color, count_pixels, download, draw_box, draw_house, finish, flowers, is_blank,
+  Patch, ask, begin, color, count_pixels, download, draw_box, draw_house, finish, flowers, is_blank,
   is_mirror_of, is_pressed, is_same, kept_picture, long_stroke, marked_in, open_studio, paper,
-  pebbles, reload, settle, shows, source_of, start_over, strip, use,
+  patch_at, pebbles, reload, settle, shows, source_of, start_over, strip, use,
 }
 import ./rules/archive
 import ./rules/picture { Picture }
@@ -210,6 +210,27 @@ test "behind a waiting flip, a taste of the flowers takes the flowers" {
   after = kept_picture(tab)
   frame = after.samples[after.held[1]].frame
   expect (frame.left, frame.right) == (729, 938)
+}
+
+test "behind a waiting flip, a fill's blend turns if it was dragged, and not if it was a click" {
+  set_time_limit(300s)
+  is_drag = each(false, true)
+  tab = open_studio()
+  use(tab, "Taste", flowers)
+  use(tab, "Taste", pebbles)
+  use(tab, "Draw", [(0, 500), (959, 500)])
+  ask(tab, "Paint", [(100, 280), (860, 280), (860, 400), (100, 400)])
+  tab.click("Flip")
+  ask(tab, "Fill", if is_drag { [(100, 600), (860, 600)] } else { [(100, 600)] })
+  expect tab.count(css(".wash")) == 2
+
+  // The patches are named by where they lie before the flip.
+  picture = kept_picture(tab).flipped()
+  (left, right) = if is_drag { (Patch.pebbles, Patch.flowers) } else { (:flowers, :pebbles) }
+  expect count_pixels((x, y) => {
+    patch = patch_at(picture, 959 - x, y)
+    y >= 503 and ((x <= 59 and patch != left) or (x >= 900 and patch != right))
+  }) == 0
 }
 
 test "a waiting flip doesn't turn the sheet until the drag is over" {

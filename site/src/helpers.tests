@@ -151,7 +151,9 @@ pub fn bmp_file(columns: Int, rows: Int, color_at: fn(Int, Int) -> Int) -> List<
   bytes
 }
 
-pub fn teal_square(side: Int) -> List<u8> { bmp_file(side, side, (_, _) => 0x008080) }
+pub fn plain_square(side: Int, shade: Int) -> List<u8> { bmp_file(side, side, (_, _) => shade) }
+
+pub fn teal_square(side: Int) -> List<u8> { plain_square(side, 0x008080) }
 
 // Drops some files on the sheet at once, and doesn't wait for them to be read.
 pub fn drop_photos(tab: BrowserTab, files: [List<u8>], kind: Str = "bmp") {

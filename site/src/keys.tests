@@ -1,5 +1,5 @@
 import test_tabs { css, role }
-import ./helpers { color, open_studio, paper }
+import ./helpers { color, kept_picture, marked_in, open_studio, paper }
 
 with test_tabs
 
@@ -13,6 +13,17 @@ test "a line can be drawn, undone and redone with the keyboard alone" {
   expect color(tab, 500, 336) == paper
   tab.press("ctrl+shift+z")
   expect color(tab, 500, 336) != paper
+}
+
+test "the pointer starts in the middle, and an arrow moves it 16 pixels, or 1 with Shift" {
+  tab = open_studio()
+  tab.press("d")
+  tab.focus(css(".sheet"))
+  for key in ["enter", "right", "right", "shift+right", "shift+right", "shift+right", "enter"] {
+    tab.press(key)
+  }
+
+  expect marked_in(kept_picture(tab), 320) == List.filled_by(39, i => 478 + i)
 }
 
 test "the help opens and closes" {

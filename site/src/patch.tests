@@ -1,7 +1,9 @@
 // What the goat takes for a patch, and what for the paper round it.
 import random
 import test_tabs { BrowserTab, TestColor }
-import ./helpers { bmp_file, count_pixels, kept_picture, open_studio, start_from_photo, strip, use }
+import ./helpers {
+  bmp_file, count_pixels, draw_box, kept_picture, open_studio, start_from_photo, strip, use,
+}
 import ./rules/color as colors
 
 with test_tabs
@@ -92,6 +94,23 @@ test "a fill from a larger one shows none with any Piece size" {
     expect bare_after_fill(tab) == 0
     tab.click("Undo")
   }
+}
+
+test "a solid patch of 34 pixels loses the paper round it, and one of 30 is slight and keeps it" {
+  set_time_limit(240s)
+  side = each(34, 30)
+  tab = open_studio()
+  start_from_photo(tab, green_square(side, false))
+  circle(tab, 12, 96)
+  draw_box(tab, 400, 300, 600, 500)
+  use(tab, "Fill", [(500, 400)])
+  picture = kept_picture(tab)
+  expect picture.is_painted(400 * 960 + 500)
+  bare = count_pixels((x, y) => {
+    405 <= x <= 594 and 305 <= y <= 494 and picture.color_at(y * 960 + x) == colors.paper
+  })
+
+  expect (bare == 0) == (side == 34)
 }
 
 test "a fill from the village, circled, still has paper between its houses" {

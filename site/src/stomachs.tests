@@ -1,6 +1,8 @@
 import random
 import test_tabs { BrowserTab, role }
-import ./helpers { ask, flowers, is_blank, open_studio, says, settle, start_over, use }
+import ./helpers {
+  ask, flowers, is_blank, kept_picture, open_studio, says, settle, start_over, use,
+}
 
 with test_tabs
 
@@ -38,6 +40,20 @@ test "the goat says why it won't taste paper, or paint while hungry, or paint on
   tab.type("Brush size", "24")
   use(tab, "Paint", [(126, 106)])
   expect says(tab, "never paint over")
+}
+
+test "the goat swallows a taste that only just caught a dot, but finds it too thin to paint with" {
+  set_time_limit(120s)
+  tab = open_studio()
+  start_over(tab, "Blank sheet")
+  use(tab, "Draw", [(342, 300)])
+  before = kept_picture(tab)
+  use(tab, "Taste", [(300, 300)])
+  use(tab, "Paint", [(600, 450)])
+  expect says(tab, "That sample is too thin to cut up. Let me taste a wider one.")
+  expect kept_picture(tab).cells == before.cells and heights(tab).size == 1
+  tab.click("Undo")
+  expect heights(tab).is_empty()
 }
 
 test "to lead the goat round a patch is to taste all of it" {
