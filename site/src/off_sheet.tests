@@ -4,6 +4,7 @@ import test_tabs
 import ./helpers {
   count_pixels, draw_box, flowers, is_same, kept_picture, marked_in, open_studio, use,
 }
+import ./rules/helpers as geometry { distance_from }
 
 with test_tabs
 
@@ -48,20 +49,6 @@ test "a patch can be circled by going off the sheet" {
   use(tab, "Taste", [(240, 200), (240, -50), (-100, -50), (-100, 200), (240, 200)])
   picture = kept_picture(tab)
   expect count_pixels((x, y) => x < 240 and y < 200 and not picture.is_fenced(y * 960 + x)) == 0
-}
-
-fn distance_from(path: [(Int, Int)], x: Int, y: Int) -> F64 {
-  var nearest = 1e9
-  for i in 1..path.size {
-    (from, to) = (path[i - 1], path[i])
-    (across, down) = (F64(to.0 - from.0), F64(to.1 - from.1))
-    (right, below) = (F64(x - from.0), F64(y - from.1))
-    share =
-      ((right * across + below * down) / max(across * across + down * down, 1.0)).clamp(0.0, 1.0)
-    nearest = min(nearest, (right - share * across).hypot(below - share * down))
-  }
-
-  nearest
 }
 
 // It goes out over one side, along it, round a corner and back in. It slows at each turn, as a hand

@@ -1,22 +1,10 @@
 import ./color { paper }
-import ./helpers { at, draw_box, feed, ink, speckles, square }
+import ./helpers { anywhere, at, draw_box, feed, painted, share_from, speckles, square, trail_of }
 import ./picture { Slot, Source }
 import ./pieces { Grain }
 import ./sheet { pixel_count }
 import ./stroke { Hindrance, Recipe, Stroke, rim }
 import ./trail { Radius }
-
-fn painted(
-  take picture: Picture,
-  aim: Aim,
-  first: Slot = 0,
-  last: Slot = 0,
-  grain: Grain = :small,
-) -> Picture {
-  var stroke = Stroke(picture, aim, Recipe { first, last, grain }, 1)
-  while stroke.steps_left() > 0 { _ = stroke.advance(edit picture) }
-  picture
-}
 
 fn click(x: Int, y: Int) -> Aim { :fill(at(x, y), at(x, y)) }
 
@@ -51,7 +39,7 @@ test "a fill paints every pixel of its shape, and no other" {
 
 test "a fill on paper keeps the paint that's there, and one on paint paints it all afresh" {
   set_time_limit(120s)
-  before = painted(house(), :anywhere(Trail.along([at(500, 500)], 40)))
+  before = painted(house(), anywhere([at(500, 500)], 40))
   on_paper = painted(before, click(310, 590), first: 1, last: 1)
   expect_only(before, on_paper, 1, it => is_wall(it) and not before.is_painted(it.pixel()))
   expect_only(before, painted(before, click(500, 500), first: 1, last: 1), 1, is_wall)
@@ -81,16 +69,10 @@ test "any box is filled to its last pixel, wherever it is and whatever the piece
   expect_only(before, painted(before, :fill(corner, to), grain: grain), 0, it => inside.has(it))
 }
 
-fn share_of_second(picture: Picture, frame: Frame) -> Int {
-  pixels = frame.pixels()
-  pixels.count(pixel => picture.source_at(pixel)?.slot == 1) * 1000 / pixels.size
-}
-
 test "a blend changes gradually along the drag, though that ends outside the shape" {
   set_time_limit(120s)
   picture = painted(house(), :fill(at(500, 590), at(500, 380)), last: 1)
-  shares =
-    [574, 520, 470, 420].map(y => share_of_second(picture, Frame.clipped(402, y, 598, y + 24)))
+  shares = [574, 520, 470, 420].map(y => share_from(picture, 1, Frame.clipped(402, y, 598, y + 24)))
   expect shares[0] == 0 and 0 < shares[1] < shares[2] < shares[3]
 }
 
@@ -110,11 +92,11 @@ test "paint that's kept doesn't count toward the left of a blend" {
   }
 
   after = painted(before, click(500, 550), last: 1)
-  expect share_of_second(after, Frame.clipped(450, 402, 456, 598)) == 0
-  expect share_of_second(after, Frame.clipped(592, 402, 598, 598)) == 1000
+  expect share_from(after, 1, Frame.clipped(450, 402, 456, 598)) == 0
+  expect share_from(after, 1, Frame.clipped(592, 402, 598, 598)) == 1000
 }
 
-fn inside_lines(path: [Point], radius: Radius) -> Aim { :inside_lines(Trail.along(path, radius)) }
+fn inside_lines(path: [Point], radius: Radius) -> Aim { :inside_lines(trail_of(path, radius)) }
 
 type BrushSize = Int where 24 <= it <= 80
 type Nudge = Int where -110 <= it <= 110
@@ -134,7 +116,7 @@ test "a stroke that stays inside paints up to the lines, and only in the shape w
   }
 
   after = painted(before, aim)
-  dabs = Trail.along(path, radius).dabs
+  dabs = trail_of(path, radius).dabs
   near = Frame.around(path[0]).joined(Frame.around(path[1])).grown(radius)
   for pixel in 0..pixel_count {
     point = Point.of(pixel)
@@ -152,14 +134,14 @@ test "a stroke that stays inside paints up to the lines, and only in the shape w
 
 test "a stroke that stays inside covers older paint, and goes right up to a held patch" {
   set_time_limit(120s)
-  before = painted(house(), :anywhere(Trail.along([at(130, 110)], 40)))
+  before = painted(house(), anywhere([at(130, 110)], 40))
   after = painted(before, inside_lines([at(130, 110), at(130, 40)], 50), first: 1, last: 1)
-  expect share_of_second(after, Frame.clipped(115, 60, 145, 120)) == 1000
+  expect share_from(after, 1, Frame.clipped(115, 60, 145, 120)) == 1000
   expect square(100, 0, 60).pixels().all(pixel => after.cells[pixel] == before.cells[pixel])
 }
 
 test "in the open, a stroke comes out the same whether or not it stays inside" {
   path = [at(700, 200), at(800, 260)]
   expect painted(house(), inside_lines(path, 40)).cells
-    == painted(house(), :anywhere(Trail.along(path, 40))).cells
+    == painted(house(), anywhere(path, 40)).cells
 }

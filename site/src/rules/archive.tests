@@ -1,13 +1,11 @@
-import ./helpers { at, feed, speckles, square }
+import ./helpers { at, fed, feed, ink, speckles, square, trail_of }
 import ./picture { Source }
 import ./sheet { Point }
-import ./trail { Trail }
 
 fn example() -> Picture {
-  var picture = Picture.blank()
-  feed(edit picture, square(940, 620, 20), speckles)
+  var picture = fed(speckles, patch: square(940, 620, 20))
   picture.paint(0, Source { slot: 0, pixel: pixel_count - 1 })
-  picture.taste(Area.under(Trail.along([at(950, 620)], 12)))
+  picture.taste(Area.under(trail_of([at(950, 620)], 12)))
   picture.spit_out(0)
   picture
 }
@@ -53,7 +51,7 @@ test "any picture reads back just as it was" (corner: Point, changes: Changes) {
     match change {
       :taste(across, down) => {
         path = [corner, Point.nearest(F64(corner.x + across - 20), F64(corner.y + down - 20))]
-        picture.taste(Area.under(Trail.along(path, 9)))
+        picture.taste(Area.under(trail_of(path, 9)))
       }
       :paint(pixel) => if picture.held.last() is some(slot) {
         picture.paint(pixel, Source { slot, pixel: corner.pixel() })

@@ -1,4 +1,4 @@
-import ./helpers { at, path_of }
+import ./helpers { at, distance_from, path_of, trail_of }
 import ./trail { spaced_along }
 
 test "dabs are evenly spaced, however the path was cut up" {
@@ -9,37 +9,29 @@ test "dabs are evenly spaced, however the path was cut up" {
 }
 
 test "a trail runs from 0 percent to 100" {
-  trail = Trail.along([at(100, 50), at(300, 50)], 12)
+  trail = trail_of([at(100, 50), at(300, 50)], 12)
   expect [at(0, 0), at(150, 60), at(900, 600)].map(it => trail.percent_at(it)) == [0, 25, 100]
-  expect Trail.along([at(9, 9)], 12).percent_at(at(0, 0)) == 50
+  expect trail_of([at(9, 9)], 12).percent_at(at(0, 0)) == 50
 }
 
 test "one quick move brushes an unbroken band with round ends" {
-  area = Area.under(Trail.along([at(100, 100), at(400, 100)], 30))
+  area = Area.under(trail_of([at(100, 100), at(400, 100)], 30))
   expect area.bounds() == Frame { left: 70, top: 70, right: 431, bottom: 131 }
   expect Frame.clipped(100, 71, 400, 130).pixels().all(pixel => area.has(pixel))
   expect not area.has(at(75, 75).pixel())
 }
 
 test "a disc at the side of the sheet doesn't wrap round to the other" {
-  area = Area.under(Trail.along([at(959, 0)], 10))
+  area = Area.under(trail_of([at(959, 0)], 10))
   expect area.bounds() == Frame { left: 949, top: 0, right: 960, bottom: 11 }
   expect Area.empty().bounds() is none
 }
 
 test "a closed loop is filled in, and an open one isn't" {
   corners = [at(100, 100), at(300, 100), at(300, 300), at(100, 300), at(100, 100)]
-  closed = Area.under(Trail.along(corners, 10)).filled_in()
+  closed = Area.under(trail_of(corners, 10)).filled_in()
   expect closed.has(at(200, 200).pixel()) and not closed.has(at(320, 200).pixel())
-  expect not Area.under(Trail.along(corners[..4], 10)).filled_in().has(at(200, 200).pixel())
-}
-
-// How far a point is from the nearest part of a straight line between two others.
-fn distance_from_line(point: Position, from: Position, to: Position) -> F64 {
-  (across, down) = (F64(to.x - from.x), F64(to.y - from.y))
-  (x, y) = (F64(point.x - from.x), F64(point.y - from.y))
-  share = ((x * across + y * down) / max(across * across + down * down, 1.0)).clamp(0.0, 1.0)
-  (x - share * across).hypot(y - share * down)
+  expect not Area.under(trail_of(corners[..4], 10)).filled_in().has(at(200, 200).pixel())
 }
 
 type Offset = Int where -200 <= it < 1000
@@ -48,11 +40,10 @@ test "a trail never strays a pixel from the pointer's path, and passes each of i
   turns: [(Offset, Offset); 4],
   radius: Radius,
 ) {
-  path = path_of(turns.map(((x, y)) => (Int(x), Int(y))))
+  places = turns.map(((x, y)) => (Int(x), Int(y)))
+  path = path_of(places)
   dabs = Trail.following(path, radius).dabs
-  for dab in dabs {
-    expect [1, 2, 3].any(i => distance_from_line(dab, path[i - 1], path[i]) < 1.0)
-  }
+  for dab in dabs { expect distance_from(places, dab.x, dab.y) < 1.0 }
 
   for turn in path {
     if turn != turn.nearest().position() { continue }

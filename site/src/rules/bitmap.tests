@@ -1,4 +1,4 @@
-import ./helpers { area_of, at, feed, speckles, square }
+import ./helpers { area_of, at, fed, sample_of, speckles, square }
 import ./picture { Source }
 
 fn opaque_bytes(color: Color) -> List<u8> {
@@ -6,8 +6,7 @@ fn opaque_bytes(color: Color) -> List<u8> {
 }
 
 test "a canvas is given each pixel's color in reading order, and paint's is its source's" {
-  var picture = Picture.blank()
-  feed(edit picture, square(0, 0, 20), speckles)
+  var picture = fed(speckles, patch: square(0, 0, 20))
   picture.ink(at(958, 638).pixel(), 0x010203)
   picture.paint(at(958, 639).pixel(), Source { slot: 0, pixel: at(7, 3).pixel() })
   picture.ink(at(7, 3).pixel(), 0)
@@ -18,8 +17,7 @@ test "a canvas is given each pixel's color in reading order, and paint's is its 
 test "a sample is shown without the pixels that weren't tasted" {
   var area = area_of(Frame.clipped(5, 9, 7, 10))
   area.add(at(6, 10).pixel())
-  colors = whole.pixels().map(pixel => speckles(Point.of(pixel)))
-  sample = Sample.of(area, colors) else panic("no area")
+  sample = sample_of(area, speckles)
   shown = [at(5, 9), at(6, 9), at(6, 10)].map(point => opaque_bytes(speckles(point)))
   expect of_sample(sample) == shown[0] + shown[1] + [0, 0, 0, 0] + shown[2]
 }

@@ -1,6 +1,5 @@
-import ./helpers { area_of, at, square }
+import ./helpers { area_of, at, square, trail_of }
 import ./sheet { Point }
-import ./trail { Trail }
 
 test "depth is the distance to the nearest edge, other than the sheet's" {
   depths = Depths.of(area_of(square(0, 100, 40)), square(0, 100, 40))
@@ -9,7 +8,7 @@ test "depth is the distance to the nearest edge, other than the sheet's" {
 }
 
 test "depth is never less than the true distance, and at most an eighth more, rounded up" {
-  area = Area.under(Trail.along([at(100, 100), at(130, 115)], 20))
+  area = Area.under(trail_of([at(100, 100), at(130, 115)], 20))
   frame = area.bounds() else panic("no area")
   depths = Depths.of(area, frame)
   outside = frame.grown(1).pixels().filter(pixel => not area.has(pixel)).map(it => Point.of(it))

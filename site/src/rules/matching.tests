@@ -1,12 +1,11 @@
 import random
 import ./color { Color }
-import ./helpers { area_of }
+import ./helpers { area_of, sample_of }
 import ./sheet { Frame, pixel_count }
 
 // Each piece is one pixel, and the overlap is black, so a piece's mismatch is just its blue.
 fn choices(blues: [u8]) -> List<Pixel> {
-  colors = List.filled_by(pixel_count, pixel => Color(blues.get(pixel) else 0))
-  sample = Sample.of(area_of(Frame.clipped(0, 0, blues.size, 1)), colors) else panic("no area")
+  sample = sample_of(area_of(Frame.clipped(0, 0, blues.size, 1)), it => Color(blues[it.x]))
   corners = List.filled_by(blues.size, i => Pixel(i))
   overlap = [Probe { offset: 0, color: 0, weight: 1 }]
   var rng = random.new(1)
@@ -30,8 +29,7 @@ test "only the best six are chosen, however close the rest are" {
 test "pieces that tie all get a turn" { expect choices([7; 9]) == [0, 1, 2, 3, 4, 5, 6, 7, 8] }
 
 test "a row of the overlap may have gaps and changes of weight" {
-  colors = List.filled_by(pixel_count, pixel => Color(pixel % 256))
-  sample = Sample.of(area_of(Frame.clipped(0, 4, 40, 5)), colors) else panic("no area")
+  sample = sample_of(area_of(Frame.clipped(0, 4, 40, 5)), it => Color(it.pixel() % 256))
   overlap = [(0, 4), (1, 4), (2, 1), (4, 1), (5, 1)].map(((offset, weight)) => Probe {
     offset,
     color: 0,

@@ -1,8 +1,7 @@
-import ./helpers { area_of, at, feed, speckles, square }
+import ./helpers { area_of, at, fed, feed, ink, speckles, square }
 
 test "paint shows its source's color, even once the patch has been drawn over" {
-  var picture = Picture.blank()
-  feed(edit picture, square(10, 10, 20), speckles)
+  var picture = fed(speckles, patch: square(10, 10, 20))
   source = Source { slot: 0, pixel: at(12, 17).pixel() }
   picture.paint(5000, source)
   picture.ink(source.pixel, 0)
@@ -11,16 +10,14 @@ test "paint shows its source's color, even once the patch has been drawn over" {
 }
 
 test "drawing over paint makes it the artist's own" {
-  var picture = Picture.blank()
-  feed(edit picture, square(0, 0, 20), speckles)
+  var picture = fed(speckles, patch: square(0, 0, 20))
   picture.paint(5000, Source { slot: 0, pixel: 0 })
   picture.ink(5000, 0x123456)
   expect picture.source_at(5000) is none and picture.color_at(5000) == 0x123456
 }
 
 test "a patch is fenced off until it's spat out" {
-  var picture = Picture.blank()
-  feed(edit picture, square(0, 0, 20), speckles)
+  var picture = fed(speckles, patch: square(0, 0, 20))
   picture.paint(19, Source { slot: 0, pixel: 0 })
   expect picture.source_at(19) is none and not picture.is_fenced(20)
   picture.spit_out(0)
@@ -45,8 +42,7 @@ test "a third taste pushes out the first, whose slot is used again unless paint 
 }
 
 test "a flip takes paint, its source and the fence to the other side" {
-  var picture = Picture.blank()
-  feed(edit picture, square(0, 620, 20), speckles)
+  var picture = fed(speckles, patch: square(0, 620, 20))
   picture.paint(at(959, 0).pixel(), Source { slot: 0, pixel: at(3, 639).pixel() })
   flipped = picture.flipped()
   expect flipped.source_at(0) == Source { slot: 0, pixel: at(956, 639).pixel() }
@@ -60,8 +56,7 @@ test "a flip takes paint, its source and the fence to the other side" {
 test "a flip changes a picture that looks the same both ways only if a fence or a source moves" {
   expect Picture.blank().flipped() == Picture.blank()
 
-  var picture = Picture.blank()
-  feed(edit picture, square(470, 0, 20), _ => 0)
+  var picture = fed(_ => 0, patch: square(470, 0, 20))
   expect picture.flipped() == picture
 
   picture.taste(area_of(square(470, 0, 10)))
@@ -75,9 +70,8 @@ test "a flip changes a picture that looks the same both ways only if a fence or 
 }
 
 test "paint whose sources mirror each other is still flipped if their colors differ" {
-  var picture = Picture.blank()
-  feed(edit picture, square(470, 0, 20), speckles)
-  helpers.ink(edit picture, square(470, 0, 20), paper)
+  var picture = fed(speckles, patch: square(470, 0, 20))
+  ink(edit picture, square(470, 0, 20), paper)
   picture.spit_out(0)
   picture.paint(0, Source { slot: 0, pixel: 470 })
   picture.paint(959, Source { slot: 0, pixel: 489 })

@@ -1,16 +1,11 @@
 import random
 import ./area { Area }
-import ./color
-import ./helpers { area_of, at, speckles }
+import ./color { Color }
+import ./helpers { area_of, at, pale, sample_of, speckles, trail_of }
 import ./sheet { pixel_count, whole }
-import ./trail { Trail }
-
-fn speckled(area: Area) -> Sample {
-  Sample.of(area, List.filled_by(pixel_count, it => speckles(Point.of(it)))) else panic("no area")
-}
 
 test "the pieces are the squares that fit inside a bent patch" {
-  sample = speckled(Area.under(Trail.along([at(0, 0), at(40, 10), at(40, 50)], 14)))
+  sample = sample_of(Area.under(trail_of([at(0, 0), at(40, 10), at(40, 50)], 14)), speckles)
   expected = sample.frame.pixels().filter(pixel => {
     corner = Point.of(pixel)
     fits = square(pixel, 16).pixels().all(it => sample.has(it))
@@ -21,26 +16,24 @@ test "the pieces are the squares that fit inside a bent patch" {
 }
 
 test "pieces that are mostly paper are left out" {
-  colors: List<color.Color> =
-    List.filled_by(pixel_count, it => if it % width < 60 { 0 } else { paper })
-  sample = Sample.of(area_of(Frame.clipped(0, 0, 100, 16)), colors) else panic("no area")
+  sample = sample_of(area_of(Frame.clipped(0, 0, 100, 16)), it => if it.x < 60 { 0 } else { paper })
   expect corners(sample, :tiny) == List.filled_by(25, i => 2 * i)
 }
 
 test "the smaller sample decides the grain" {
-  big = Frozen.of(speckled(area_of(square(0, 200))))
-  little = Frozen.of(speckled(area_of(square(0, 60))))
+  big = Frozen.of(sample_of(area_of(square(0, 200)), speckles))
+  little = Frozen.of(sample_of(area_of(square(0, 60)), speckles))
   expect grain_for([big], :large) == :large
   expect grain_for([big, little], :large) == :small
 }
 
 test "a sample too thin for any piece has none, and the whole sheet doesn't have too many" {
-  expect corners(speckled(area_of(Frame.clipped(0, 0, 500, 15))), :tiny).is_empty()
-  expect corners(speckled(area_of(whole)), :large).size == 4000
+  expect corners(sample_of(area_of(Frame.clipped(0, 0, 500, 15)), speckles), :tiny).is_empty()
+  expect corners(sample_of(area_of(whole), speckles), :large).size == 4000
 }
 
 test "the pieces of a large sample come from all over it" {
-  points = corners(speckled(area_of(whole)), :large).map(corner => Point.of(corner))
+  points = corners(sample_of(area_of(whole), speckles), :large).map(corner => Point.of(corner))
   for (left, top) in [(0, 0), (446, 0), (0, 286), (446, 286)] {
     expect 950
       <= points.count(it => Frame.clipped(left, top, left + 446, top + 286).has(it))
@@ -58,11 +51,10 @@ fn lushness(corner: Pixel, dots: [Point]) -> Int {
 
 test "a piece is left out just if it's barer than is usual for its sample" (seed: Int) {
   set_time_limit(120s)
-  var rng = random.new(seed), colors = List.filled(pixel_count, paper)
+  var rng = random.new(seed)
   frame = Frame.clipped(916, 600, 960, 640)
   dots = List.filled_by(1 + rng.below(30), _ => at(916 + rng.below(44), 600 + rng.below(40)))
-  for dot in dots { colors[dot.pixel()] = 0 }
-  sample = Sample.of(area_of(frame), colors) else panic("no area")
+  sample = sample_of(area_of(frame), it => if dots.has(it) { 0 } else { paper })
 
   squares = Frame.clipped(916, 600, 945, 625).pixels().filter(it => {
     it % 2 == 0 and it / width % 2 == 0 and dots.any(dot => square(it, 16).has(dot))
@@ -72,11 +64,9 @@ test "a piece is left out just if it's barer than is usual for its sample" (seed
   expect corners(sample, :tiny) == squares.filter(it => 100 * lushness(it, dots) >= 97 * usual)
 }
 
-// A patch of speckles that's alone on the sheet, and whatever part of the sheet was tasted.
-fn lone_patch(patch: Frame, tasted: Area) -> Sample {
-  var colors = List.filled(pixel_count, paper)
-  for pixel in patch.pixels() { colors[pixel] = speckles(Point.of(pixel)) }
-  Sample.of(tasted, colors) else panic("no area")
+// A patch of speckles that's alone on the sheet.
+fn lone_patch(patch: Frame, point: Point) -> Color {
+  if patch.has(point) { speckles(point) } else { paper }
 }
 
 type Length = Int where 1 <= it <= 60
@@ -88,7 +78,7 @@ test "every piece has some drawing in it, wherever that lies in the taste" (
 ) {
   set_time_limit(120s)
   patch = helpers.square(300 + offset, 300, side)
-  sample = lone_patch(patch, Area.under(Trail.along([at(300, 300)], 60)))
+  sample = sample_of(Area.under(trail_of([at(300, 300)], 60)), it => lone_patch(patch, it))
   grain = grain_for([Frozen.of(sample)], wanted)
   for corner in corners(sample, grain) {
     piece = square(corner, grain.side)
@@ -104,8 +94,8 @@ test "a patch has the same pieces, however much spare paper was tasted round it"
 ) {
   set_time_limit(120s)
   patch = helpers.square(300, 300, side)
-  near = lone_patch(patch, area_of(patch.grown(wanted.side)))
-  far = lone_patch(patch, area_of(patch.grown(wanted.side + 2 * spare)))
+  near = sample_of(area_of(patch.grown(wanted.side)), it => lone_patch(patch, it))
+  far = sample_of(area_of(patch.grown(wanted.side + 2 * spare)), it => lone_patch(patch, it))
   grain = grain_for([Frozen.of(near)], wanted)
   expect grain_for([Frozen.of(far)], wanted) == grain
   expect not corners(near, grain).is_empty() and corners(far, grain) == corners(near, grain)
@@ -124,14 +114,11 @@ test "a drawing has the same pieces on any paper that's too pale to be a line" (
   )
 
   [clean, scanned] = [false, true].map(is_scanned => {
-    var colors = List.filled(pixel_count, paper)
-    for pixel in tasted.pixels() {
-      if is_scanned { colors[pixel] = helpers.pale(Point.of(pixel), seed) }
-    }
-
-    // This gray is only just dark enough.
-    for pixel in dots.flat_map(dot => dot.pixels()) { colors[pixel] = 0xebe6da }
-    Frozen.of(Sample.of(area_of(tasted), colors) else panic("no area"))
+    Frozen.of(sample_of(area_of(tasted), point => {
+      // This gray is only just dark enough.
+      if dots.any(dot => dot.has(point)) { return 0xebe6da }
+      if is_scanned { pale(point, seed) } else { paper }
+    }))
   }) else panic("there are two")
 
   grain = grain_for([clean], wanted)
@@ -140,11 +127,9 @@ test "a drawing has the same pieces on any paper that's too pale to be a line" (
 }
 
 test "a pale patch has its pieces, though the goat's mouth just caught something dark" {
-  mouth = Area.under(Trail.along([at(300, 300)], 40))
-  var colors = List.filled(pixel_count, color.Color(0xebf0f5))
-  plain = Sample.of(mouth, colors) else panic("no area")
-  colors[at(340, 300).pixel()] = 0
-  caught = Sample.of(mouth, colors) else panic("no area")
+  mouth = Area.under(trail_of([at(300, 300)], 40))
+  plain = sample_of(mouth, _ => 0xebf0f5)
+  caught = sample_of(mouth, it => if it == at(340, 300) { 0 } else { 0xebf0f5 })
   expect corners(plain, :small).size > 100 and corners(caught, :small) == corners(plain, :small)
 }
 
@@ -170,31 +155,29 @@ test "a solid patch that was circled has pieces, and none has any paper in it" (
 ) {
   set_time_limit(240s)
   tasted = Frame.around(at(300, 300)).grown(max(across, down) + spare)
-  var colors = List.filled(pixel_count, paper)
-  for pixel in tasted.pixels() {
-    if is_scanned { colors[pixel] = helpers.pale(Point.of(pixel), 0) }
-    if is_in_form(form, across, down, Point.of(pixel)) { colors[pixel] = 0x1e5a28 }
-  }
+  sample = sample_of(area_of(tasted), point => {
+    if is_in_form(form, across, down, point) { return 0x1e5a28 }
+    if is_scanned { pale(point, 0) } else { paper }
+  })
 
-  sample = Sample.of(area_of(tasted), colors) else panic("no area")
   grain = grain_for([Frozen.of(sample)], wanted)
   found = corners(sample, grain)
   expect not found.is_empty()
   for corner in found {
     // None of these forms has a dent, so a square is in it if its corners are.
     far = grain.side - 1
-    expect [0, far, far * width, far * width + far].all(it => colors[corner + it] == 0x1e5a28)
+    expect [0, far, far * width, far * width + far].all(it => {
+      is_in_form(form, across, down, Point.of(corner + it))
+    })
   }
 }
 
 fn circled(is_ink: fn(Point) -> Bool) -> Frozen<Sample> {
-  tasted = helpers.square(200, 200, 300)
-  var colors = List.filled(pixel_count, paper)
-  for pixel in tasted.pixels() {
-    if is_ink(Point.of(pixel)) { colors[pixel] = 0 }
-  }
-
-  Frozen.of(Sample.of(area_of(tasted), colors) else panic("no area"))
+  Frozen.of(sample_of(area_of(helpers.square(200, 200, 300)), it => if is_ink(it) {
+    0
+  } else {
+    paper
+  }))
 }
 
 test "a patch with paper in it keeps that, and loses the paper round it" {

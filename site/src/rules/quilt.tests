@@ -1,11 +1,10 @@
 import random
-import ./helpers { area_of, at, feed, speckles, square }
+import ./helpers { area_of, at, fed, pale, speckles, square }
 import ./picture { Picture }
 
-fn speckled_menu() -> Menu {
-  var picture = Picture.blank()
-  feed(edit picture, square(0, 0, 80), speckles)
-  Menu.of(picture, 0, :small) else panic("no piece fits")
+// The pieces are 32 pixels square, so a patch of that size has just one.
+fn menu_of(patch: Frame, pattern: fn(Point) -> Color) -> Menu {
+  Menu.of(fed(pattern, patch: patch), 0, :small) else panic("no piece fits")
 }
 
 test "the overlap is the pieces already laid and the drawing outside, but not blank paper" {
@@ -15,7 +14,7 @@ test "the overlap is the pieces already laid and the drawing outside, but not bl
   expect quilt.overlap(square(96, 96, 8)) == [Probe { offset: 963, color: 0x112233, weight: 1 }]
 
   var rng = random.new(1)
-  corner = quilt.lay(square(100, 96, 32), speckled_menu(), edit rng)
+  corner = quilt.lay(square(100, 96, 32), menu_of(square(0, 0, 80), speckles), edit rng)
   expect quilt.overlap(Frame.clipped(130, 96, 150, 97))
     == [0, 1].map(x => Probe { offset: x, color: speckles(Point.of(corner + 30 + x)), weight: 4 })
 }
@@ -23,7 +22,7 @@ test "the overlap is the pieces already laid and the drawing outside, but not bl
 test "beside a stroke, a scan's paper is no more in the overlap than the sheet's" (seed: u8) {
   var backdrop = List.filled(pixel_count, paper)
   window = square(96, 96, 32)
-  for pixel in window.pixels() { backdrop[pixel] = helpers.pale(Point.of(pixel), seed) }
+  for pixel in window.pixels() { backdrop[pixel] = pale(Point.of(pixel), seed) }
   backdrop[at(99, 97).pixel()] = 0xebe6da
   quilt = Quilt(area_of(Frame.clipped(110, 96, 300, 300)), backdrop)
   expect quilt.overlap(window) == [Probe { offset: 963, color: 0xebe6da, weight: 1 }]
@@ -38,8 +37,8 @@ test "a piece carries on from the picture beside it, and the next carries on fro
   backdrop = List.filled_by(pixel_count, pixel => speckles(Point.of(max(pixel - 100, 0))))
   var quilt = Quilt(area_of(Frame.clipped(112, 0, 300, 32)), backdrop)
   var rng = random.new(1)
-  expect quilt.lay(square(100, 0, 32), speckled_menu(), edit rng) == 0
-  expect quilt.lay(square(120, 0, 32), speckled_menu(), edit rng) == 20
+  expect quilt.lay(square(100, 0, 32), menu_of(square(0, 0, 80), speckles), edit rng) == 0
+  expect quilt.lay(square(120, 0, 32), menu_of(square(0, 0, 80), speckles), edit rng) == 20
   expect quilt.source_at(151) == Source { slot: 0, pixel: 51 }
   expect quilt.source_at(111) is none and quilt.is_bare(152)
 }
@@ -47,21 +46,14 @@ test "a piece carries on from the picture beside it, and the next carries on fro
 test "a piece that doesn't match is joined inside the overlap" {
   var quilt = Quilt(area_of(Frame.clipped(100, 0, 300, 32)), List.filled(pixel_count, paper))
   var rng = random.new(1)
-  _ = quilt.lay(square(100, 0, 32), only_piece(square(0, 0, 32), speckles), edit rng)
-  _ = quilt.lay(square(120, 0, 32), only_piece(square(0, 0, 32), speckles), edit rng)
+  _ = quilt.lay(square(100, 0, 32), menu_of(square(0, 0, 32), speckles), edit rng)
+  _ = quilt.lay(square(120, 0, 32), menu_of(square(0, 0, 32), speckles), edit rng)
   widths = List.filled_by(32, y => {
     row = Frame.clipped(100, y, 152, y + 1).pixels()
     row.count(pixel => quilt.source_at(pixel)?.pixel == pixel - 100)
   })
 
   expect widths.all(it => 21 <= it <= 32) and widths.min() != widths.max()
-}
-
-// A menu that has just one small piece, which shows what `pattern` would in a window.
-fn only_piece(window: Frame, pattern: fn(Point) -> Color) -> Menu {
-  var picture = Picture.blank()
-  feed(edit picture, window, pattern)
-  Menu.of(picture, 0, :small) else panic("no piece fits")
 }
 
 type Way = right | left | down | up
@@ -91,13 +83,13 @@ test "two pieces are joined along the one winding band in which they agree" (see
     (:up, 100, 120),
   ] {
     earlier = square(left, top, 32)
-    clashing = only_piece(window, point => {
+    clashing = menu_of(window, point => {
       (into, along) = into_and_along(point, way)
       if -2 <= into - middles[along] < 2 { speckles(point) } else { speckles(point) ^ 0x808080 }
     })
 
     var quilt = Quilt(area_of(window.joined(earlier)), List.filled(pixel_count, paper))
-    _ = quilt.lay(earlier, only_piece(earlier, speckles), edit rng)
+    _ = quilt.lay(earlier, menu_of(earlier, speckles), edit rng)
     _ = quilt.lay(window, clashing, edit rng)
     for pixel in window.pixels() {
       (into, along) = into_and_along(Point.of(pixel), way)
@@ -128,7 +120,7 @@ fn picks_first(first_whites: [Int], second_whites: [Int], seed: Int) -> Bool {
 
   var quilt = Quilt(area_of(Frame.clipped(100, 0, 152, 32)), List.filled(pixel_count, paper))
   var rng = random.new(seed)
-  _ = quilt.lay(square(100, 0, 32), only_piece(square(0, 0, 32), _ => 0), edit rng)
+  _ = quilt.lay(square(100, 0, 32), menu_of(square(0, 0, 32), _ => 0), edit rng)
   quilt.lay(square(120, 0, 32), menu, edit rng) == 0
 }
 

@@ -1,36 +1,13 @@
 import ./color { Color, paper }
-import ./helpers { at, feed, speckles, square }
+import ./helpers {
+  anywhere, at, fed, feed, painted, path_of, share_from, speckles, square, trail_of,
+}
 import ./sheet { pixel_count, whole }
 import ./trail { Trail }
 
-fn painted(
-  take picture: Picture,
-  path: [Point],
-  radius: Radius,
-  last: Slot = 0,
-  seed: Int = 1,
-  grain: Grain = :small,
-) -> Picture {
-  recipe = Recipe { first: 0, last, grain }
-  var stroke = Stroke(picture, :anywhere(Trail.along(path, radius)), recipe, seed)
-  while stroke.steps_left() > 0 { _ = stroke.advance(edit picture) }
-  picture
-}
-
-fn fed(pattern: fn(Point) -> Color) -> Picture {
-  var picture = Picture.blank()
-  feed(edit picture, square(0, 0, 72), pattern)
-  picture
-}
-
-fn share_from(picture: Picture, slot: Slot, frame: Frame) -> Int {
-  pixels = frame.pixels()
-  pixels.count(pixel => picture.source_at(pixel)?.slot == slot) * 100 / pixels.size
-}
-
 test "the middle of a stroke is all painted, and nothing beyond the brush is" {
-  picture = painted(fed(speckles), [at(200, 200), at(400, 200)], 40)
-  expect share_from(picture, 0, Frame.clipped(200, 178, 400, 223)) == 100
+  picture = painted(fed(speckles), anywhere([at(200, 200), at(400, 200)], 40))
+  expect share_from(picture, 0, Frame.clipped(200, 178, 400, 223)) == 1000
   for pixel in 0..pixel_count {
     if picture.source_at(pixel) is not none {
       expect Frame.clipped(160, 160, 441, 241).has(Point.of(pixel))
@@ -40,8 +17,8 @@ test "the middle of a stroke is all painted, and nothing beyond the brush is" {
 
 test "a stroke reaches right into each corner of the sheet" {
   for corner in [at(959, 0), at(0, 639), at(959, 639)] {
-    picture = painted(fed(speckles), [corner], 40)
-    expect share_from(picture, 0, Frame.around(corner).grown(14)) == 100
+    picture = painted(fed(speckles), anywhere([corner], 40))
+    expect share_from(picture, 0, Frame.around(corner).grown(14)) == 1000
   }
 }
 
@@ -56,26 +33,23 @@ test "a brush whose middle is off the sheet paints what it overhangs" (
     ([(0, 200), (-out, 200), (-out, 400)], Frame.clipped(0, 260, 1, 390)),
     ([(200, 639), (200, 639 + out), (400, 639 + out)], Frame.clipped(260, 639, 390, 640)),
   ] {
-    var picture = fed(speckles)
-    aim = Aim.anywhere(Trail.following(helpers.path_of(turns), 40))
-    var stroke = Stroke(picture, aim, Recipe { first: 0, last: 0, grain }, 1)
-    while stroke.steps_left() > 0 { _ = stroke.advance(edit picture) }
-    expect share_from(picture, 0, edge) == 100
+    aim = Aim.anywhere(Trail.following(path_of(turns), 40))
+    expect share_from(painted(fed(speckles), aim, grain: grain), 0, edge) == 1000
   }
 }
 
 test "a stroke across the sample leaves it as it was" {
   before = fed(speckles)
-  after = painted(before, [at(0, 36), at(160, 36)], 30)
+  after = painted(before, anywhere([at(0, 36), at(160, 36)], 30))
   expect square(0, 0, 72).pixels().all(pixel => after.cells[pixel] == before.cells[pixel])
-  expect share_from(after, 0, Frame.clipped(90, 30, 160, 42)) == 100
-  expect painted(before, [at(36, 36)], 20) fails Hindrance.no_room
-  expect painted(before, [at(55, 36)], 20) fails Hindrance.no_room
+  expect share_from(after, 0, Frame.clipped(90, 30, 160, 42)) == 1000
+  expect painted(before, anywhere([at(36, 36)], 20)) fails Hindrance.no_room
+  expect painted(before, anywhere([at(55, 36)], 20)) fails Hindrance.no_room
 }
 
 test "after a flip, a stroke paints from the flipped patch, and leaves that alone" {
   before = fed(speckles).flipped()
-  after = painted(before, [at(959, 36), at(799, 36)], 30)
+  after = painted(before, anywhere([at(959, 36), at(799, 36)], 30))
   patch = square(888, 0, 72)
   expect share_from(after, 0, patch) == 0
   for pixel in Frame.clipped(800, 30, 870, 42).pixels() {
@@ -87,7 +61,7 @@ test "after a flip, a stroke paints from the flipped patch, and leaves that alon
 
 test "shelves stay level all the way along a bent stroke" {
   shelves = fed(point => if point.y % 12 < 4 { 0x804000 } else { 0x0080ff })
-  picture = painted(shelves, [at(200, 200), at(300, 240), at(400, 200)], 36)
+  picture = painted(shelves, anywhere([at(200, 200), at(300, 240), at(400, 200)], 36))
   var boards = List<Int>()
   for pixel in 0..pixel_count {
     if picture.source_at(pixel) is not none and picture.color_at(pixel) == 0x804000 {
@@ -101,22 +75,25 @@ test "shelves stay level all the way along a bent stroke" {
 test "two samples give way gradually, in the direction of the stroke" {
   var two = fed(speckles)
   feed(edit two, square(100, 0, 72), speckles)
-  picture = painted(two, [at(900, 300), at(100, 300)], 50, last: 1)
-  shares =
-    [820, 620, 460, 300, 100].map(x => share_from(picture, 1, Frame.clipped(x, 272, x + 80, 328)))
+  picture = painted(two, anywhere([at(900, 300), at(100, 300)], 50), last: 1)
+
+  // These are whole percents.
+  shares = [820, 620, 460, 300, 100].map(
+    x => share_from(picture, 1, Frame.clipped(x, 272, x + 80, 328)) / 10
+  )
   expect shares[0] == 0 and shares[4] == 100
   expect 0 < shares[1] < shares[2] < shares[3] < 100
 }
 
 test "the same stroke comes out differently with another seed" {
   picture = fed(speckles)
-  strokes = [1, 2].map(seed => painted(picture, [at(300, 300)], 40, seed: seed).cells)
+  strokes = [1, 2].map(seed => painted(picture, anywhere([at(300, 300)], 40), seed: seed).cells)
   expect strokes[0] != strokes[1]
 }
 
 test "a stroke's edge goes round the dots of a pattern" {
   dots = fed(point => if point.x % 12 < 6 and point.y % 12 < 6 { 0 } else { paper })
-  picture = painted(dots, [at(200, 200), at(300, 260)], 44)
+  picture = painted(dots, anywhere([at(200, 200), at(300, 260)], 44))
   inked = picture.colors().count(color => color == 0) - 36 * 36
   expect inked > 40 * 36 and inked % 36 == 0
 }
@@ -133,7 +110,7 @@ test "any stroke fills its middle, and stays inside the brush" (
 ) {
   set_time_limit(120s)
   var picture = Picture.blank()
-  bite = Trail.along([mouth], 40)
+  bite = trail_of([mouth], 40)
   for pixel in Frame.around(mouth).grown(40).pixels() {
     picture.ink(pixel, speckles(Point.of(pixel)))
   }
@@ -142,18 +119,12 @@ test "any stroke fills its middle, and stays inside the brush" (
   before = picture
 
   path = [start] + moves.map(((x, y)) => Point.nearest(F64(start.x + x), F64(start.y + y)))
-  trail = Trail.along(path, radius)
-  var stroke = Stroke(
-    picture,
-    :anywhere(trail),
-    Recipe { first: 0, last: 0, grain },
-    1,
-  ) catch hindrance {
+  trail = trail_of(path, radius)
+  picture = painted(picture, :anywhere(trail), grain: grain) catch hindrance {
     expect hindrance == :no_room and start.distance(mouth) < 42.0 + F64(rim(radius))
     return
   }
 
-  while stroke.steps_left() > 0 { _ = stroke.advance(edit picture) }
   for pixel in 0..pixel_count {
     if picture.cells[pixel] == before.cells[pixel] { continue }
     point = Point.of(pixel)
@@ -178,7 +149,7 @@ test "a stroke's edge follows a winding band in which the drawing agrees with it
     picture.ink(pixel, if 0 <= point.y - band_top(point.x) < 4 { teal } else { red })
   }
 
-  after = painted(picture, [at(100, 300), at(400, 300)], 50)
+  after = painted(picture, anywhere([at(100, 300), at(400, 300)], 50))
   for pixel in Frame.clipped(150, 240, 350, 300).pixels() {
     point = Point.of(pixel)
     expect after.color_at(pixel) == if point.y < band_top(point.x) { red } else { teal }
@@ -189,13 +160,12 @@ fn band_top(x: Int) -> Int { 256 + (x / 3 % 24 - 12).abs() }
 
 test "a stroke finds the one perfect match for its surroundings, in any part of the sample" {
   set_time_limit(120s)
-  var picture = Picture.blank()
-  feed(edit picture, square(0, 0, 150), speckles)
+  var picture = fed(speckles, patch: square(0, 0, 150))
   shift = at(300, 200).pixel()
   for pixel in square(0, 0, 150).pixels() { picture.ink(pixel + shift, picture.color_at(pixel)) }
 
   for dab in [at(334, 234), at(414, 234), at(334, 314), at(414, 314)] {
-    after = painted(picture, [dab], 12)
+    after = painted(picture, anywhere([dab], 12))
     expect after.is_painted(dab.pixel())
     for pixel in square(300, 200, 150).pixels() {
       if after.source_at(pixel) is some(source) { expect source.pixel == pixel - shift }
@@ -208,16 +178,14 @@ test "a stroke uses only the samples that it's asked to, though another would ma
   var picture = fed(_ => 0x008080)
   feed(edit picture, square(100, 0, 72), speckles)
   for pixel in Frame.clipped(200, 200, 600, 400).pixels() { picture.ink(pixel, 0x008080) }
-  trail = Trail.along([at(300, 300), at(500, 300)], 30)
-  var stroke = Stroke(picture, :anywhere(trail), Recipe { first: 1, last: 1, grain: :small }, 1)
-  while stroke.steps_left() > 0 { _ = stroke.advance(edit picture) }
-  expect share_from(picture, 1, Frame.clipped(300, 290, 500, 310)) == 100
+  picture = painted(picture, anywhere([at(300, 300), at(500, 300)], 30), first: 1, last: 1)
+  expect share_from(picture, 1, Frame.clipped(300, 290, 500, 310)) == 1000
   expect not whole.pixels().any(pixel => picture.source_at(pixel)?.slot == 0)
 }
 
 test "a stroke doesn't belong to a picture whose slot has been given to another sample" {
   picture = fed(speckles)
-  trail = Trail.along([at(300, 300)], 30)
+  trail = trail_of([at(300, 300)], 30)
   stroke = Stroke(picture, :anywhere(trail), Recipe { first: 0, last: 0, grain: :small }, 1)
   expect stroke.belongs_to(picture)
   expect not stroke.belongs_to(fed(_ => 0)) and not stroke.belongs_to(Picture.blank())
@@ -226,7 +194,7 @@ test "a stroke doesn't belong to a picture whose slot has been given to another 
 test "a sample that's too thin for any piece is refused" {
   var picture = fed(speckles)
   feed(edit picture, Frame.clipped(100, 0, 400, 15), speckles)
-  expect painted(picture, [at(300, 300)], 30, last: 1) fails Hindrance.sample_too_thin
+  expect painted(picture, anywhere([at(300, 300)], 30), last: 1) fails Hindrance.sample_too_thin
 }
 
 test "an edge falls short by three fifths of the radius, or 36 pixels, at most on any side" {
@@ -234,8 +202,7 @@ test "an edge falls short by three fifths of the radius, or 36 pixels, at most o
   middle = at(400, 300)
   for (radius, most) in [(25, 15.0), (60, 36.0), (140, 36.0)] {
     // Eight red stalks reach in just too far for the edge to go round their tips.
-    var picture = Picture.blank()
-    feed(edit picture, square(0, 0, 120), _ => 0x008080)
+    var picture = fed(_ => 0x008080, patch: square(0, 0, 120))
     pixels = Frame.around(middle).grown(radius).pixels()
     for pixel in pixels {
       point = Point.of(pixel)
@@ -247,7 +214,7 @@ test "an edge falls short by three fifths of the radius, or 36 pixels, at most o
 
     // With larger pieces, the edge is cut with more of a stalk in view.
     for grain in [Grain.small, :huge] {
-      after = painted(picture, [middle], radius, grain: grain)
+      after = painted(picture, anywhere([middle], radius), grain: grain)
       for pixel in pixels {
         if not after.is_painted(pixel) {
           expect F64(radius) - Point.of(pixel).distance(middle) <= most
@@ -259,10 +226,9 @@ test "an edge falls short by three fifths of the radius, or 36 pixels, at most o
 
 test "a small patch that was circled widely fills a stroke from end to end" {
   set_time_limit(120s)
-  var picture = Picture.blank()
   patch = square(100, 100, 50)
-  feed(edit picture, square(0, 0, 250), it => if patch.has(it) { speckles(it) } else { paper })
-  after = painted(picture, [at(100, 400), at(580, 400)], 40)
+  picture = fed(it => if patch.has(it) { speckles(it) } else { paper }, patch: square(0, 0, 250))
+  after = painted(picture, anywhere([at(100, 400), at(580, 400)], 40))
   for left in 100..580 by 60 {
     expect square(left, 370, 60).pixels().any(pixel => after.color_at(pixel) != paper)
   }

@@ -1,4 +1,4 @@
-import ./helpers { at, feed, speckles, square }
+import ./helpers { at, fed, speckles, square }
 import ./picture { Source }
 
 fn copy_square(edit picture: Picture, to: Frame, from: Point) {
@@ -8,8 +8,7 @@ fn copy_square(edit picture: Picture, to: Frame, from: Point) {
 }
 
 fn two_pieces() -> Picture {
-  var picture = Picture.blank()
-  feed(edit picture, square(0, 0, 20), speckles)
+  var picture = fed(speckles, patch: square(0, 0, 20))
   copy_square(edit picture, square(100, 100, 6), at(0, 0))
   copy_square(edit picture, square(104, 100, 6), at(9, 3))
   picture
