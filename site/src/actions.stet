@@ -3,8 +3,9 @@ import icons { Icon }
 import uploads { FileButton }
 import widgets/dialog
 import widgets/menus { Menu, MenuItem }
+import ./chore { Chore }
 import ./keys
-import ./studio { Chore }
+import ./studio
 
 action ask_for_sheet(chore: Chore) {
   skip if running

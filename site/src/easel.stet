@@ -2,17 +2,20 @@
 import browser
 import ./art/canvas
 import ./art/doodle { Doodle }
+import ./chore { Chore }
 import ./gesture
 import ./goat { Goat }
 import ./keys
+import ./pace
 import ./rules/aim
 import ./rules/sheet { Position, height, width }
 import ./rules/tracing
 import ./rules/trail { Trail }
-import ./studio { Chore }
+import ./studio
 import ./tools
 import ./trace
 import ./wash { ShapeWashes }
+import ./workbench
 
 pub view Easel() {
   var is_zoomed = false
@@ -38,7 +41,7 @@ pub view Easel() {
     }
     on.pointerdown={if event.button == 0 { gesture.press(event.id, position_of(event).nearest()) }}
     on.pointermove={gesture.move(event.id, position_of(event))}
-    on.pointerup={gesture.release(event.id)}
+    on.pointerup={if gesture.release(event.id) is some(asked) { studio.request(asked) }}
     on.pointercancel={gesture.interrupt(event.id)}
     // A finger can't hover, so Trace goes on showing the place that it last touched.
     on.pointerleave={if not (event.touch and tools.tool == :trace) { gesture.leave() }}
@@ -55,7 +58,7 @@ pub view Easel() {
     <svg class="on-sheet" viewBox="0 0 {width} {height}" aria-hidden="true">
       <Fences/>
       for i, chore in studio.chores key i {
-        <Preview chore={chore} ahead={if i == 0 { studio.ahead } else { none }}/>
+        <Preview chore={chore} ahead={if i == 0 { pace.ahead } else { none }}/>
       }
       if gesture.chore is some(chore) { <Preview chore={chore}/> }
       if gesture.position is some(position) {
@@ -76,8 +79,8 @@ fn position_of(event: PointerEvent) -> Position {
 fn keep_shown(element: HTMLCanvasElement) {
   pen = canvas.pen_of(element)
   loop {
-    await until studio.stale is not none
-    if studio.take_stale() is some(frame) { canvas.show(pen, studio.picture, frame) }
+    await until workbench.stale is not none
+    if workbench.take_stale() is some(frame) { canvas.show(pen, workbench.picture, frame) }
   }
 }
 
@@ -126,7 +129,7 @@ fn doodle_in(chore: Chore) -> Doodle? {
 
 // The patches that the brush will leave alone.
 view Fences() {
-  for i, sample in studio.meals key i {
+  for i, sample in workbench.meals key i {
     <path class="fence" d={tracing.outline(sample.frame, pixel => sample.has(pixel))}/>
   }
 }
@@ -145,7 +148,7 @@ view Preview(chore: Chore, ahead: Trail? = none) {
       d={outline(ahead else trail)}
       stroke-width={2 * trail.radius}
     />
-    :paint(:fill(from, to), brush) if aim.is_drag(from, to) and studio.blends(brush) => <line
+    :paint(:fill(from, to), brush) if aim.is_drag(from, to) and workbench.blends(brush) => <line
       class="aim"
       x1={from.x}
       y1={from.y}

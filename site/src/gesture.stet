@@ -1,10 +1,10 @@
 // Follows the pointer over the sheet. Nothing is changed until it's lifted, so a gesture that's
 // interrupted leaves no trace.
 import ./art/doodle { Doodle, Mark }
+import ./chore { Chore }
 import ./rules/brush { Brush }
 import ./rules/sheet { Point, Position }
 import ./rules/trail { Trail }
-import ./studio { Chore }
 import ./tools { Kit, Tool }
 
 // A gesture keeps the tool that it began with.
@@ -99,10 +99,10 @@ pub fn move(pointer_id: Int, to: Position) {
   if edit @current is some(gesture) and gesture.path.last() != to { gesture.path.push(to) }
 }
 
-pub fn release(pointer_id: Int) {
-  if is_ignored(pointer_id) { return }
-  gesture = @current.take() else return
-  if chore_of(gesture) is some(asked) { studio.request(asked) }
+// Ends the gesture, and returns what it asks for.
+pub fn release(pointer_id: Int) -> Chore? {
+  if is_ignored(pointer_id) { return none }
+  chore_of(try @current.take())
 }
 
 pub fn interrupt(pointer_id: Int) {

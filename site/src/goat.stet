@@ -1,9 +1,11 @@
 // The goat, who goes wherever it's needed. It's drawn in the sheet's coordinates.
 import ./gesture
+import ./pace
 import ./rules/color { Color, blue, green, red }
 import ./rules/sheet { Point }
 import ./studio
 import ./tools
+import ./workbench
 
 // Unlike a Point, this may be off the sheet.
 data Place { x: F64, y: F64 }
@@ -21,7 +23,7 @@ live is_led = gesture.chore is some(:taste(_))
 live is_nibbling = @is_led or studio.is_grazing
 
 // The hand that holds its lead.
-live hand = if @is_led or (tools.tool == :taste and studio.workplace is none) {
+live hand = if @is_led or (tools.tool == :taste and pace.workplace is none) {
   gesture.pointer
 } else {
   none
@@ -30,7 +32,7 @@ live hand = if @is_led or (tools.tool == :taste and studio.workplace is none) {
 live goal = if @hand is some(point) {
   // Until it's asked to eat, it hangs back so that the patch can be seen.
   Place { x: F64(point.x) - (if @is_led { 0.0 } else { 52.0 }), y: F64(point.y) }
-} else if studio.workplace is some(point) {
+} else if pace.workplace is some(point) {
   // It paints with the tip of its beard.
   Place { x: F64(point.x), y: F64(point.y) - (if studio.is_grazing { 0.0 } else { 26.0 }) }
 } else {
@@ -57,7 +59,7 @@ task walk {
 
 pub view Goat() {
   // At rest, it faces its speech bubble or the hand.
-  live way = if @faces_left and (@is_walking or @is_nibbling or studio.workplace is not none) {
+  live way = if @faces_left and (@is_walking or @is_nibbling or pace.workplace is not none) {
     -1.0
   } else {
     1.0
@@ -68,7 +70,7 @@ pub view Goat() {
     class="goat"
     class.walking={@is_walking}
     class.chewing={@is_nibbling}
-    class.painting={studio.workplace is not none and not @is_nibbling}
+    class.painting={pace.workplace is not none and not @is_nibbling}
     transform="translate({@place.x} {@place.y}) scale({@way} 1)"
   >
     <Body/>
@@ -109,7 +111,7 @@ view Leg(x: Int, is_offbeat: Bool) {
 
 view Head() {
   // The beard is the brush, and is dipped in whatever the goat has eaten.
-  live tints = studio.meals.map(sample => sample.tint)
+  live tints = workbench.meals.map(sample => sample.tint)
 
   <g class="head">
     <path class="horn" d="M-22 -31 q-2 -16 -19 -17 q10 7 11 19z"/>

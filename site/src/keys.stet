@@ -61,7 +61,7 @@ fn move(from: Point, across: Int, down: Int) {
 
 fn press_or_release(here: Point) {
   if gesture.is_under_way {
-    gesture.release(gesture.keyboard)
+    if gesture.release(gesture.keyboard) is some(asked) { studio.request(asked) }
   } else {
     gesture.press(gesture.keyboard, here)
   }

@@ -1,16 +1,19 @@
 // What the goat has to say, which is the page's help.
-import ./studio { Trouble }
+import ./studio
 import ./tools
+import ./workbench { Trouble }
 
 pub live line = if studio.trouble is some(trouble) { complaint(trouble) } else { advice() }
 
-table complaint(trouble: Trouble) -> Str {
-  :hungry           => "I can't paint on an empty stomach. Choose Taste, and lead me over a patch."
-  :only_paper       => "Bleh, that's only paper. Lead me over something that's been drawn."
-  :too_many_samples => "I can't remember any more samples. Start a new sheet."
-  :sample_too_thin  => "That sample is too thin to cut up. Let me taste a wider one."
-  :no_room          => "I never paint over a patch that I'm digesting. Try beside it."
-  :on_a_line        => "That's a line, and I leave lines alone. Press inside a shape."
+fn complaint(trouble: Trouble) -> Str {
+  match trouble {
+    :hungry => "I can't paint on an empty stomach. Choose Taste, and lead me over a patch."
+    :wont_taste(:only_paper) => "Bleh, that's only paper. Lead me over something that's been drawn."
+    :wont_taste(:too_many_samples) => "I can't remember any more samples. Start a new sheet."
+    :cant_paint(:sample_too_thin) => "That sample is too thin to cut up. Let me taste a wider one."
+    :cant_paint(:no_room) => "I never paint over a patch that I'm digesting. Try beside it."
+    :cant_paint(:on_a_line) => "That's a line, and I leave lines alone. Press inside a shape."
+  }
 }
 
 fn advice() -> Str {
@@ -20,14 +23,14 @@ fn advice() -> Str {
 
   match tools.tool {
     :draw => "Draw me a patch about twice my size, and keep it busy. Then choose Taste."
-    :taste => tasting_advice(studio.meals.size)
-    :paint | :fill if studio.meals.is_empty() => complaint(:hungry)
+    :taste => tasting_advice(workbench.meals.size)
+    :paint | :fill if workbench.meals.is_empty() => complaint(:hungry)
     :paint if tools.brush.stays_inside =>
       "Start a stroke inside a shape, and I'll stay inside its lines wherever you drag."
-    :paint if studio.blends(tools.brush) =>
+    :paint if workbench.blends(tools.brush) =>
       "Make a long stroke, and I'll blend my two samples. Or choose Taste to feed me more."
     :paint => "Mmm. Drag anywhere, and I'll paint more of that with my beard."
-    :fill if studio.blends(tools.brush) =>
+    :fill if workbench.blends(tools.brush) =>
       "Press inside a shape, and I'll fill it. Drag to aim the change from one sample to the other."
     :fill =>
       "Press inside a shape, and I'll fill it up to the lines. Press on paint to redo it all."

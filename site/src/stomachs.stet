@@ -6,6 +6,7 @@ import ./rules/picture { stomachs }
 import ./rules/sample { Sample }
 import ./studio
 import ./tools
+import ./workbench
 
 const ordinals = ["first", "second"]
 
@@ -14,17 +15,17 @@ pub view Stomachs() {
     <h2>"In the goat"</h2>
     for i in 0..stomachs {
       <div class="stomach">
-        if studio.picture.held.get(i) is some(slot) {
-          <SampleCanvas sample={studio.meals[i]} aria-label="The {ordinals[i]} sample"/>
+        if workbench.picture.held.get(i) is some(slot) {
+          <SampleCanvas sample={workbench.meals[i]} aria-label="The {ordinals[i]} sample"/>
           <button
             class="icon small"
             aria-label="Spit out the {ordinals[i]} sample"
             data-tip="Spit it out"
-            on.click={studio.request(:spit_out(slot, studio.meals[i]))}
+            on.click={studio.request(:spit_out(slot, workbench.meals[i]))}
           >
             <Icon name={icons.x}/>
           </button>
-        } else if i == studio.meals.size {
+        } else if i == workbench.meals.size {
           <button class="plain feed" on.click={tools.choose(:taste)}>
             if i == 0 { "Feed me a patch" } else { "Feed me another, to blend" }
           </button>

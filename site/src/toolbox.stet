@@ -5,6 +5,7 @@ import ./rules/brush { Brush, Flavor }
 import ./rules/pieces { Grain }
 import ./studio
 import ./tools { Tool }
+import ./workbench
 
 pub view Toolbox() {
   <div class="tools" role="group" aria-label="Tools">
@@ -36,7 +37,7 @@ const grains = [(Grain.medium, "Small"), (Grain.large, "Medium"), (Grain.huge, "
 
 view BrushSettings(brush: Brush) {
   <section class="settings">
-    if studio.meals.size > 1 {
+    if workbench.meals.size > 1 {
       <div class="segmented" role="group" aria-label="Paint with">
         for flavor in Flavor.all {
           <button aria-pressed={brush.flavor == flavor} on.click={tools.choose_flavor(flavor)}>

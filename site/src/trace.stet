@@ -9,6 +9,7 @@ import ./rules/tracing
 import ./stomachs { SampleCanvas }
 import ./studio
 import ./tools
+import ./workbench
 
 data Finding { here: Point, source: Point, sample: Frozen<Sample> }
 
@@ -19,8 +20,8 @@ live finding = if gesture.pointer is some(point) and gesture.chore is none {
 }
 
 fn look_up(here: Point) -> Finding? {
-  source = try studio.picture.source_at(here.pixel())
-  Finding { here, source: Point.of(source.pixel), sample: studio.picture.samples[source.slot] }
+  source = try workbench.picture.source_at(here.pixel())
+  Finding { here, source: Point.of(source.pixel), sample: workbench.picture.samples[source.slot] }
 }
 
 // This lies over the sheet.
@@ -33,7 +34,7 @@ pub view Overlay() {
       class="layer seams"
       width={width}
       height={height}
-      on.mount={canvas.show_seams(canvas.pen_of(element), studio.picture)}
+      on.mount={canvas.show_seams(canvas.pen_of(element), workbench.picture)}
     ></canvas>
   }
 
@@ -78,7 +79,7 @@ fn place_in_sample(found: Finding) -> (F64, F64) {
 
 // The piece that's pointed at, and the same shape where it was cut from.
 view Piece(found: Finding) {
-  piece = tracing.piece_at(studio.picture, found.here)
+  piece = tracing.piece_at(workbench.picture, found.here)
   path = tracing.outline(piece.frame, pixel => piece.area.has(pixel))
   (across, down) = (found.source.x - found.here.x, found.source.y - found.here.y)
 

@@ -1,12 +1,14 @@
 // The green wash of work that keeps to a shape. It goes by the last finished picture.
 import browser
 import ./art/canvas { Wash }
+import ./chore { Chore }
 import ./gesture
+import ./pace
 import ./rules/aim { Aim }
 import ./rules/shape
 import ./rules/sheet { height, width }
 import ./rules/trail { Trail }
-import ./studio { Chore }
+import ./studio
 
 pub view ShapeWashes() {
   // Finding a shape takes a moment, so work that's waiting keeps its wash until its turn.
@@ -35,13 +37,13 @@ view ShapeWash(aim: Aim, revision: Int?, is_under_way: Bool = false) {
   live is_fill = aim is :fill(_, _)
 
   // It shrinks to what the goat has still to do.
-  live trail: Trail? = if is_under_way and not @is_fill and studio.ahead is some(rest) {
+  live trail: Trail? = if is_under_way and not @is_fill and pace.ahead is some(rest) {
     rest
   } else {
     aim.trail()
   }
 
-  live done_tiles = if is_under_way and @is_fill { studio.done_tiles } else { [] }
+  live done_tiles = if is_under_way and @is_fill { pace.done_tiles } else { [] }
 
   task find_shape {
     restart on @start, @is_fill, revision
