@@ -13,7 +13,7 @@ pub data Doodle { mark: Mark, path: List<Position>, seed: Int, is_flipped: Bool 
   where not path.is_empty()
 
 // Its stamps are mirrored too, and not just its path.
-pub fn Doodle.flipped(self) -> Doodle { Doodle { ..self, is_flipped: not @is_flipped } }
+pub fn Doodle.flipped(self) -> Doodle { Doodle { ..copy self, is_flipped: not @is_flipped } }
 
 // All that it could touch.
 pub fn Doodle.frame(self) -> Frame {
