@@ -2,7 +2,7 @@
 import icons { Icon }
 import ./kit { KitSettings }
 import ./rules/brush { Brush, Flavor }
-import ./rules/pieces { Grain }
+import ./rules/grain { Grain }
 import ./studio
 import ./tools { Tool }
 import ./workbench
@@ -33,7 +33,7 @@ pub view Settings() {
   if tools.tool is :paint | :fill { <BrushSettings brush={tools.brush}/> }
 }
 
-const grains = [(Grain.medium, "Small"), (Grain.large, "Medium"), (Grain.huge, "Large")]
+const grains = [(Grain.small, "Small"), (Grain.medium, "Medium"), (Grain.large, "Large")]
 
 view BrushSettings(brush: Brush) {
   <section class="settings">

@@ -1,7 +1,7 @@
 import ./color { paper }
+import ./grain { Grain }
 import ./helpers { anywhere, at, draw_box, feed, painted, share_from, speckles, square, trail_of }
 import ./picture { Slot, Source }
-import ./pieces { Grain }
 import ./sheet { pixel_count }
 import ./stroke { Hindrance, Recipe, Stroke, rim }
 import ./trail { Radius }

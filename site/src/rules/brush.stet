@@ -1,6 +1,6 @@
 // The settings of the goat's brush, and what they ask of a stroke.
+import ./grain { Grain }
 import ./picture { Slot }
-import ./pieces { Grain }
 import ./stroke { Recipe }
 import ./trail { Radius }
 
@@ -14,7 +14,7 @@ pub table Flavor | label: Str {
 pub data Brush {
   radius: Radius = 64,
   flavor: Flavor = :both,
-  grain: Grain = :large,
+  grain: Grain = :medium,
   stays_inside: Bool = false,
 }
 

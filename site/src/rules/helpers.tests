@@ -2,8 +2,8 @@
 import ./aim { Aim }
 import ./area { Area }
 import ./color { Color, paper }
+import ./grain { Grain }
 import ./picture { Picture, Slot }
-import ./pieces { Grain }
 import ./sample { Sample }
 import ./sheet { Frame, Point, Position, pixel_count }
 import ./stroke { Recipe, Stroke }
@@ -66,7 +66,7 @@ pub fn painted(
   aim: Aim,
   first: Slot = 0,
   last: Slot = 0,
-  grain: Grain = :small,
+  grain: Grain = :fine,
   seed: Int = 1,
 ) -> Picture {
   var stroke = Stroke(picture, aim, Recipe { first, last, grain }, seed)
@@ -86,6 +86,11 @@ pub fn share_from(picture: Picture, slot: Slot, frame: Frame) -> Int {
 pub fn speckles(point: Point) -> Color {
   hash = u32(point.pixel()) *% 2654435761
   Color(((hash ^ (hash >> 15)) *% 2246822519) >> 8)
+}
+
+// A patch of speckles that's alone on the sheet.
+pub fn lone_patch(patch: Frame, point: Point) -> Color {
+  if patch.has(point) { speckles(point) } else { paper }
 }
 
 pub fn ink(edit picture: Picture, frame: Frame, color: Color) {

@@ -1,8 +1,10 @@
 // A sample, cut into the pieces that a stroke chooses among.
+import ./grain { Grain }
 import ./picture { Picture, Slot }
-import ./pieces { Grain }
+import ./pieces
 import ./sample { Sample }
 import ./sheet { Pixel }
+import ./squares
 
 pub type Menu {
   pub readonly slot: Slot,
@@ -12,7 +14,7 @@ pub type Menu {
 }
   // It offers all of the sample's pieces, and the goat tasted every pixel of each.
   claim @corners == pieces.corners(@sample.value, @grain) and not @corners.is_empty()
-  claim every corner in @corners { pieces.is_inside(@sample.value, corner, @grain.side) }
+  claim every corner in @corners { squares.is_inside(@sample.value, corner, @grain.side) }
 
 // This is none if the sample is too thin for a piece.
 pub fn Menu.of(picture: Picture, slot: Slot, grain: Grain) -> Menu? {

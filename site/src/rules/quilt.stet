@@ -5,10 +5,10 @@ import ./color { Color, difference, is_pale, paper }
 import ./matching
 import ./menu { Menu }
 import ./picture { Cell, Source, cell_of, source_in }
-import ./pieces
 import ./scoring { Probe }
 import ./seam { Role, Spot }
 import ./sheet { Frame, Pixel, Point, height, pixel_count, width }
+import ./squares
 
 pub type Quilt {
   // Where it's to go.
@@ -55,7 +55,7 @@ pub fn Quilt.lay(edit self, window: Frame, menu: Menu, edit rng: Rng) -> Pixel {
   shows_piece = seam.least_visible(window.columns(), spots)
   for i, pixel in pixels {
     if not shows_piece[i] { continue }
-    proof pieces.is_tasted_at(menu.sample.value, corner, window, pixel)
+    proof squares.is_tasted_at(menu.sample.value, corner, window, pixel)
     @cells[pixel] = cell_of(Source { slot: menu.slot, pixel: pixel + shift })
     @colors[pixel] = spots[i].over
   }

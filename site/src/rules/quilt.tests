@@ -4,7 +4,7 @@ import ./picture { Picture }
 
 // The pieces are 32 pixels square, so a patch of that size has just one.
 fn menu_of(patch: Frame, pattern: fn(Point) -> Color) -> Menu {
-  Menu.of(fed(pattern, patch: patch), 0, :small) else panic("no piece fits")
+  Menu.of(fed(pattern, patch: patch), 0, :fine) else panic("no piece fits")
 }
 
 test "the overlap is the pieces already laid and the drawing outside, but not blank paper" {
@@ -115,7 +115,7 @@ fn picks_first(first_whites: [Int], second_whites: [Int], seed: Int) -> Bool {
   }
 
   picture.taste(both)
-  menu = Menu.of(picture, 0, :small) else panic("no piece fits")
+  menu = Menu.of(picture, 0, :fine) else panic("no piece fits")
   expect menu.corners == [0, 40]
 
   var quilt = Quilt(area_of(Frame.clipped(100, 0, 152, 32)), List.filled(pixel_count, paper))

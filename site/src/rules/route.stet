@@ -1,7 +1,7 @@
 // The order in which a stroke is painted, from its start to its end.
 import ./area { Area }
 import ./course { Course }
-import ./pieces { Grain }
+import ./grain { Grain }
 import ./sheet { Frame, Pixel, Point, height, width }
 
 // A stroke is divided into tiles. Each one's piece goes in a window that overlaps its neighbors.

@@ -44,7 +44,8 @@ pub fn Sample.of(area: Area, colors: [Color]) -> Sample? {
   Sample { frame, tint: commonest_ink(morsels), start, morsels: Frozen.of(morsels) }
 }
 
-// Every seventh pixel is enough to tell.
+// Every seventh pixel is enough to tell. This goes by the exact paper color, so that a patch that's
+// pale all over has a tint too.
 fn commonest_ink(morsels: [Morsel]) -> Color {
   var counts = Map<Color, Int>()
   for at in 0..morsels.size by 7 {
@@ -69,6 +70,8 @@ pub fn Sample.color_at(self, pixel: Int) -> Color {
   if morsel == untasted { paper } else { morsel }
 }
 
+// This goes by the exact paper color, since the goat can paint from a patch that's pale all over.
+// Whether what's pale is paper or drawing depends on what else was tasted, as ink.stet says.
 pub fn Sample.is_blank(self) -> Bool {
   @morsels.all(morsel => morsel == untasted or morsel == paper)
 }

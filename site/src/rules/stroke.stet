@@ -4,9 +4,9 @@ import ./aim { Aim }
 import ./area { Area }
 import ./course { Course }
 import ./depth { Depths }
+import ./grain { Grain, grain_for }
 import ./menu { Menu }
 import ./picture { Picture, Slot, Source }
-import ./pieces { Grain }
 import ./quilt { Quilt }
 import ./route { Site, Step }
 import ./seam { Role, Spot }
@@ -103,8 +103,7 @@ pub fn Stroke.new(picture: Picture, take aim: Aim, recipe: Recipe, seed: Int) ->
     identical(result.aim, old aim)
       and result.first.slot == recipe.first
       and result.last.slot == recipe.last
-      and result.first.grain
-        == pieces.grain_for([result.first.sample, result.last.sample], recipe.grain)
+      and result.first.grain == grain_for([result.first.sample, result.last.sample], recipe.grain)
       and result.belongs_to(picture)
   }
 
@@ -137,7 +136,7 @@ pub fn Stroke.new(picture: Picture, take aim: Aim, recipe: Recipe, seed: Int) ->
   }
 
   samples = [picture.samples[recipe.first], picture.samples[recipe.last]]
-  grain = pieces.grain_for(samples, recipe.grain)
+  grain = grain_for(samples, recipe.grain)
   area = aim.area_in(picture) else {
     fail if picture.is_fenced(aim.start().pixel()) { Hindrance.no_room } else { :on_a_line }
   }

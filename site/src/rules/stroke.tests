@@ -1,6 +1,6 @@
 import ./color { Color, paper }
 import ./helpers {
-  anywhere, at, fed, feed, painted, path_of, share_from, speckles, square, trail_of,
+  anywhere, at, fed, feed, lone_patch, painted, path_of, share_from, speckles, square, trail_of,
 }
 import ./sheet { pixel_count, whole }
 import ./trail { Trail }
@@ -186,7 +186,7 @@ test "a stroke uses only the samples that it's asked to, though another would ma
 test "a stroke doesn't belong to a picture whose slot has been given to another sample" {
   picture = fed(speckles)
   trail = trail_of([at(300, 300)], 30)
-  stroke = Stroke(picture, :anywhere(trail), Recipe { first: 0, last: 0, grain: :small }, 1)
+  stroke = Stroke(picture, :anywhere(trail), Recipe { first: 0, last: 0, grain: :fine }, 1)
   expect stroke.belongs_to(picture)
   expect not stroke.belongs_to(fed(_ => 0)) and not stroke.belongs_to(Picture.blank())
 }
@@ -213,7 +213,7 @@ test "an edge falls short by three fifths of the radius, or 36 pixels, at most o
     }
 
     // With larger pieces, the edge is cut with more of a stalk in view.
-    for grain in [Grain.small, :huge] {
+    for grain in [Grain.fine, :large] {
       after = painted(picture, anywhere([middle], radius), grain: grain)
       for pixel in pixels {
         if not after.is_painted(pixel) {
@@ -227,7 +227,7 @@ test "an edge falls short by three fifths of the radius, or 36 pixels, at most o
 test "a small patch that was circled widely fills a stroke from end to end" {
   set_time_limit(120s)
   patch = square(100, 100, 50)
-  picture = fed(it => if patch.has(it) { speckles(it) } else { paper }, patch: square(0, 0, 250))
+  picture = fed(it => lone_patch(patch, it), patch: square(0, 0, 250))
   after = painted(picture, anywhere([at(100, 400), at(580, 400)], 40))
   for left in 100..580 by 60 {
     expect square(left, 370, 60).pixels().any(pixel => after.color_at(pixel) != paper)

@@ -1,5 +1,5 @@
 // Why a square whose tally is full has no gap in it. Places are counted from a tally's own corner.
-part of pieces
+part of tally
 
 spec fn entry(totals: [i32], stride: Int, x: Int, y: Int) -> Int {
   opaque
@@ -29,6 +29,10 @@ spec fn is_tallied(
 ) -> Bool {
   pixel = Pixel.of((frame.top + y) * width + frame.left + x) else return false
   single(totals, frame.columns() + 1, x, y) == if is_counted(pixel) { 1 } else { 0 }
+}
+
+pub spec fn picks(is_counted: fn(Pixel) -> Bool, x: Int, y: Int) -> Bool {
+  Pixel.of(y * width + x) is some(pixel) and is_counted(pixel)
 }
 
 proof fn one_entry_changes(before: [i32], after: [i32], stride: Int, x: Int, y: Int) {
@@ -71,30 +75,26 @@ proof fn full_block(totals: [i32], stride: Int, left: Int, top: Int, across: Int
   }
 }
 
-// Here `left` and `top` are the sheet's.
-proof fn full_square(tally: Tally, sample: Sample, left: Int, top: Int, side: Int) {
+// Here places are the sheet's.
+pub proof fn full_square(tally: Tally, is_counted: fn(Pixel) -> Bool, square: Frame, side: Int) {
   spec frame = tally.frame
   spec stride = frame.columns() + 1
 
-  require side > 0
-    and frame.left <= left <= frame.right - side
-    and frame.top <= top <= frame.bottom - side
-  require tally.totals.size == stride * (frame.rows() + 1)
-  require every y in 0..frame.rows() {
-    every x in 0..frame.columns() {
-      is_tallied(tally.totals, frame, x, y, pixel => sample.has(pixel))
-    }
+  require side > 0 and square.columns() == side and square.rows() == side
+  require frame.left <= square.left and square.right <= frame.right
+  require frame.top <= square.top and square.bottom <= frame.bottom
+  require tally.counts(is_counted) and tally.within(square) == side * side
+
+  claim every y in square.top..square.bottom {
+    every x in square.left..square.right { picks(is_counted, x, y) }
   }
 
-  require tally.within(square(top * width + left, side)) == side * side
-
-  claim is_inside(sample, top * width + left, side)
-
-  prove (top * width + left) % width == left and (top * width + left) / width == top
-  full_block(tally.totals, stride, left - frame.left, top - frame.top, side, side)
-  prove every y in top..top + side {
-    every x in left..left + side {
-      single(tally.totals, stride, x - frame.left, y - frame.top) == 1 and has_point(sample, x, y)
+  full_block(tally.totals, stride, square.left - frame.left, square.top - frame.top, side, side)
+  prove every y in square.top..square.bottom {
+    every x in square.left..square.right {
+      single(tally.totals, stride, x - frame.left, y - frame.top) == 1
+        and is_tallied(tally.totals, frame, x - frame.left, y - frame.top, is_counted)
+        and picks(is_counted, x, y)
     }
   }
 }
