@@ -2,7 +2,7 @@
 // so Undo takes them back.
 import math { tau }
 import ./rules/brush { Brush }
-import ./rules/sheet { Point }
+import ./rules/sheet { DeskPoint }
 import ./rules/trail { Trail }
 import ./studio
 import ./tools
@@ -19,12 +19,12 @@ pub fn play() {
 // Back and forth over one of the sampler's patches.
 fn zigzag(left: Int) -> Trail {
   turns = [(0, 62), (128, 62), (128, 106), (0, 106), (0, 150), (128, 150)]
-  Trail.along(turns.map(((x, y)) => Point { x: left + x, y }), tools.mouth_radius)
+  Trail.along(turns.map(((x, y)) => DeskPoint { x: left + x, y }), tools.mouth_radius)
 }
 
-fn wave() -> List<Point> {
+fn wave() -> List<DeskPoint> {
   List.filled_by(41, i => {
     share = F64(i) / 40.0
-    Point.nearest(80.0 + 810.0 * share, 335.0 + 45.0 * (tau * share).sin())
+    DeskPoint.of(80.0 + 810.0 * share, 335.0 + 45.0 * (tau * share).sin())
   })
 }

@@ -8,7 +8,7 @@ import ./goat { Goat }
 import ./keys
 import ./pace
 import ./rules/aim
-import ./rules/sheet { Position, height, width }
+import ./rules/sheet { DeskPoint, height, width }
 import ./rules/tracing
 import ./rules/trail { Trail }
 import ./studio
@@ -39,7 +39,11 @@ pub view Easel() {
       gesture.interrupt(gesture.keyboard)
       gesture.leave()
     }
-    on.pointerdown={if event.button == 0 { gesture.press(event.id, position_of(event).nearest()) }}
+    on.pointerdown={
+      if event.button == 0 {
+        gesture.press(event.id, position_of(event).nearest_on_sheet())
+      }
+    }
     on.pointermove={gesture.move(event.id, position_of(event))}
     on.pointerup={if gesture.release(event.id) is some(asked) { studio.request(asked) }}
     on.pointercancel={gesture.interrupt(event.id)}
@@ -62,7 +66,7 @@ pub view Easel() {
       }
       if gesture.chore is some(chore) { <Preview chore={chore}/> }
       if gesture.position is some(position) {
-        middle = if tools.tool is :draw | :paint { position } else { position.nearest().position() }
+        middle = if tools.tool is :draw | :paint { position } else { position.moved_onto_sheet() }
         <circle class="reach" cx={middle.x} cy={middle.y} r={reach()}/>
       }
     </svg>
@@ -71,9 +75,9 @@ pub view Easel() {
 }
 
 // The sheet may be shown at any size.
-fn position_of(event: PointerEvent) -> Position {
+fn position_of(event: PointerEvent) -> DeskPoint {
   scale = F64(width) / event.width
-  Position.of(event.x * scale, event.y * scale)
+  DeskPoint.of(event.x * scale, event.y * scale)
 }
 
 fn keep_shown(element: HTMLCanvasElement) {

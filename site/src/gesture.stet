@@ -3,7 +3,7 @@
 import ./art/doodle { Doodle, Mark }
 import ./chore { Chore }
 import ./rules/brush { Brush }
-import ./rules/sheet { Point, Position }
+import ./rules/sheet { DeskPoint, Point }
 import ./rules/trail { Trail }
 import ./tools { Kit, Tool }
 
@@ -14,7 +14,7 @@ data Gesture {
   brush: Brush,
   kit: Kit,
   seed: Int,
-  path: List<Position>,
+  path: List<DeskPoint>,
 }
 
 // The keyboard acts as one more pointer, with this id.
@@ -24,8 +24,8 @@ var current: Gesture? = none
 pub live is_under_way = @current is not none
 
 // Where the pointer is, if it's over the sheet or in a drag, and the nearest point of the sheet.
-pub var position: Position? = none
-pub live pointer = @position?.nearest()
+pub var position: DeskPoint? = none
+pub live pointer = @position?.nearest_on_sheet()
 
 // What the gesture would ask for if it ended now.
 pub live chore = if @current is some(gesture) { chore_of(gesture) } else { none }
@@ -43,16 +43,16 @@ fn chore_of(gesture: Gesture) -> Chore? {
   claim if gesture.tool == :fill {
     result is some(:paint(:fill(from, to), brush))
       and brush == gesture.brush
-      and gesture.path.first()?.nearest() == from
-      and gesture.path.last()?.nearest() == to
+      and gesture.path.first()?.nearest_on_sheet() == from
+      and gesture.path.last()?.nearest_on_sheet() == to
   }
 
   match gesture.tool {
     :draw => drawing(gesture)
     // The goat keeps to the sheet's edge, so that a loop that goes off it is still closed.
-    :taste => :taste(Trail.along(gesture.path.map(it => it.nearest()), tools.mouth_radius))
+    :taste => :taste(Trail.along(gesture.path.map(it => it.moved_onto_sheet()), tools.mouth_radius))
     :paint => {
-      trail = Trail.following(gesture.path, gesture.brush.radius)
+      trail = Trail.along(gesture.path, gesture.brush.radius)
       :paint(
         if gesture.brush.stays_inside { :inside_lines(trail) } else { :anywhere(trail) },
         gesture.brush,
@@ -60,7 +60,7 @@ fn chore_of(gesture: Gesture) -> Chore? {
     }
     :fill => {
       (from, to) = (gesture.path[0], gesture.path[gesture.path.size - 1])
-      :paint(:fill(from.nearest(), to.nearest()), gesture.brush)
+      :paint(:fill(from.nearest_on_sheet(), to.nearest_on_sheet()), gesture.brush)
     }
     :trace => none
   }
@@ -70,7 +70,7 @@ fn drawing(gesture: Gesture) -> Chore {
   mark: Mark = match gesture.kit.nib {
     :pencil => :line(gesture.kit.color, gesture.kit.thickness)
     :stamp(motif) => :stamps(motif)
-    :eraser => return :erase(Trail.following(gesture.path, tools.eraser_radius))
+    :eraser => return :erase(Trail.along(gesture.path, tools.eraser_radius))
   }
 
   :draw(Doodle { mark, path: gesture.path, seed: gesture.seed })
@@ -82,18 +82,18 @@ fn is_ignored(pointer_id: Int) -> Bool { @current is some(it) and it.pointer_id 
 pub fn press(pointer_id: Int, point: Point) {
   // A stroke that the keyboard left unfinished mustn't lock the mouse out.
   if is_ignored(pointer_id) and @current?.pointer_id != keyboard { return }
-  @position = point.position()
+  @position = point.on_desk()
   @current = Gesture {
     pointer_id,
     tool: tools.tool,
     brush: tools.brush,
     kit: tools.kit,
     seed: Random.below(1_000_000),
-    path: [point.position()],
+    path: [point.on_desk()],
   }
 }
 
-pub fn move(pointer_id: Int, to: Position) {
+pub fn move(pointer_id: Int, to: DeskPoint) {
   if is_ignored(pointer_id) { return }
   @position = to
   if edit @current is some(gesture) and gesture.path.last() != to { gesture.path.push(to) }

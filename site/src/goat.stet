@@ -7,16 +7,15 @@ import ./studio
 import ./tools
 import ./workbench
 
-// Unlike a Point, this may be off the sheet.
-data Place { x: F64, y: F64 }
+// Where the goat's mouth is. It glides between pixels, and its home is below the sheet.
+data Mouth { x: F64, y: F64 }
 
-const home = Place { x: 112.0, y: 676.0 }
+const home = Mouth { x: 112.0, y: 676.0 }
 
 // The goat covers this share of the remaining way in each millisecond.
 const eagerness = 0.009
 
-// Where its mouth is.
-var place = home
+var mouth = home
 var faces_left = false
 
 live is_led = gesture.chore is some(:taste(_))
@@ -31,15 +30,15 @@ live hand = if @is_led or (tools.tool == :taste and pace.workplace is none) {
 
 live goal = if @hand is some(point) {
   // Until it's asked to eat, it hangs back so that the patch can be seen.
-  Place { x: F64(point.x) - (if @is_led { 0.0 } else { 52.0 }), y: F64(point.y) }
+  Mouth { x: F64(point.x) - (if @is_led { 0.0 } else { 52.0 }), y: F64(point.y) }
 } else if pace.workplace is some(point) {
   // It paints with the tip of its beard.
-  Place { x: F64(point.x), y: F64(point.y) - (if studio.is_grazing { 0.0 } else { 26.0 }) }
+  Mouth { x: F64(point.x), y: F64(point.y) - (if studio.is_grazing { 0.0 } else { 26.0 }) }
 } else {
   home
 }
 
-live is_walking = (@goal.x - @place.x).hypot(@goal.y - @place.y) > 1.5
+live is_walking = (@goal.x - @mouth.x).hypot(@goal.y - @mouth.y) > 1.5
 
 task walk {
   run while @is_walking
@@ -49,11 +48,11 @@ task walk {
     now = await Window.next_frame()
     share = min((now - last_frame) * eagerness, 1.0)
     last_frame = now
-    (across, down) = (@goal.x - @place.x, @goal.y - @place.y)
+    (across, down) = (@goal.x - @mouth.x, @goal.y - @mouth.y)
 
     // It doesn't turn round for a small step back.
     if across.abs() > 30.0 { @faces_left = across < 0.0 }
-    @place = Place { x: @place.x + across * share, y: @place.y + down * share }
+    @mouth = Mouth { x: @mouth.x + across * share, y: @mouth.y + down * share }
   }
 }
 
@@ -71,7 +70,7 @@ pub view Goat() {
     class.walking={@is_walking}
     class.chewing={@is_nibbling}
     class.painting={pace.workplace is not none and not @is_nibbling}
-    transform="translate({@place.x} {@place.y}) scale({@way} 1)"
+    transform="translate({@mouth.x} {@mouth.y}) scale({@way} 1)"
   >
     <Body/>
     <Head/>
@@ -80,7 +79,7 @@ pub view Goat() {
 
 // A rope that sags from the collar to the hand.
 fn lead(to: Point, way: F64) -> Text {
-  (x, y) = (@place.x - 26.0 * way, @place.y + 4.0)
+  (x, y) = (@mouth.x - 26.0 * way, @mouth.y + 4.0)
   "M{x} {y} Q{(x + F64(to.x)) / 2.0} {max(y, F64(to.y)) + 34.0} {to.x} {to.y}"
 }
 

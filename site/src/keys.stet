@@ -2,7 +2,7 @@
 import widgets/dialog
 import widgets/shortcuts { Command }
 import ./gesture
-import ./rules/sheet { Point }
+import ./rules/sheet { DeskPoint, Point }
 import ./studio
 import ./tools { Tool }
 
@@ -56,7 +56,8 @@ pub fn steer(event: KeyEvent) {
 }
 
 fn move(from: Point, across: Int, down: Int) {
-  gesture.move(gesture.keyboard, Point.nearest(F64(from.x + across), F64(from.y + down)).position())
+  to = DeskPoint { x: from.x + across, y: from.y + down }
+  gesture.move(gesture.keyboard, to.moved_onto_sheet())
 }
 
 fn press_or_release(here: Point) {

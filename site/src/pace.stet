@@ -4,7 +4,7 @@ import ./rules/trail { Trail }
 
 // The part of its trail that the goat has still to walk, while it's at work.
 pub var ahead: Trail? = none
-pub live workplace: Point? = @ahead?.dabs.first()?.nearest()
+pub live workplace: Point? = @ahead?.dabs.first()?.nearest_on_sheet()
 
 // The tiles that it has painted so far.
 pub var done_tiles = List<Frame>()

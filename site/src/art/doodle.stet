@@ -3,13 +3,13 @@ import browser
 import random
 import ./canvas { Pen }
 import ./motifs { Motif, between }
-import ../rules/sheet { Frame, Position }
+import ../rules/sheet { DeskPoint, Frame }
 import ../rules/trail { spaced_along }
 
 pub type Mark = line(color: Text, thickness: Int) | stamps(Motif)
 
 // The seed makes the stamps come out the same in the preview as on the picture.
-pub data Doodle { mark: Mark, path: List<Position>, seed: Int, is_flipped: Bool = false }
+pub data Doodle { mark: Mark, path: List<DeskPoint>, seed: Int, is_flipped: Bool = false }
   where not path.is_empty()
 
 // Its stamps are mirrored too, and not just its path.
@@ -17,8 +17,8 @@ pub fn Doodle.flipped(self) -> Doodle { Doodle { ..copy self, is_flipped: not @i
 
 // All that it could touch.
 pub fn Doodle.frame(self) -> Frame {
-  var frame = Frame.around(@path[0].nearest())
-  for point in @path { frame = frame.joined(Frame.around(point.nearest())) }
+  var frame = Frame.around(@path[0].nearest_on_sheet())
+  for point in @path { frame = frame.joined(Frame.around(point.nearest_on_sheet())) }
   if @is_flipped { frame = frame.flipped() }
   frame.grown(match @mark {
     :line(_, thickness) => thickness
@@ -40,7 +40,7 @@ fn Doodle.draw_unflipped(self, pen: Pen) {
 }
 
 // Curving through the middle of each segment hides the corners of a quick stroke.
-fn draw_line(pen: Pen, path: [Position], color: Str, thickness: Int) {
+fn draw_line(pen: Pen, path: [DeskPoint], color: Str, thickness: Int) {
   pen.stroke_style = color
   pen.line_width = thickness
   pen.line_cap = :round
@@ -62,7 +62,7 @@ fn draw_line(pen: Pen, path: [Position], color: Str, thickness: Int) {
   pen.stroke()
 }
 
-fn scatter(pen: Pen, path: [Position], motif: Motif, seed: Int) {
+fn scatter(pen: Pen, path: [DeskPoint], motif: Motif, seed: Int) {
   var rng = random.new(seed)
   for i, point in spaced_along(path, if motif == :leaf { 13.0 } else { 26.0 }) {
     // The first one goes just where it was put.
@@ -74,7 +74,7 @@ fn scatter(pen: Pen, path: [Position], motif: Motif, seed: Int) {
 }
 
 // Groceries snap to a grid, so that their shelves join up.
-fn stock_shelves(pen: Pen, path: [Position], seed: Int) {
+fn stock_shelves(pen: Pen, path: [DeskPoint], seed: Int) {
   var rng = random.new(seed)
   (across, down) = (motifs.shelf_width, motifs.shelf_height)
   places = spaced_along(path, 4.0).map(it => (it.x.floor_div(across), it.y.floor_div(down)))

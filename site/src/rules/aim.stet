@@ -14,7 +14,7 @@ pub type Aim =
 
 pub fn Aim.start(self) -> Point {
   match self {
-    :anywhere(trail) | :inside_lines(trail) => trail.dabs[0].nearest()
+    :anywhere(trail) | :inside_lines(trail) => trail.dabs[0].nearest_on_sheet()
     :fill(from, _) => from
   }
 }

@@ -123,10 +123,10 @@ test "a stroke that stays inside paints up to the lines, and only in the shape w
     may_change = near.has(point)
       and before.color_at(pixel) == paper
       and [wall, window].all(box => box.has(point) == box.has(path[0]))
-      and dabs.any(dab => dab.distance(point) <= F64(radius))
+      and dabs.any(dab => dab.distance(point.on_desk()) <= F64(radius))
     if not may_change {
       expect after.cells[pixel] == before.cells[pixel]
-    } else if dabs.any(dab => dab.distance(point) < F64(radius - rim(radius))) {
+    } else if dabs.any(dab => dab.distance(point.on_desk()) < F64(radius - rim(radius))) {
       expect after.is_painted(pixel)
     }
   }

@@ -1,4 +1,4 @@
-import ./helpers { at, fed, feed, ink, speckles, square, trail_of }
+import ./helpers { at, fed, feed, ink, nudged, speckles, square, trail_of }
 import ./picture { Source }
 import ./sheet { Point }
 
@@ -50,7 +50,7 @@ test "any picture reads back just as it was" (corner: Point, changes: Changes) {
   for change in changes {
     match change {
       :taste(across, down) => {
-        path = [corner, Point.nearest(F64(corner.x + across - 20), F64(corner.y + down - 20))]
+        path = [corner, nudged(corner, across - 20, down - 20)]
         picture.taste(Area.under(trail_of(path, 9)))
       }
       :paint(pixel) => if picture.held.last() is some(slot) {

@@ -1,5 +1,5 @@
 // A set of the sheet's pixels, of any shape.
-import ./sheet { Frame, Pixel, Point, Position, height, pixel_count, width }
+import ./sheet { DeskPoint, Frame, Pixel, Point, height, pixel_count, width }
 import ./trail { Radius, Trail, is_within }
 
 pub type Area { marks: List<u8> }
@@ -48,7 +48,7 @@ pub fn Area.under(trail: Trail) -> Area {
   area
 }
 
-fn Area.add_disc(edit self, middle: Position, radius: Radius) {
+fn Area.add_disc(edit self, middle: DeskPoint, radius: Radius) {
   claim every pixel: Pixel {
     @has(pixel) == ((old self).has(pixel) or is_within(pixel, middle, radius))
   }
@@ -76,8 +76,7 @@ fn Area.add_disc(edit self, middle: Position, radius: Radius) {
           == ((old self).has(done) or (done < y * width + x and is_within(done, middle, radius)))
       }
 
-      point = Point { x, y }
-      if middle.squared_distance(point) <= radius * radius { @add(point.pixel()) }
+      if middle.squared_distance(DeskPoint { x, y }) <= radius * radius { @add(y * width + x) }
     }
   }
 }

@@ -39,6 +39,6 @@ pub fn Course.distance_to(self, point: Point) -> Int {
 pub fn Course.walk(self) -> Trail {
   match self {
     :along(trail) => trail
-    :straight(from, to) => Trail.along([from, to], 1)
+    :straight(from, to) => Trail.along([from.on_desk(), to.on_desk()], 1)
   }
 }

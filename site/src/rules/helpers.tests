@@ -5,15 +5,24 @@ import ./color { Color, paper }
 import ./grain { Grain }
 import ./picture { Picture, Slot }
 import ./sample { Sample }
-import ./sheet { Frame, Point, Position, pixel_count }
+import ./sheet { DeskPoint, Frame, Point, pixel_count }
 import ./stroke { Recipe, Stroke }
 import ./trail { Radius, Trail }
 
 pub fn at(x: Int, y: Int) -> Point { Point { x, y } }
 
-pub fn path_of(places: [(Int, Int)]) -> List<Position> { places.map(((x, y)) => Position { x, y }) }
+// The point that's some way from another, or else the nearest to that on the sheet.
+pub fn nudged(point: Point, across: Int, down: Int) -> Point {
+  DeskPoint { x: point.x + across, y: point.y + down }.nearest_on_sheet()
+}
 
-pub fn trail_of(path: [Point], radius: Radius) -> Trail { Trail.along(path, radius) }
+pub fn path_of(places: [(Int, Int)]) -> List<DeskPoint> {
+  places.map(((x, y)) => DeskPoint { x, y })
+}
+
+pub fn trail_of(path: [Point], radius: Radius) -> Trail {
+  Trail.along(path.map(point => point.on_desk()), radius)
+}
 
 // How far a place is from the nearest part of a path, which is straight between its turns.
 pub fn distance_from(path: [(Int, Int)], x: Int, y: Int) -> F64 {

@@ -29,12 +29,9 @@ pub fn opposite(pixel: Pixel) -> Pixel {
 
 pub type Column = Int where 0 <= it < width
 pub type Row = Int where 0 <= it < height
-pub data Point { x: Column, y: Row }
 
-// The point of the sheet that's nearest to a position, which may be off it.
-pub fn Point.nearest(x: F64, y: F64) -> Point {
-  Point { x: x.to_int_clamped(0, width - 1), y: y.to_int_clamped(0, height - 1) }
-}
+// A pixel of the sheet, by its column and row.
+pub data Point { x: Column, y: Row }
 
 pub fn Point.of(pixel: Pixel) -> Point { Point { x: pixel % width, y: pixel / width } }
 
@@ -50,37 +47,43 @@ pub fn Point.flipped(self) -> Point {
   Point { ..self, x: width - 1 - @x }
 }
 
+pub fn Point.on_desk(self) -> DeskPoint { DeskPoint { x: @x, y: @y } }
+
 pub fn Point.squared_distance(self, other: Point) -> Int {
-  (@x - other.x) * (@x - other.x) + (@y - other.y) * (@y - other.y)
+  @on_desk().squared_distance(other.on_desk())
 }
 
-pub fn Point.distance(self, other: Point) -> F64 { F64(@squared_distance(other)).sqrt() }
+pub fn Point.distance(self, other: Point) -> F64 { @on_desk().distance(other.on_desk()) }
 
 // No screen lets a pointer get this far from the sheet.
 const far = 1_000_000
 
 pub type Coordinate = Int where -far <= it < width + far
 
-// Unlike a Point, this may be off the sheet.
-pub data Position { x: Coordinate, y: Coordinate }
+// The sheet lies on a desk, and a drag may run off onto that. So a point of a pointer's path is one
+// of these, which is counted as a Point is, but may be off the sheet.
+pub data DeskPoint { x: Coordinate, y: Coordinate }
 
-pub fn Point.position(self) -> Position { Position { x: @x, y: @y } }
-
-pub fn Position.of(x: F64, y: F64) -> Position {
-  Position { x: x.floor().to_int_clamped(-far, far), y: y.floor().to_int_clamped(-far, far) }
+pub fn DeskPoint.of(x: F64, y: F64) -> DeskPoint {
+  DeskPoint { x: x.floor().to_int_clamped(-far, far), y: y.floor().to_int_clamped(-far, far) }
 }
 
-pub fn Position.nearest(self) -> Point {
+pub fn DeskPoint.is_on_sheet(self) -> Bool { 0 <= @x < width and 0 <= @y < height }
+
+pub fn DeskPoint.nearest_on_sheet(self) -> Point {
   Point { x: @x.clamp(0, width - 1), y: @y.clamp(0, height - 1) }
 }
 
-pub fn Position.flipped(self) -> Position { Position { ..self, x: width - 1 - @x } }
+// The same place as `nearest_on_sheet`, for a path that has to keep to the sheet.
+pub fn DeskPoint.moved_onto_sheet(self) -> DeskPoint { @nearest_on_sheet().on_desk() }
 
-pub fn Position.squared_distance(self, point: Point) -> Int {
-  (@x - point.x) * (@x - point.x) + (@y - point.y) * (@y - point.y)
+pub fn DeskPoint.flipped(self) -> DeskPoint { DeskPoint { ..self, x: width - 1 - @x } }
+
+pub fn DeskPoint.squared_distance(self, other: DeskPoint) -> Int {
+  (@x - other.x) * (@x - other.x) + (@y - other.y) * (@y - other.y)
 }
 
-pub fn Position.distance(self, point: Point) -> F64 { F64(@squared_distance(point)).sqrt() }
+pub fn DeskPoint.distance(self, other: DeskPoint) -> F64 { F64(@squared_distance(other)).sqrt() }
 
 // A rectangle of the sheet. It stops just short of `right` and `bottom`.
 pub data Frame { left: Int, top: Int, right: Int, bottom: Int }
@@ -133,7 +136,7 @@ pub fn Frame.has(self, point: Point) -> Bool {
 pub fn Frame.middle(self) -> Point {
   claim if @columns() > 0 and @rows() > 0 { @has(result) }
 
-  Point.nearest(F64(@left + @right) / 2.0, F64(@top + @bottom) / 2.0)
+  DeskPoint { x: (@left + @right) / 2, y: (@top + @bottom) / 2 }.nearest_on_sheet()
 }
 
 // Its pixels, in reading order.
@@ -148,7 +151,7 @@ pub fn Frame.pixels(self) -> List<Pixel> {
   pixels
 }
 
-expect Point.nearest(-5.0, 1e9) == Point { x: 0, y: 639 }
-expect Position.of(-0.5, 640.5) == Position { x: -1, y: 640 }
+expect DeskPoint.of(-5.0, 1e9).nearest_on_sheet() == Point { x: 0, y: 639 }
+expect DeskPoint.of(-0.5, 640.5) == DeskPoint { x: -1, y: 640 }
 expect Frame.clipped(958, -3, 970, 2).pixels() == [958, 959, 1918, 1919]
 expect Frame.clipped(-9, -9, -1, -1).pixels().is_empty()

@@ -1,6 +1,7 @@
 import ./color { Color, paper }
 import ./helpers {
-  anywhere, at, fed, feed, lone_patch, painted, path_of, share_from, speckles, square, trail_of,
+  anywhere, at, fed, feed, lone_patch, nudged, painted, path_of, share_from, speckles, square,
+  trail_of,
 }
 import ./sheet { pixel_count, whole }
 import ./trail { Trail }
@@ -33,7 +34,7 @@ test "a brush whose middle is off the sheet paints what it overhangs" (
     ([(0, 200), (-out, 200), (-out, 400)], Frame.clipped(0, 260, 1, 390)),
     ([(200, 639), (200, 639 + out), (400, 639 + out)], Frame.clipped(260, 639, 390, 640)),
   ] {
-    aim = Aim.anywhere(Trail.following(path_of(turns), 40))
+    aim = Aim.anywhere(Trail.along(path_of(turns), 40))
     expect share_from(painted(fed(speckles), aim, grain: grain), 0, edge) == 1000
   }
 }
@@ -118,7 +119,7 @@ test "any stroke fills its middle, and stays inside the brush" (
   picture.taste(Area.under(bite))
   before = picture
 
-  path = [start] + moves.map(((x, y)) => Point.nearest(F64(start.x + x), F64(start.y + y)))
+  path = [start] + moves.map(((x, y)) => nudged(start, x, y))
   trail = trail_of(path, radius)
   picture = painted(picture, :anywhere(trail), grain: grain) catch hindrance {
     expect hindrance == :no_room and start.distance(mouth) < 42.0 + F64(rim(radius))
@@ -129,12 +130,12 @@ test "any stroke fills its middle, and stays inside the brush" (
     if picture.cells[pixel] == before.cells[pixel] { continue }
     point = Point.of(pixel)
     expect point.distance(mouth) > 40.0
-    expect trail.dabs.any(dab => dab.distance(point) <= F64(radius))
+    expect trail.dabs.any(dab => dab.distance(point.on_desk()) <= F64(radius))
   }
 
   for dab in trail.dabs {
-    if dab.distance(mouth) > 44.0 + F64(rim(radius)) {
-      expect picture.is_painted(dab.nearest().pixel())
+    if dab.distance(mouth.on_desk()) > 44.0 + F64(rim(radius)) {
+      expect picture.is_painted(dab.nearest_on_sheet().pixel())
     }
   }
 }
