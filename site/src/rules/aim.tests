@@ -1,9 +1,10 @@
 import ./color { paper }
+import ./edge { rim }
 import ./grain { Grain }
 import ./helpers { anywhere, at, draw_box, feed, painted, share_from, speckles, square, trail_of }
 import ./picture { Slot, Source }
 import ./sheet { pixel_count }
-import ./stroke { Hindrance, Recipe, Stroke, rim }
+import ./stroke { Hindrance }
 import ./trail { Radius }
 
 fn click(x: Int, y: Int) -> Aim { :fill(at(x, y), at(x, y)) }

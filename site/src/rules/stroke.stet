@@ -3,22 +3,17 @@ import random { Rng }
 import ./aim { Aim }
 import ./area { Area }
 import ./course { Course }
-import ./depth { Depths }
+import ./edge { Edge }
 import ./grain { Grain, grain_for }
 import ./menu { Menu }
 import ./picture { Picture, Slot, Source }
 import ./quilt { Quilt }
 import ./route { Site, Step }
-import ./seam { Role, Spot }
 import ./shape
 import ./sheet { Frame, Pixel, Point, width }
-import ./trail { Radius, Trail }
 
 // A stroke starts with one sample and ends with another, or with the same one.
 pub data Recipe { first: Slot, last: Slot, grain: Grain }
-
-// How far inside the brush each pixel is, and how deep the seam round the stroke may go.
-data Edge { depths: Depths, rim: Int }
 
 pub type Stroke {
   pub readonly aim: Aim,
@@ -26,7 +21,6 @@ pub type Stroke {
   first: Menu,
   last: Menu,
   quilt: Quilt,
-  // A fill has none, since it goes right up to the lines.
   edge: Edge?,
   // The pixels whose fate has been decided, and those of them that were painted.
   settled: Area,
@@ -142,8 +136,8 @@ pub fn Stroke.new(picture: Picture, take aim: Aim, recipe: Recipe, seed: Int) ->
   }
 
   frame = area.bounds() else fail Hindrance.no_room
-  edge = edge_of(aim, area, frame)
-  if edge is some(it) and not frame.pixels().any(pixel => it.depths.at(pixel) > it.rim) {
+  edge = Edge.of(aim, area, frame)
+  if edge is some(it) and not frame.pixels().any(pixel => it.is_past_rim(pixel)) {
     fail Hindrance.no_room
   }
 
@@ -164,26 +158,6 @@ pub fn Stroke.new(picture: Picture, take aim: Aim, recipe: Recipe, seed: Int) ->
   }
 }
 
-fn edge_of(aim: Aim, area: Area, frame: Frame) -> Edge? {
-  match aim {
-    :anywhere(trail) => edge_round(trail, area, frame)
-    // Neither a line nor a fence makes it any shallower, so it's painted right up to them.
-    :inside_lines(trail) => edge_round(trail, Area.under(trail), sheet.whole)
-    :fill(_, _) => none
-  }
-}
-
-fn edge_round(trail: Trail, area: Area, frame: Frame) -> Edge {
-  var depths = Depths.of(area, frame)
-
-  // With the brush's middle off the sheet, the least visible seam would be to paint nothing.
-  for pixel in trail.overhang() {
-    if area.has(pixel) { depths.deepen(pixel) }
-  }
-
-  Edge { depths, rim: rim(trail.radius) }
-}
-
 fn menu_for(picture: Picture, slot: Slot, grain: Grain) -> Menu {
   Menu.of(picture, slot, grain) else fail Hindrance.sample_too_thin
 }
@@ -194,6 +168,8 @@ pub fn Stroke.steps_left(self) -> Int { @steps.size - @steps_taken }
 pub fn Stroke.advance(edit self, edit picture: Picture) -> Frame? {
   require @belongs_to(picture)
 
+  // These are the promises to the artist.
+  //
   // Nothing outside the brushed area changes, and nor does a patch that the goat is holding.
   claim every pixel: Pixel {
     picture.cells[pixel] == old picture.cells[pixel]
@@ -201,21 +177,15 @@ pub fn Stroke.advance(edit self, edit picture: Picture) -> Frame? {
         and if @aim.trail() is some(trail) { trail.covers(pixel) })
   }
 
-  // Only the area that it began with changes, and a fill misses none of that.
-  claim identical(@quilt.area, old @quilt.area)
+  // Only the area that was asked for changes, so a shape's lines don't.
   claim every pixel: Pixel {
     picture.cells[pixel] == old picture.cells[pixel] or @quilt.area.has(pixel)
   }
 
-  claim if (old self).is_on_track(old picture) { @is_on_track(picture) }
+  // No sample changes, and the goat holds what it did.
+  claim identical(picture.samples, old picture.samples) and picture.held == old picture.held
 
-  // Whatever changes is given the source that it has in the quilt.
-  claim every pixel: Pixel {
-    picture.cells[pixel] == old picture.cells[pixel]
-      or (picture.source_at(pixel) is some(source) and @quilt.source_at(pixel) == source)
-  }
-
-  // That's a tasted pixel of one of the stroke's two samples.
+  // All new paint is a tasted pixel of one of the stroke's two samples.
   claim every pixel: Pixel {
     picture.cells[pixel] == old picture.cells[pixel]
       or (picture.source_at(pixel) is some(source)
@@ -239,7 +209,19 @@ pub fn Stroke.advance(edit self, edit picture: Picture) -> Frame? {
       or (result is some(tile) and tile.has(Point.of(pixel)))
   }
 
-  claim identical(picture.samples, old picture.samples) and picture.held == old picture.held
+  // The rest only carry proofs that are stated elsewhere.
+  //
+  // Paint has the source that it has in the quilt, so what's proved of that holds of the picture.
+  claim every pixel: Pixel {
+    picture.cells[pixel] == old picture.cells[pixel]
+      or (picture.source_at(pixel) is some(source) and @quilt.source_at(pixel) == source)
+  }
+
+  // A fill stays on track, from `Stroke.new` to `leaves_nothing_bare`.
+  claim if (old self).is_on_track(old picture) { @is_on_track(picture) }
+
+  // What `Stroke.new` says of these holds at every step.
+  claim identical(@quilt.area, old @quilt.area)
   claim identical(
     (@aim, @course, @first, @last, @steps),
     old (@aim, @course, @first, @last, @steps),
@@ -267,7 +249,7 @@ fn Stroke.lay(edit self, site: Site) {
   _ = @quilt.lay(site.window, menu, edit @rng)
 }
 
-// Copies a tile of the quilt to the picture, as far as the least visible seam between the two.
+// Copies a tile of the quilt to the picture, as far as the stroke's edge.
 fn Stroke.reveal_tile(edit self, tile: Frame, edit picture: Picture) {
   proved require @belongs_to(picture)
   claim every pixel: Pixel {
@@ -283,10 +265,9 @@ fn Stroke.reveal_tile(edit self, tile: Frame, edit picture: Picture) {
     }
   }
 
-  window = tile.grown(min(tile.columns(), tile.rows()) * 3 / 4)
-  pixels = window.pixels()
+  pixels = tile.pixels()
   shows_quilt = if @edge is some(edge) {
-    seam.least_visible(window.columns(), pixels.map(pixel => @spot(pixel, edge)))
+    edge.cut(tile, @quilt, @settled, @painted)
   } else {
     List.filled(pixels.size, true)
   }
@@ -297,42 +278,15 @@ fn Stroke.reveal_tile(edit self, tile: Frame, edit picture: Picture) {
           or (@edge is none
             and pixels[..i].has(done)
             and @quilt.area.has(done)
-            and tile.has(Point.of(done))
             and not (old picture).is_fenced(done)) {
         @shows_at(done, picture)
       }
     }
 
-    if not tile.has(Point.of(pixel)) or not @quilt.area.has(pixel) { continue }
+    if not @quilt.area.has(pixel) { continue }
     @settled.add(pixel)
     if not shows_quilt[i] { continue }
     @painted.add(pixel)
     picture.paint(pixel, @quilt.source_at(pixel) else panic("a tile is laid before it's revealed"))
   }
 }
-
-fn Stroke.spot(self, pixel: Pixel, edge: Edge) -> Spot {
-  Spot {
-    role: @role(pixel, edge),
-    under: @quilt.backdrop[pixel],
-    over: @quilt.colors[pixel],
-    toll: 6 + edge.depths.at(pixel) / 3,
-  }
-}
-
-fn Stroke.role(self, pixel: Pixel, edge: Edge) -> Role {
-  if not @quilt.area.has(pixel) {
-    // Where the brush passed over a line, there's no seam to hide.
-    return if edge.depths.at(pixel) > 0 { :absent } else { :beyond }
-  }
-
-  if @settled.has(pixel) {
-    return if @painted.has(pixel) { :cover } else { :keep }
-  }
-
-  if edge.depths.at(pixel) > edge.rim { :cover } else { :either }
-}
-
-// The stroke's edge may fall anywhere within this distance of the brush's, so that it can go round
-// a flower instead of through it.
-pub fn rim(radius: Radius) -> Int { min(radius * 3 / 5, 36) }
