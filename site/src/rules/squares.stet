@@ -70,10 +70,4 @@ proof fn is_all_tasted(squares: Squares, square: Frame, side: Int) {
   claim is_inside(squares.sample, square.corner(), side)
 
   tally.full_square(squares.tasted, pixel => squares.sample.has(pixel), square, side)
-  prove square.corner() % width == square.left and square.corner() / width == square.top
-  prove every y in square.top..square.bottom {
-    every x in square.left..square.right {
-      tally.picks(pixel => squares.sample.has(pixel), x, y) and has_point(squares.sample, x, y)
-    }
-  }
 }

@@ -19,6 +19,7 @@ pub fn Tally.of(frame: Frame, is_counted: fn(Pixel) -> Bool) -> Tally {
   stride = frame.columns() + 1
   var totals = List.filled(stride * (frame.rows() + 1), i32(0))
   for y in 0..frame.rows() {
+    // The first column stays empty, and every pixel in the rows above has been counted.
     invariant every row in 0..=frame.rows() { entry(totals, stride, 0, row) == 0 }
     invariant every row in 0..y {
       every column in 0..frame.columns() { is_tallied(totals, frame, column, row, is_counted) }
